@@ -1,0 +1,18 @@
+// The routes for the cupboard, which everyone can look in and mentors keep stocked.
+import json { Json }
+import server/db { Tx }
+import server/http { SignedIn }
+import server/verbs { Verbs }
+import ./access
+import ./stock { Bin }
+
+pub fn add_routes(edit router: http.Router<Text>) { router.query("GET /cupboard", show_cupboard) }
+
+// Returns the bins that aren't empty, from the smallest gear to the largest.
+pub fn load(edit tx: Tx) -> List<Bin> {
+  tx.all<Bin>("select * from {access.bins()} where count > 0 order by teeth")
+}
+
+data Contents is Json { gears: List<Bin> }
+
+fn show_cupboard(_: SignedIn<Text>, edit tx: Tx) -> Contents { Contents { gears: load(edit tx) } }

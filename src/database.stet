@@ -1,0 +1,34 @@
+// The tables.
+import server/db
+import server/idempotency_sql
+
+pub type Migrations {}
+
+// At startup the server runs any of these that it hasn't run before. To change a table, add a step
+// at the end, and never edit one that has run.
+pub Migrations is db.Schema {
+  steps = [
+    // Another app has another id, so neither starts on the other's database.
+    db.app_id("20d7dbac516aa08b"),
+    idempotency_sql.create_table,
+    db.step(
+      "create_account",
+      """
+        create table account (
+          id bigserial primary key,
+          name text not null,
+          role text not null,
+          token_hash bytea unique);
+        insert into account (name, role) values ('admin', 'mentor')
+        """,
+    ),
+    db.step(
+      "create_bin",
+      """
+        create table bin (
+          teeth bigint primary key check (teeth > 0),
+          count bigint not null constraint stock_is_never_negative check (count >= 0))
+        """,
+    ),
+  ]
+}

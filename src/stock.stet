@@ -1,0 +1,10 @@
+// The gears in the club's cupboard.
+import json { Json }
+import sql { Row }
+
+pub type Teeth = Int where 1 <= it <= 1_000
+pub type GearCount = Int where 0 <= it <= 1_000_000
+
+// All of the cupboard's gears of one size.
+pub data Bin { teeth: Teeth, count: GearCount }
+pub Bin is Json, Row
