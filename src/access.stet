@@ -59,3 +59,7 @@ Bins is tables.Unowned {
 }
 
 pub fn bins() -> sql.Rows<Bin> { Bins.readable() }
+
+pub fn bins_for_mentor(mentor: Staff<Text>) -> sql.Writable<Bins, sql.Everyone> {
+  Bins.whole().for_staff(mentor)
+}

@@ -27,3 +27,10 @@ pub fn join(name: Str, role: Str = "student") -> TestClient {
   id = mentor().post("/accounts", body).int_at("id")
   with_token(name, mentor().post("/accounts/{id}/token", "").text_at("token"))
 }
+
+pub fn stock_up(bins: [(Int, Int)]) {
+  for (teeth, count) in bins {
+    body = json.object().int("count", count).finish()
+    expect mentor().put("/cupboard/{teeth}", body).status() == 200
+  }
+}

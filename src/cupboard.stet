@@ -1,12 +1,15 @@
 // The routes for the cupboard, which everyone can look in and mentors keep stocked.
 import json { Json }
 import server/db { Tx }
-import server/http { SignedIn }
+import server/http { SignedIn, Staff }
 import server/verbs { Verbs }
 import ./access
-import ./stock { Bin }
+import ./stock { Bin, GearCount, Teeth }
 
-pub fn add_routes(edit router: http.Router<Text>) { router.query("GET /cupboard", show_cupboard) }
+pub fn add_routes(edit router: http.Router<Text>) {
+  router.query("GET /cupboard", show_cupboard)
+  router.change("PUT /cupboard/:teeth", set_count)
+}
 
 // Returns the bins that aren't empty, from the smallest gear to the largest.
 pub fn load(edit tx: Tx) -> List<Bin> {
@@ -16,3 +19,13 @@ pub fn load(edit tx: Tx) -> List<Bin> {
 data Contents is Json { gears: List<Bin> }
 
 fn show_cupboard(_: SignedIn<Text>, edit tx: Tx) -> Contents { Contents { gears: load(edit tx) } }
+
+data Recount is Json { count: GearCount }
+
+fn set_count(mentor: Staff<Text>, edit tx: Tx, teeth: Teeth, recount: Recount) -> Bin {
+  tx.execute("""
+    insert into {access.bins_for_mentor(mentor)} (teeth, count) values ({teeth}, {recount.count})
+    on conflict (teeth) do update set count = excluded.count
+    """)
+  Bin { teeth, count: recount.count }
+}
