@@ -1,0 +1,100 @@
+// Exact fractions above zero. A dozen stages of gears can outgrow 64 bits, so they have no limit.
+import big { Nat }
+
+pub type Positive = Int where it > 0
+
+// It's kept in lowest terms.
+pub type Ratio { numerator: Nat, denominator: Nat }
+  where not numerator.is_zero() and not denominator.is_zero()
+
+pub Ratio is Equal
+
+pub spec fn Ratio.top(self) -> Int {
+  claim result > 0
+
+  @numerator.value()
+}
+
+pub spec fn Ratio.bottom(self) -> Int {
+  claim result > 0
+
+  @denominator.value()
+}
+
+// Whether this is the number top / bottom.
+pub spec fn Ratio.is_fraction(self, top: Int, bottom: Int) -> Bool {
+  @top() * bottom == top * @bottom()
+}
+
+fn lowest_terms(numerator: Nat, denominator: Nat) -> Ratio {
+  require not numerator.is_zero() and not denominator.is_zero()
+  claim result.is_fraction(numerator.value(), denominator.value())
+
+  factor = numerator.gcd(denominator)
+  Ratio {
+    numerator: without_factor(numerator, factor),
+    denominator: without_factor(denominator, factor),
+  }
+}
+
+fn without_factor(number: Nat, factor: Nat) -> Nat {
+  claim result.value() * factor.value() == number.value()
+
+  division = number.div_rem(factor) else panic("a factor isn't zero")
+  if not division.remainder.is_zero() { panic("a factor leaves no remainder") }
+  division.quotient
+}
+
+pub fn Ratio.new(top: Positive, bottom: Positive = 1) -> Ratio {
+  claim result.is_fraction(top, bottom)
+
+  lowest_terms(Nat.from_u64(u64(top)), Nat.from_u64(u64(bottom)))
+}
+
+pub fn Ratio.scaled(self, times: Positive, over: Positive) -> Ratio {
+  claim result.is_fraction(@top() * times, @bottom() * over)
+
+  lowest_terms(@numerator.mul(Nat.from_u64(u64(times))), @denominator.mul(Nat.from_u64(u64(over))))
+}
+
+// Returns -1, 0 or 1, as this is less than, equal to or more than `other`.
+pub fn Ratio.compare(self, other: Ratio) -> Int {
+  claim (result == 0) == @is_fraction(other.top(), other.bottom())
+  claim (result < 0) == (@top() * other.bottom() < other.top() * @bottom())
+
+  @numerator.mul(other.denominator).compare(other.numerator.mul(@denominator))
+}
+
+// ## As text
+
+// The limit for each side of a fraction that comes from outside. Results may be longer.
+const max_digits = 30
+
+pub Ratio is Shown {
+  fn text(self) -> Text {
+    if @denominator.to_u64() == 1 { "{@numerator}" } else { "{@numerator}/{@denominator}" }
+  }
+}
+
+pub Ratio is FromText {
+  is_number = true
+  misfit = "must be above 0, with at most 30 digits, as in 100, 12.5 or 100/3"
+  fn read(text: Str) -> Ratio? { parse(text, max_digits) }
+  fn read_saved(text: Str) -> Ratio? { parse(text, text.size) }
+}
+
+fn parse(text: Str, digits: Size) -> Ratio? {
+  (top, bottom) = try fraction_digits(text)
+  numerator = try Nat.parse_decimal(top, digits)
+  denominator = try Nat.parse_decimal(bottom, digits)
+  if numerator.is_zero() or denominator.is_zero() { return none }
+  lowest_terms(numerator, denominator)
+}
+
+// Splits "100/3" into 100 and 3, and "12.5" into 125 and 10.
+fn fraction_digits(text: Str) -> (Text, Text)? {
+  if text.cut('/') is (top, some(bottom)) { return (top, bottom) }
+  (whole, some(places)) = text.cut('.') else return (text, "1")
+  if whole.is_empty() or places.is_empty() { return none }
+  (whole + places, "1" + "0".repeat(places.size))
+}
