@@ -4,7 +4,8 @@ import server/db { Tx }
 import server/http { SignedIn, Staff }
 import server/verbs { Verbs }
 import ./access
-import ./stock { Bin, GearCount, Teeth }
+import ./gearing { Teeth }
+import ./stock { Bin, GearCount }
 
 pub fn add_routes(edit router: http.Router<Text>) {
   router.query("GET /cupboard", show_cupboard)

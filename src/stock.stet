@@ -1,8 +1,8 @@
 // The gears in the club's cupboard.
 import json { Json }
 import sql { Row }
+import ./gearing { Teeth }
 
-pub type Teeth = Int where 1 <= it <= 1_000
 pub type GearCount = Int where 0 <= it <= 1_000_000
 
 // All of the cupboard's gears of one size.
