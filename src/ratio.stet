@@ -57,6 +57,12 @@ pub fn Ratio.scaled(self, times: Positive, over: Positive) -> Ratio {
   lowest_terms(@numerator.mul(Nat.from_u64(u64(times))), @denominator.mul(Nat.from_u64(u64(over))))
 }
 
+pub fn Ratio.over(self, other: Ratio) -> Ratio {
+  claim result.is_fraction(@top() * other.bottom(), @bottom() * other.top())
+
+  lowest_terms(@numerator.mul(other.denominator), @denominator.mul(other.numerator))
+}
+
 // Returns -1, 0 or 1, as this is less than, equal to or more than `other`.
 pub fn Ratio.compare(self, other: Ratio) -> Int {
   claim (result == 0) == @is_fraction(other.top(), other.bottom())
