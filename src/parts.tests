@@ -1,4 +1,5 @@
-// Short ways to write speeds and trains in tests.
+// Short ways to write speeds, trains and designs in tests.
+import ./design { Design }
 import ./gearing { Coupling, Speed, Teeth }
 import ./ratio { Positive, Ratio }
 import ./train { End, Link, Motor, Train }
@@ -20,4 +21,19 @@ pub fn mesh(a: (Size, Teeth), b: (Size, Teeth)) -> Link { link(:external_mesh, a
 
 pub fn train_of(shaft_count: Size, links: [Link], motors: [(Size, Speed)]) -> Train {
   Train { shaft_count, links, motors: motors.map(((shaft, speed)) => Motor { shaft, speed }) }
+}
+
+// The motor turns "input" clockwise at 100 rpm, which turns "elbow" the other way at 100/3. Nothing
+// turns "claw" or "roller".
+pub fn arm() -> Design {
+  Design {
+    name: "arm",
+    shafts: ["input", "elbow", "claw", "roller"],
+    wheels: [
+      design.Wheel { name: "pinion", shaft: "input", teeth: 12 },
+      design.Wheel { name: "bull", shaft: "elbow", teeth: 36 },
+    ],
+    links: [design.Link { kind: :mesh, a: "pinion", b: "bull" }],
+    motors: [design.Motor { name: "lift", shaft: "input", rpm: Ratio(100), direction: :clockwise }],
+  }
 }
