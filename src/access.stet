@@ -5,7 +5,7 @@ import json { Json }
 import keys
 import sql { Row }
 import server/auth
-import server/http { Staff }
+import server/http { MaybeStaff, SignedIn, Staff }
 import server/tables
 import ./stock { Bin }
 
@@ -62,4 +62,21 @@ pub fn bins() -> sql.Rows<Bin> { Bins.readable() }
 
 pub fn bins_for_mentor(mentor: Staff<Text>) -> sql.Writable<Bins, sql.Everyone> {
   Bins.whole().for_staff(mentor)
+}
+
+pub type Designs {}
+
+Designs is tables.OfMember {
+  name = "design"
+  member_column = "owner_id"
+}
+
+pub fn own_designs(owner: SignedIn<Text>) -> sql.Writable<Designs> {
+  Designs.writable(owner.owner())
+}
+
+// A mentor sees everyone's designs, and a student only their own.
+pub fn visible_designs(user: MaybeStaff<Text>) -> sql.Rows<Designs> {
+  if user.staff is some(mentor) { return Designs.whole().for_staff(mentor).read_only() }
+  Designs.readable(user.caller.owner())
 }

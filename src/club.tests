@@ -2,9 +2,10 @@
 import json
 import keys { FakeKeys }
 import server/db { Schema }
-import server/scenarios { TestClient, as_user }
+import server/scenarios { Reply, TestClient, as_user }
 import server/test_db
 import ./database
+import ./design { Design }
 import ./main
 
 const admin_token: Str = "the admin's token for tests"
@@ -33,4 +34,13 @@ pub fn stock_up(bins: [(Int, Int)]) {
     body = json.object().int("count", count).finish()
     expect mentor().put("/cupboard/{teeth}", body).status() == 200
   }
+}
+
+// Returns the new design's path.
+pub fn enter(student: TestClient, new: Design) -> Text {
+  "/designs/{student.post("/designs", json.encode(new)).int_at("id")}"
+}
+
+pub fn revise(student: TestClient, path: Str, revision: Int, new: Design) -> Reply {
+  student.put(path, json.object().put("revision", revision).put("design", new).finish())
 }

@@ -30,5 +30,17 @@ pub Migrations is db.Schema {
           count bigint not null constraint stock_is_never_negative check (count >= 0))
         """,
     ),
+    db.step(
+      "create_design",
+      """
+        create table design (
+          id bigserial primary key,
+          owner_id bigint not null references account,
+          revision bigint not null default 1,
+          design jsonb not null,
+          name text not null generated always as (design ->> 'name') stored);
+        create index design_by_owner on design (owner_id, id)
+        """,
+    ),
   ]
 }

@@ -12,10 +12,12 @@ import ./access { Role }
 import ./accounts
 import ./cupboard
 import ./database
+import ./designs
 
 fn add_routes(edit router: http.Router<Text>) {
   accounts.add_routes(edit router)
   cupboard.add_routes(edit router)
+  designs.add_routes(edit router)
   router.health("/healthz", () => true)
 }
 

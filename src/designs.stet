@@ -1,0 +1,83 @@
+// The routes for saving and reading designs.
+import error
+import json { Json }
+import sql { Row }
+import server/db { Page, Tx }
+import server/http { Created, MaybeStaff, SignedIn }
+import server/owned
+import server/row
+import server/verbs { Verbs }
+import ./access { Designs }
+import ./design { Design }
+
+pub fn add_routes(edit router: http.Router<Text>) {
+  router.read("GET /designs", list_designs)
+  router.query("GET /designs/:id", show_design)
+  router.change("DELETE /designs/:id", delete_design)
+  router.with(http.Options { max_body: 2 << 20 }, group => {
+    group.change("POST /designs", add_design)
+    group.change("PUT /designs/:id", replace_design)
+  })
+}
+
+const max_designs_each = 100
+
+pub data Saved { id: Int, owner_id: Int, revision: Int, design: json.AsText<Design> }
+pub Saved is Json, Row
+
+// Fails with 404 if the design isn't one of `rows`.
+pub fn find(edit tx: Tx, rows: sql.Rows<Designs>, id: Int) -> Saved {
+  error.found(tx.find<Saved>(rows, id))
+}
+
+data Summary is Json, Row { id: Int, owner_id: Int, revision: Int, name: Text }
+
+fn list_designs(user: MaybeStaff<Text>, paging: owned.Wanted<100>) -> Page<Summary> {
+  db.page<Summary>(access.visible_designs(user), "id", paging.page())
+}
+
+fn show_design(user: MaybeStaff<Text>, edit tx: Tx, id: Int) -> Saved {
+  find(edit tx, access.visible_designs(user), id)
+}
+
+data Receipt is Json, Row { id: Int, revision: Int }
+
+fn add_design(owner: SignedIn<Text>, edit tx: Tx, new: Design) -> Created<Receipt> {
+  _ = new.to_train()
+  rows = access.own_designs(owner)
+  if row.required(tx.one<Int>("select count(*) from {rows}")) >= max_designs_each {
+    fail error.conflict("you already have {max_designs_each} designs", code: "too_many_designs")
+  }
+
+  Created(
+    row.required(
+      tx.execute_one<Receipt>(
+        "insert into {rows} (design) values ({json.AsText(new)}) returning id, revision"
+      )
+    )
+  )
+}
+
+// `revision` is the one that the edit began from, so that it can't undo a change made since.
+data Edit is Json { revision: Int, design: Design }
+
+fn replace_design(owner: SignedIn<Text>, edit tx: Tx, id: Int, change: Edit) -> Receipt {
+  rows = access.own_designs(owner)
+  saved = find(edit tx, rows.read_only(), id)
+  if saved.revision != change.revision {
+    fail error.conflict("the design is now at revision {saved.revision}", code: "design_changed")
+  }
+
+  _ = change.design.to_train()
+  revised = saved.revised(change.design)
+  tx.save(rows, saved, revised)
+  Receipt { id, revision: revised.revision }
+}
+
+pub fn Saved.revised(self, new: Design) -> Saved {
+  Saved { ..self, revision: @revision + 1, design: json.AsText(new) }
+}
+
+fn delete_design(owner: SignedIn<Text>, edit tx: Tx, id: Int) {
+  tx.must_change("delete from {access.own_designs(owner)} where id = {id}")
+}

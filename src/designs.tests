@@ -1,0 +1,73 @@
+import keys
+import tasks
+import server/scenarios { kill, start }
+import ./club { enter, join, mentor, revise, with_server }
+import ./parts { arm }
+
+with scenarios
+with Keys, keys.KeyChecks = club.secrets()
+
+test "a design is kept as it was entered, through a restart" {
+  with_server(() => {
+    ann = join("ann")
+    path = enter(ann, arm())
+    kill()
+    start([])
+    expect ann.get(path).json_at("design") == json.encode(arm())
+    expect ann.get("/designs").text_at("items.0.name") == "arm"
+    expect ann.delete(path).status() == 204 and ann.get(path).status() == 404
+  })
+}
+
+test "a design that makes no sense isn't saved" {
+  with_server(() => {
+    ann = join("ann")
+    path = enter(ann, arm())
+    expect revise(ann, path, 1, Design { ..arm(), shafts: [] }).text_at("field")
+      == "wheels[0].shaft"
+    for (good, bad) in [
+      (`"teeth":12`, `"teeth":0`),
+      (`"100"`, "0"),
+      ("claw", "elbow"),
+      ("claw", `\u0000`),
+    ] {
+      expect ann.post("/designs", json.encode(arm()).replace(good, bad)).status() == 400
+    }
+
+    expect ann.get("/designs").int_at("items.size") == 1 and ann.get(path).int_at("revision") == 1
+  })
+}
+
+test "a mentor can read a design, but only its owner edits it" {
+  with_server(() => {
+    (path, bo) = (enter(join("ann"), arm()), join("bo"))
+    expect mentor().get(path).status() == 200 and bo.get(path).status() == 404
+    expect mentor().get("/designs").int_at("items.size") == 1
+    expect bo.get("/designs").int_at("items.size") == 0
+    for other in [bo, mentor()] {
+      expect revise(other, path, 1, arm()).status() == 404 and other.delete(path).status() == 404
+    }
+  })
+}
+
+test "of two edits at once, one is saved and the other is told" {
+  with_server(() => {
+    ann = join("ann")
+    path = enter(ann, arm())
+    statuses =
+      tasks.map_index(2, i => revise(ann, path, 1, Design { ..arm(), name: "arm {i}" }).status())
+    expect statuses.sorted() == [200, 409]
+    expect ann.get(path).text_at("design.name")
+      == if statuses[0] == 200 { "arm 0" } else { "arm 1" }
+  })
+}
+
+test "a student has room for 100 designs" {
+  set_time_limit(120s)
+  with_server(() => {
+    ann = join("ann")
+    for _ in 0..100 { _ = enter(ann, Design { name: "sketch" }) }
+    expect ann.post("/designs", `{"name":"sketch"}`).text_at("code") == "too_many_designs"
+    expect join("bo").post("/designs", `{"name":"sketch"}`).status() == 201
+  })
+}
