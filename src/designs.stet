@@ -1,4 +1,4 @@
-// The routes for saving and reading designs.
+// The routes for saving, reading and checking designs.
 import error
 import json { Json }
 import sql { Row }
@@ -9,10 +9,12 @@ import server/row
 import server/verbs { Verbs }
 import ./access { Designs }
 import ./design { Design }
+import ./report { Report }
 
 pub fn add_routes(edit router: http.Router<Text>) {
   router.read("GET /designs", list_designs)
   router.query("GET /designs/:id", show_design)
+  router.query("GET /designs/:id/report", show_report)
   router.change("DELETE /designs/:id", delete_design)
   router.with(http.Options { max_body: 2 << 20 }, group => {
     group.change("POST /designs", add_design)
@@ -38,6 +40,10 @@ fn list_designs(user: MaybeStaff<Text>, paging: owned.Wanted<100>) -> Page<Summa
 
 fn show_design(user: MaybeStaff<Text>, edit tx: Tx, id: Int) -> Saved {
   find(edit tx, access.visible_designs(user), id)
+}
+
+fn show_report(user: MaybeStaff<Text>, edit tx: Tx, id: Int) -> Report {
+  report.report_on(find(edit tx, access.visible_designs(user), id).design.value)
 }
 
 data Receipt is Json, Row { id: Int, revision: Int }

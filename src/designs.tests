@@ -71,3 +71,21 @@ test "a student has room for 100 designs" {
     expect join("bo").post("/designs", `{"name":"sketch"}`).status() == 201
   })
 }
+
+test "the report follows the design as it's edited" {
+  with_server(() => {
+    ann = join("ann")
+    path = enter(ann, arm())
+    first = ann.get("{path}/report")
+    expect first.json_at("jammed") == "false"
+    expect first.json_at("shafts.1.speed")
+      == `{"rpm":"100/3","about_rpm":33.333333333333336,"direction":"counterclockwise"}`
+    expect first.json_at("shafts.2") == `{"name":"claw","state":"idle"}`
+
+    var plan = arm()
+    plan.motors.push(design.Motor { ..plan.motors[0], name: "helper", shaft: "elbow" })
+    expect revise(ann, path, 1, plan).status() == 200
+    second = mentor().get("{path}/report")
+    expect second.json_at("jammed") == "true" and second.text_at("jams.0.kind") == "motor_fight"
+  })
+}

@@ -71,6 +71,11 @@ pub fn Ratio.compare(self, other: Ratio) -> Int {
   @numerator.mul(other.denominator).compare(other.numerator.mul(@denominator))
 }
 
+// Returns the nearest float, or none if this is too large for one.
+pub fn Ratio.to_float(self) -> F64? {
+  @numerator.to_integer().divide_to_float(@denominator.to_integer())
+}
+
 // ## As text
 
 // The limit for each side of a fraction that comes from outside. Results may be longer.
