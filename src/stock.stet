@@ -1,10 +1,62 @@
-// The gears in the club's cupboard.
+// The gears in the club's cupboard, and the choice of a pair from them.
 import json { Json }
 import sql { Row }
 import ./gearing { Teeth }
+import ./ratio { Ratio }
 
 pub type GearCount = Int where 0 <= it <= 1_000_000
 
 // All of the cupboard's gears of one size.
 pub data Bin { teeth: Teeth, count: GearCount }
 pub Bin is Json, Row
+
+// Two external gears. The driven one turns at driver_teeth / driven_teeth of the driver's speed.
+pub data Pair { driver_teeth: Teeth, driven_teeth: Teeth }
+pub Pair is Json, Row
+
+fn Pair.ratio(self) -> Ratio { Ratio(@driver_teeth, @driven_teeth) }
+
+fn Pair.is_slower(self, other: Pair) -> Bool {
+  @driver_teeth * other.driven_teeth < other.driver_teeth * @driven_teeth
+}
+
+// Returns none if these bins can't supply a gear each.
+fn pair_from(driver: Bin, driven: Bin) -> Pair? {
+  needed = if driver.teeth == driven.teeth { 2 } else { 1 }
+  if driver.count < needed or driven.count < needed { return none }
+  Pair { driver_teeth: driver.teeth, driven_teeth: driven.teeth }
+}
+
+// Returns the pair in stock whose ratio is nearest to `wanted`. Of two ratios that are as near it
+// takes the slower, and of pairs with one ratio, that whose driver comes first in `bins`.
+pub fn nearest_pair(bins: [Bin], wanted: Ratio) -> Pair? {
+  var bracket = Bracket {}
+  for driver in bins {
+    for driven in bins {
+      if pair_from(driver, driven) is some(pair) { bracket.narrow(pair, wanted) }
+    }
+  }
+
+  bracket.nearer_side(wanted)
+}
+
+// The nearest pairs so far on each side of the wanted ratio. An exact one counts as below.
+type Bracket { below: Pair? = none, above: Pair? = none }
+
+fn Bracket.narrow(edit self, pair: Pair, wanted: Ratio) {
+  // There may be a million pairs. These two tests spare nearly all of them the long arithmetic.
+  if @below is some(below) and not below.is_slower(pair) { return }
+  if @above is some(above) and not pair.is_slower(above) { return }
+
+  if wanted.compare(pair.ratio()) < 0 { @above = pair } else { @below = pair }
+}
+
+fn Bracket.nearer_side(self, wanted: Ratio) -> Pair? {
+  below = @below else return @above
+  above = @above else return below
+  halfway = Ratio(
+    below.driver_teeth * above.driven_teeth + above.driver_teeth * below.driven_teeth,
+    2 * below.driven_teeth * above.driven_teeth,
+  )
+  if halfway.compare(wanted) < 0 { above } else { below }
+}
