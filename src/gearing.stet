@@ -17,6 +17,7 @@ fn Direction.opposite(self) -> Direction {
 }
 
 pub data Speed { rpm: Ratio, direction: Direction }
+pub Speed is Row
 
 pub spec fn Speed.is_same(self, other: Speed) -> Bool {
   @direction == other.direction and @rpm.is_fraction(other.rpm.top(), other.rpm.bottom())

@@ -1,0 +1,73 @@
+// Proposes a gear pair that drives an idle shaft from a turning one, and fits it to the design.
+import error
+import json { Json }
+import sql { Row }
+import ./analysis { State }
+import ./design { Design, Link, Name, Wheel }
+import ./gearing { Speed, Teeth }
+import ./ratio { Ratio }
+import ./stock { Bin, Pair }
+
+// The target has no direction, since one pair of external gears always reverses it.
+pub data Wish { from_shaft: Name, to_shaft: Name, target_rpm: Ratio }
+pub Wish is Json, Row
+
+// `speed` is what the pair gives the driven shaft.
+pub data Proposal { wish: Wish, pair: Pair, speed: Speed }
+pub Proposal is Row
+
+pub fn propose(plan: Design, wish: Wish, bins: [Bin]) -> Proposal {
+  :turning(driving) = state_of(plan, wish.from_shaft)
+    else fail error.conflict("from_shaft has to be a shaft that's turning", code: "not_turning")
+  if state_of(plan, wish.to_shaft) != :idle {
+    fail error.conflict("to_shaft has to be a shaft that's idle", code: "not_idle")
+  }
+
+  pair = stock.nearest_pair(bins, wish.target_rpm.over(driving.rpm))
+    else fail error.conflict("the cupboard has no pair of gears", code: "out_of_stock")
+  speed = driving.through(:external_mesh, pair.driver_teeth, pair.driven_teeth)
+  proposal = Proposal { wish, pair, speed }
+
+  _ = proposal.fitted_to(plan)  // This fails if the design has no room for the pair.
+  proposal
+}
+
+// Returns the design with the pair in it. It may have been edited since the pair was proposed, so
+// this fails with 409 unless the pair is still needed, and still gives the speed that was promised.
+pub fn Proposal.fitted_to(self, plan: Design) -> Design {
+  if not plan.shafts.has(@wish.from_shaft) or state_of(plan, @wish.to_shaft) != :idle {
+    fail outdated()
+  }
+
+  var fitted = plan
+  a = add_gear(edit fitted, @wish.from_shaft, @pair.driver_teeth)
+  b = add_gear(edit fitted, @wish.to_shaft, @pair.driven_teeth)
+  fitted.links.push(Link { kind: :mesh, a, b })
+
+  :turning(speed) = state_of(fitted, @wish.to_shaft) else fail outdated()
+  if not speed.matches(@speed) { fail outdated() }
+  fitted
+}
+
+fn outdated() -> error.Error {
+  error.conflict("the design has changed, and this pair no longer suits it", code: "design_changed")
+}
+
+// Returns none if the design has no such shaft.
+fn state_of(plan: Design, shaft: Name) -> State? {
+  at = try plan.shafts.find(shaft)
+  analysis.analyze(plan.to_train()).states[at]
+}
+
+// Returns the new gear's name, which no other wheel has.
+fn add_gear(edit plan: Design, shaft: Name, teeth: Teeth) -> Name {
+  taken = Set.of(plan.wheels.map(wheel => wheel.name))
+  var number = 1
+  while taken.has(gear_name(number)) { number += 1 }
+
+  name = gear_name(number)
+  plan.wheels.push(Wheel { name, shaft, kind: :gear, teeth })
+  name
+}
+
+fn gear_name(number: Int) -> Name { "cupboard gear {number}" }

@@ -1,0 +1,61 @@
+import ./design { Motor }
+import ./parts { arm, clockwise }
+
+const bins: List<Bin> = [Bin { teeth: 12, count: 1 }, Bin { teeth: 36, count: 1 }]
+
+fn wish_for(from_shaft: Name, to_shaft: Name) -> Wish {
+  Wish { from_shaft, to_shaft, target_rpm: Ratio(10) }
+}
+
+fn refusal(attempt: fn() fails error.Error) -> Text {
+  attempt() catch e { return e.client_code() }
+  "none"
+}
+
+test "a fitted pair turns its shaft at the speed that was proposed" {
+  proposed = propose(arm(), wish_for("elbow", "claw"), bins)
+  expect proposed.pair == Pair { driver_teeth: 12, driven_teeth: 36 }
+  expect proposed.speed == clockwise(100, 9)
+
+  fitted = proposed.fitted_to(arm())
+  expect state_of(fitted, "claw") == :turning(clockwise(100, 9))
+  expect state_of(fitted, "elbow") == state_of(arm(), "elbow")
+}
+
+test "a pair goes from a turning shaft to an idle one" {
+  expect refusal(() => {
+    _ = propose(arm(), wish_for(each("roller", "knee"), "claw"), bins)
+  }) == "not_turning"
+
+  expect refusal(() => {
+    _ = propose(arm(), wish_for("elbow", each("elbow", "input", "knee")), bins)
+  }) == "not_idle"
+
+  expect refusal(() => { _ = propose(arm(), wish_for("elbow", "claw"), []) }) == "out_of_stock"
+}
+
+test "pairs for two shafts can both be fitted, but not two for one shaft" {
+  claw = propose(arm(), wish_for("elbow", "claw"), bins)
+  roller = propose(arm(), wish_for("elbow", "roller"), bins)
+  expect roller.fitted_to(claw.fitted_to(arm())).wheels[5].name == "cupboard gear 4"
+  expect refusal(() => { _ = claw.fitted_to(claw.fitted_to(arm())) }) == "design_changed"
+}
+
+test "a pair isn't fitted once it would give another speed, or none" {
+  proposed = propose(arm(), wish_for("elbow", "claw"), bins)
+  motor = arm().motors[0]
+  edited = each(
+    Design { ..arm(), motors: [Motor { ..motor, rpm: Ratio(101) }] },
+    Design { ..arm(), motors: [Motor { ..motor, direction: :counterclockwise }] },
+    Design { ..arm(), motors: [motor, Motor { ..motor, name: "rival", shaft: "elbow" }] },
+    Design { ..arm(), motors: [] },
+    Design { ..arm(), shafts: ["input", "elbow"] },
+    Design { name: "arm", shafts: ["claw"] },
+  )
+  expect refusal(() => { _ = proposed.fitted_to(edited) }) == "design_changed"
+}
+
+test "nothing is proposed for a design that's full" {
+  full = Design { ..arm(), links: List.filled(400, arm().links[0]) }
+  expect refusal(() => { _ = propose(full, wish_for("elbow", "claw"), bins) }) == "invalid_design"
+}
