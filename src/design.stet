@@ -30,6 +30,10 @@ const max_wheels = 400
 const max_links = 400
 const max_motors = 50
 
+pub fn Design.has_room_for_pair(self) -> Bool {
+  @wheels.size + 2 <= max_wheels and @links.size < max_links
+}
+
 pub fn Motor.speed(self) -> Speed { Speed { rpm: @rpm, direction: @direction } }
 
 // Numbers the parts by their places in the design's lists. If the design makes no sense, it fails

@@ -23,13 +23,11 @@ pub fn propose(plan: Design, wish: Wish, bins: [Bin]) -> Proposal {
     fail error.conflict("to_shaft has to be a shaft that's idle", code: "not_idle")
   }
 
+  check_room(plan)
   pair = stock.nearest_pair(bins, wish.target_rpm.over(driving.rpm))
     else fail error.conflict("the cupboard has no pair of gears", code: "out_of_stock")
   speed = driving.through(:external_mesh, pair.driver_teeth, pair.driven_teeth)
-  proposal = Proposal { wish, pair, speed }
-
-  _ = proposal.fitted_to(plan)  // This fails if the design has no room for the pair.
-  proposal
+  Proposal { wish, pair, speed }
 }
 
 // Returns the design with the pair in it. It may have been edited since the pair was proposed, so
@@ -39,6 +37,7 @@ pub fn Proposal.fitted_to(self, plan: Design) -> Design {
     fail outdated()
   }
 
+  check_room(plan)
   var fitted = plan
   a = add_gear(edit fitted, @wish.from_shaft, @pair.driver_teeth)
   b = add_gear(edit fitted, @wish.to_shaft, @pair.driven_teeth)
@@ -47,6 +46,12 @@ pub fn Proposal.fitted_to(self, plan: Design) -> Design {
   :turning(speed) = state_of(fitted, @wish.to_shaft) else fail outdated()
   if not speed.matches(@speed) { fail outdated() }
   fitted
+}
+
+fn check_room(plan: Design) {
+  if not plan.has_room_for_pair() {
+    fail error.conflict("the design has no room for another pair", code: "design_full")
+  }
 }
 
 fn outdated() -> error.Error {

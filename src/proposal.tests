@@ -57,5 +57,5 @@ test "a pair isn't fitted once it would give another speed, or none" {
 
 test "nothing is proposed for a design that's full" {
   full = Design { ..arm(), links: List.filled(400, arm().links[0]) }
-  expect refusal(() => { _ = propose(full, wish_for("elbow", "claw"), bins) }) == "invalid_design"
+  expect refusal(() => { _ = propose(full, wish_for("elbow", "claw"), bins) }) == "design_full"
 }
