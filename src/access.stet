@@ -6,6 +6,7 @@ import keys
 import sql { Row }
 import server/auth
 import server/http { MaybeStaff, SignedIn, Staff }
+import server/row_ids
 import server/tables
 import ./stock { Bin }
 
@@ -79,4 +80,31 @@ pub fn own_designs(owner: SignedIn<Text>) -> sql.Writable<Designs> {
 pub fn visible_designs(user: MaybeStaff<Text>) -> sql.Rows<Designs> {
   if user.staff is some(mentor) { return Designs.whole().for_staff(mentor).read_only() }
   Designs.readable(user.caller.owner())
+}
+
+pub type Suggestions {}
+
+Suggestions is tables.OfParent {
+  Parent = Designs
+  name = "suggestion"
+  parent_column = "design_id"
+}
+
+pub Suggestions is row_ids.Table {
+  Key = Int
+  fn column() -> row_ids.Column { Suggestions.whole(Designs.whole()).ids_in("id") }
+}
+
+pub fn own_suggestions(owner: SignedIn<Text>, design_id: Int) -> sql.Writable<Suggestions> {
+  Suggestions.under(own_designs(owner).as_parents()).writable().under_parent(design_id)
+}
+
+// A suggestion is seen by whoever sees its design.
+pub fn visible_suggestions(user: MaybeStaff<Text>) -> sql.Rows<Suggestions> {
+  parents = match user.staff {
+    some(mentor) => Designs.whole().for_staff(mentor).as_parents()
+    none => own_designs(user.caller).as_parents()
+  }
+
+  Suggestions.under(parents).readable()
 }

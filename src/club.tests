@@ -44,3 +44,10 @@ pub fn enter(student: TestClient, new: Design) -> Text {
 pub fn revise(student: TestClient, path: Str, revision: Int, new: Design) -> Reply {
   student.put(path, json.object().put("revision", revision).put("design", new).finish())
 }
+
+// Asks for a pair that drives a shaft of the sample arm from its elbow.
+pub fn ask(student: TestClient, path: Str, to_shaft: Str, rpm: Str) -> Reply {
+  wish =
+    json.object().text("from_shaft", "elbow").text("to_shaft", to_shaft).text("target_rpm", rpm)
+  student.post("{path}/suggestions", wish.finish())
+}

@@ -42,5 +42,23 @@ pub Migrations is db.Schema {
         create index design_by_owner on design (owner_id, id)
         """,
     ),
+    db.step(
+      "create_suggestion",
+      """
+        create table suggestion (
+          id bigserial primary key,
+          design_id bigint not null references design on delete cascade,
+          status text not null default 'pending'
+            check (status in ('pending', 'approved', 'rejected')),
+          from_shaft text not null,
+          to_shaft text not null,
+          target_rpm text not null,
+          driver_teeth bigint not null,
+          driven_teeth bigint not null,
+          rpm text not null,
+          direction text not null);
+        create index suggestion_by_design on suggestion (design_id, id)
+        """,
+    ),
   ]
 }

@@ -13,11 +13,13 @@ import ./accounts
 import ./cupboard
 import ./database
 import ./designs
+import ./suggestions
 
 fn add_routes(edit router: http.Router<Text>) {
   accounts.add_routes(edit router)
   cupboard.add_routes(edit router)
   designs.add_routes(edit router)
+  suggestions.add_routes(edit router)
   router.health("/healthz", () => true)
 }
 

@@ -1,6 +1,6 @@
 import server/access_test { Customer }
 import server/scenarios { anonymous }
-import ./club { enter, join, mentor, revise, with_server }
+import ./club { ask, enter, join, mentor, revise, stock_up, with_server }
 import ./design { Design }
 import ./parts { arm }
 
@@ -20,10 +20,17 @@ test "only mentors hand out tokens, and a new token ends the last one" {
 
 fn set_up_student(name: Str) -> Customer {
   student = join(name)
-  own = Design { ..arm(), name }
+  own = Design { ..arm(), name, shafts: arm().shafts + [name] }
   _ = enter(student, own)
-  _ = revise(student, enter(student, own), 1, own)
-  _ = student.get("/designs?after={student.get("/designs?limit=1").text_at("next")}")
+  path = enter(student, own)
+  _ = revise(student, path, 1, own)
+
+  stock_up([(12, 50), (36, 50)])
+  for rpm in ["10", "100"] { _ = ask(student, path, name, rpm) }
+  for list in ["/designs", "/suggestions"] {
+    _ = student.get("{list}?after={student.get("{list}?limit=1").text_at("next")}")
+  }
+
   Customer {
     people: [student],
     staff: [mentor()],

@@ -1,0 +1,95 @@
+// The routes by which a student asks for a gear pair.
+import error
+import json { Json }
+import sql { Row }
+import server/db { Page, Tx }
+import server/http { Created, MaybeStaff, SignedIn }
+import server/owned
+import server/row
+import server/row_ids { Id }
+import server/verbs { Verbs }
+import ./access { Suggestions }
+import ./cupboard
+import ./designs
+import ./proposal { Proposal, Wish, propose }
+import ./report { ShownSpeed }
+import ./stock { Pair }
+
+pub fn add_routes(edit router: http.Router<Text>) {
+  router.change("POST /designs/:id/suggestions", suggest)
+  router.read("GET /suggestions", list_suggestions)
+  router.query("GET /suggestions/:id", show_suggestion)
+}
+
+const max_pending_per_design = 100
+
+type Status = pending | approved | rejected
+Status is Json, Row
+
+data Suggestion is Row { id: Id<Suggestions>, design_id: Int, status: Status, proposal: Proposal }
+
+data View is Json {
+  id: Id<Suggestions>,
+  design_id: Int,
+  status: Status,
+  asked: Wish,
+  pair: Pair,
+  speed: ShownSpeed,
+  exact: Bool,
+}
+
+// These are part of the suggestion's own row.
+View is row_ids.Searchable {
+  skip asked
+  skip speed
+}
+
+fn Suggestion.view(self) -> View {
+  Proposal { wish, pair, speed } = @proposal
+  exact = speed.rpm.compare(wish.target_rpm) == 0
+  View {
+    id: @id,
+    design_id: @design_id,
+    status: @status,
+    asked: wish,
+    pair,
+    speed: report.show_speed(speed),
+    exact,
+  }
+}
+
+fn suggest(owner: SignedIn<Text>, edit tx: Tx, id: Int, wish: Wish) -> Created<View> {
+  saved = designs.find(edit tx, access.own_designs(owner).read_only(), id)
+  rows = access.own_suggestions(owner, id)
+  pending = row.required(tx.one<Int>("select count(*) from {rows} where status = 'pending'"))
+  if pending >= max_pending_per_design {
+    fail error.conflict("this design already has {pending} pending", code: "too_many_suggestions")
+  }
+
+  Proposal { pair, speed, .. } = propose(saved.design.value, wish, cupboard.load(edit tx))
+  added = row.required(tx.execute_one<Suggestion>("""
+    insert into {rows} (from_shaft, to_shaft, target_rpm, driver_teeth, driven_teeth, rpm, direction)
+    values ({wish.from_shaft}, {wish.to_shaft}, {wish.target_rpm},
+      {pair.driver_teeth}, {pair.driven_teeth}, {speed.rpm}, {speed.direction})
+    returning *
+    """))
+  Created(added.view())
+}
+
+data Filter is http.Query { design_id: Int? = none, status: Status? = none }
+
+fn list_suggestions(
+  user: MaybeStaff<Text>,
+  filter: Filter,
+  paging: owned.Wanted<100>,
+) -> Page<View> {
+  var rows = access.visible_suggestions(user)
+  if filter.design_id is some(design_id) { rows = rows.where("design_id = {design_id}") }
+  if filter.status is some(status) { rows = rows.where("status = {status}") }
+  page = db.page<Suggestion>(rows, "id", paging.page())
+  Page { items: page.items.map(suggestion => suggestion.view()), next: page.next }
+}
+
+fn show_suggestion(user: MaybeStaff<Text>, edit tx: Tx, id: Id<Suggestions>) -> View {
+  error.found(tx.find<Suggestion>(access.visible_suggestions(user), id)).view()
+}
