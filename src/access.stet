@@ -76,9 +76,13 @@ pub fn own_designs(owner: SignedIn<Text>) -> sql.Writable<Designs> {
   Designs.writable(owner.owner())
 }
 
+pub fn designs_for_mentor(mentor: Staff<Text>) -> sql.Writable<Designs, sql.Everyone> {
+  Designs.whole().for_staff(mentor)
+}
+
 // A mentor sees everyone's designs, and a student only their own.
 pub fn visible_designs(user: MaybeStaff<Text>) -> sql.Rows<Designs> {
-  if user.staff is some(mentor) { return Designs.whole().for_staff(mentor).read_only() }
+  if user.staff is some(mentor) { return designs_for_mentor(mentor).read_only() }
   Designs.readable(user.caller.owner())
 }
 
@@ -95,16 +99,20 @@ pub Suggestions is row_ids.Table {
   fn column() -> row_ids.Column { Suggestions.whole(Designs.whole()).ids_in("id") }
 }
 
-pub fn own_suggestions(owner: SignedIn<Text>, design_id: Int) -> sql.Writable<Suggestions> {
-  Suggestions.under(own_designs(owner).as_parents()).writable().under_parent(design_id)
+// A write through these can't leave a suggestion approved, so only a mentor's can.
+pub fn own_pending_suggestions(owner: SignedIn<Text>, design_id: Int) -> sql.Writable<Suggestions> {
+  Suggestions.under(own_designs(owner).as_parents())
+    .writable()
+    .under_parent(design_id)
+    .restrict_to("status = 'pending'")
+}
+
+pub fn suggestions_for_mentor(mentor: Staff<Text>) -> sql.Writable<Suggestions, sql.Children> {
+  Suggestions.under(designs_for_mentor(mentor).as_parents()).writable()
 }
 
 // A suggestion is seen by whoever sees its design.
 pub fn visible_suggestions(user: MaybeStaff<Text>) -> sql.Rows<Suggestions> {
-  parents = match user.staff {
-    some(mentor) => Designs.whole().for_staff(mentor).as_parents()
-    none => own_designs(user.caller).as_parents()
-  }
-
-  Suggestions.under(parents).readable()
+  if user.staff is some(mentor) { return suggestions_for_mentor(mentor).read_only() }
+  Suggestions.under(own_designs(user.caller).as_parents()).readable()
 }

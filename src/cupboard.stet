@@ -1,11 +1,12 @@
 // The routes for the cupboard, which everyone can look in and mentors keep stocked.
+import error
 import json { Json }
 import server/db { Tx }
 import server/http { SignedIn, Staff }
 import server/verbs { Verbs }
 import ./access
 import ./gearing { Teeth }
-import ./stock { Bin, GearCount }
+import ./stock { Bin, GearCount, Pair }
 
 pub fn add_routes(edit router: http.Router<Text>) {
   router.query("GET /cupboard", show_cupboard)
@@ -15,6 +16,16 @@ pub fn add_routes(edit router: http.Router<Text>) {
 // Returns the bins that aren't empty, from the smallest gear to the largest.
 pub fn load(edit tx: Tx) -> List<Bin> {
   tx.all<Bin>("select * from {access.bins()} where count > 0 order by teeth")
+}
+
+// If either gear is missing, this fails with 409, and the transaction's rollback keeps the other.
+pub fn hand_out(edit tx: Tx, mentor: Staff<Text>, pair: Pair) {
+  bins = access.bins_for_mentor(mentor)
+  for teeth in [pair.driver_teeth, pair.driven_teeth].sorted() {  // in order, to avoid deadlocks
+    _ = tx.execute_one<Bin>(
+      "update {bins} set count = count - 1 where teeth = {teeth} and count > 0 returning *"
+    ) else fail error.conflict("too few {teeth}-tooth gears are left", code: "out_of_stock")
+  }
 }
 
 data Contents is Json { gears: List<Bin> }

@@ -34,7 +34,12 @@ fn set_up_student(name: Str) -> Customer {
   Customer {
     people: [student],
     staff: [mentor()],
-    staff_only: ["/accounts/*", "PUT /cupboard/:teeth"],
+    staff_only: [
+      "/accounts/*",
+      "PUT /cupboard/:teeth",
+      "POST /suggestions/:id/approve",
+      "POST /suggestions/:id/reject",
+    ],
   }
 }
 

@@ -1,9 +1,9 @@
-// The routes by which a student asks for a gear pair.
+// The routes by which a student asks for a gear pair, and a mentor decides on it.
 import error
 import json { Json }
 import sql { Row }
 import server/db { Page, Tx }
-import server/http { Created, MaybeStaff, SignedIn }
+import server/http { Created, MaybeStaff, SignedIn, Staff }
 import server/owned
 import server/row
 import server/row_ids { Id }
@@ -19,6 +19,8 @@ pub fn add_routes(edit router: http.Router<Text>) {
   router.change("POST /designs/:id/suggestions", suggest)
   router.read("GET /suggestions", list_suggestions)
   router.query("GET /suggestions/:id", show_suggestion)
+  router.change("POST /suggestions/:id/approve", approve)
+  router.change("POST /suggestions/:id/reject", reject)
 }
 
 const max_pending_per_design = 100
@@ -60,8 +62,8 @@ fn Suggestion.view(self) -> View {
 
 fn suggest(owner: SignedIn<Text>, edit tx: Tx, id: Int, wish: Wish) -> Created<View> {
   saved = designs.find(edit tx, access.own_designs(owner).read_only(), id)
-  rows = access.own_suggestions(owner, id)
-  pending = row.required(tx.one<Int>("select count(*) from {rows} where status = 'pending'"))
+  rows = access.own_pending_suggestions(owner, id)
+  pending = row.required(tx.one<Int>("select count(*) from {rows}"))
   if pending >= max_pending_per_design {
     fail error.conflict("this design already has {pending} pending", code: "too_many_suggestions")
   }
@@ -92,4 +94,32 @@ fn list_suggestions(
 
 fn show_suggestion(user: MaybeStaff<Text>, edit tx: Tx, id: Id<Suggestions>) -> View {
   error.found(tx.find<Suggestion>(access.visible_suggestions(user), id)).view()
+}
+
+// The decision, the cupboard and the design change in one transaction, or not at all.
+fn approve(mentor: Staff<Text>, edit tx: Tx, id: Id<Suggestions>) -> View {
+  approved = decide(edit tx, mentor, id, :approved)
+
+  rows = access.designs_for_mentor(mentor)
+  saved = designs.find(edit tx, rows.read_only(), approved.design_id)
+  tx.save(rows, saved, saved.revised(approved.proposal.fitted_to(saved.design.value)))
+
+  cupboard.hand_out(edit tx, mentor, approved.proposal.pair)
+  approved.view()
+}
+
+fn reject(mentor: Staff<Text>, edit tx: Tx, id: Id<Suggestions>) -> View {
+  decide(edit tx, mentor, id, :rejected).view()
+}
+
+fn decide(edit tx: Tx, mentor: Staff<Text>, id: Id<Suggestions>, status: Status) -> Suggestion {
+  rows = access.suggestions_for_mentor(mentor)
+  found = error.found(tx.find_for_update<Suggestion>(rows, id))
+  if found.status != :pending {
+    fail error.conflict("it's already {found.status}", code: "already_decided")
+  }
+
+  decided = Suggestion { ..found, status }
+  tx.save(rows, found, decided)
+  decided
 }

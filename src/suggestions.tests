@@ -1,6 +1,7 @@
 import keys
-import server/scenarios
-import ./club { ask, enter, join, mentor, stock_up, with_server }
+import tasks
+import server/scenarios { Reply, TestClient }
+import ./club { ask, enter, join, mentor, revise, stock_up, with_server }
 import ./parts { arm }
 
 with scenarios
@@ -53,5 +54,113 @@ test "a design has room for 100 pending suggestions" {
     for _ in 0..100 { expect ask(ann, path, "claw", "10").status() == 201 }
     expect ask(ann, path, "claw", "10").text_at("code") == "too_many_suggestions"
     expect ask(ann, enter(ann, arm()), "claw", "10").status() == 201
+  })
+}
+
+fn approval(client: TestClient, suggestion: Reply) -> Reply {
+  client.post("/suggestions/{suggestion.int_at("id")}/approve", "")
+}
+
+fn gears_left() -> Text { mentor().get("/cupboard").json_at("gears") }
+
+test "a mentor's approval moves the pair from the cupboard to the design, once" {
+  with_server(() => {
+    ann = join("ann")
+    path = enter(ann, arm())
+    stock_up([(12, 3), (36, 1)])
+    suggestion = ask(ann, path, "claw", "10")
+
+    expect approval(ann, suggestion).status() == 403
+    expect approval(join("max", "mentor"), suggestion).text_at("status") == "approved"
+    expect approval(mentor(), suggestion).text_at("code") == "already_decided"
+    expect gears_left() == `[{"teeth":12,"count":2}]`
+    expect ann.get("{path}/report").json_at("shafts.2.speed") == suggestion.json_at("speed")
+
+    // An edit that began before the approval can't drop the pair.
+    expect revise(ann, path, 1, arm()).text_at("code") == "design_changed"
+  })
+}
+
+test "a rejection is final, and takes nothing" {
+  with_server(() => {
+    ann = join("ann")
+    stock_up([(12, 2)])
+    suggestion = ask(ann, enter(ann, arm()), "claw", "10")
+    expect ann.post("/suggestions/1/reject", "").status() == 403
+    expect mentor().post("/suggestions/1/reject", "").text_at("status") == "rejected"
+    expect approval(mentor(), suggestion).text_at("code") == "already_decided"
+    expect gears_left() == `[{"teeth":12,"count":2}]`
+  })
+}
+
+test "if one gear has gone, an approval changes nothing until it's back" {
+  (stocked, after_loss) = each(([(12, 1), (36, 1)], (36, 0)), ([(12, 2), (36, 0)], (12, 1)))
+  with_server(() => {
+    ann = join("ann")
+    path = enter(ann, arm())
+    stock_up(stocked)
+    suggestion = ask(ann, path, "claw", "10")
+
+    stock_up([after_loss])
+    expect approval(mentor(), suggestion).text_at("code") == "out_of_stock"
+    expect gears_left() == `[{"teeth":12,"count":1}]` and ann.get(path).int_at("revision") == 1
+
+    stock_up(stocked)
+    expect approval(mentor(), suggestion).status() == 200 and gears_left() == "[]"
+  })
+}
+
+test "a pair isn't approved after an edit has changed the speed that it would give" {
+  with_server(() => {
+    ann = join("ann")
+    path = enter(ann, arm())
+    stock_up([(12, 2)])
+    suggestion = ask(ann, path, "claw", "10")
+
+    var edited = arm()
+    edited.wheels[0].teeth = 13
+    expect revise(ann, path, 1, edited).status() == 200
+    expect approval(mentor(), suggestion).text_at("code") == "design_changed"
+    expect gears_left() == `[{"teeth":12,"count":2}]`
+  })
+}
+
+test "when three approvals race for the last pair, one gets it" {
+  with_server(() => {
+    stock_up([(12, 1), (36, 1)])
+    ann = join("ann")
+    asked = ["10", "100", "10"].map(rpm => ask(ann, enter(ann, arm()), "claw", rpm))
+    expect tasks.map_index(3, i => approval(mentor(), asked[i]).status()).sorted()
+      == [200, 409, 409]
+    expect gears_left() == "[]"
+    expect ann.get("/suggestions?status=approved").int_at("items.size") == 1
+  })
+}
+
+test "when approvals race for one design, each shaft gets one pair" {
+  with_server(() => {
+    stock_up([(12, 10)])
+    ann = join("ann")
+    path = enter(ann, arm())
+    asked = ["claw", "claw", "roller"].map(shaft => ask(ann, path, shaft, "10"))
+    expect tasks.map_index(3, i => approval(mentor(), asked[i]).status()).sorted()
+      == [200, 200, 409]
+    expect gears_left() == `[{"teeth":12,"count":6}]`
+    expect ann.get(path).int_at("design.wheels.size") == 6
+  })
+}
+
+test "whatever fails, an approval that's retried takes one pair" {
+  set_time_limit(5m)
+  with_server(() => {
+    stock_up([(12, 5)])
+    ann = join("ann")
+    path = enter(ann, arm())
+    suggestion = ask(ann, path, "claw", "10")
+
+    retrying = mentor().with_header("idempotency-key", "k")
+    _ = simulate(() => approval(retrying, suggestion))
+    expect approval(retrying, suggestion).status() == 200
+    expect gears_left() == `[{"teeth":12,"count":3}]` and ann.get(path).int_at("revision") == 2
   })
 }
