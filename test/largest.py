@@ -1,0 +1,148 @@
+#!/usr/bin/env python3
+"""Sends the largest inputs to the built server, and checks its answers with Python's fractions."""
+import json
+import os
+import secrets
+import subprocess
+import time
+import urllib.error
+import urllib.request
+from concurrent.futures import ThreadPoolExecutor
+from fractions import Fraction
+
+TOKEN = secrets.token_hex(16)
+MOTOR_RPM = Fraction(10**30 - 1, 10**30 - 3)
+DRIVER, DRIVEN = 997, 991  # These are prime, so nothing cancels.
+
+
+def send(method, path, body=None):
+    request = urllib.request.Request(
+        os.environ["URL"] + path,
+        method=method,
+        data=None if body is None else json.dumps(body).encode(),
+        headers={"authorization": f"Bearer {TOKEN}", "content-type": "application/json"},
+    )
+    try:
+        with urllib.request.urlopen(request, timeout=60) as reply:
+            return reply.status, reply.read()
+    except urllib.error.HTTPError as refusal:
+        return refusal.code, refusal.read()
+
+
+def call(method, path, body=None):
+    status, reply = send(method, path, body)
+    assert status in (200, 201), (method, path, status, reply)
+    return json.loads(reply)
+
+
+def wait_until_ready():
+    for _ in range(600):
+        try:
+            if send("GET", "/healthz")[0] == 200:
+                return
+        except OSError:
+            pass
+        time.sleep(0.1)
+    raise TimeoutError("the server didn't start")
+
+
+def name(kind, number):
+    return f"{kind}{number}".ljust(60, "\N{ROBOT FACE}")
+
+
+def speed_of(shaft):
+    return {
+        "rpm": str(MOTOR_RPM * Fraction(DRIVER, DRIVEN) ** shaft),
+        "direction": "counterclockwise" if shaft % 2 else "clockwise",
+    }
+
+
+def mesh(driver, driven):
+    return {"kind": "mesh", "a": name("driver", driver), "b": name("driven", driven)}
+
+
+def motor_on(shaft):
+    return {"name": name("motor", shaft), "shaft": name("shaft", shaft), **speed_of(0)}
+
+
+def long_train(stages):
+    return {
+        "name": name("design", stages),
+        "shafts": [name("shaft", shaft) for shaft in range(200)],
+        "wheels": [
+            {"name": name(kind, stage), "shaft": name("shaft", shaft), "teeth": teeth}
+            for stage in range(stages)
+            for kind, shaft, teeth in [("driver", stage, DRIVER), ("driven", stage + 1, DRIVEN)]
+        ],
+        "links": [mesh(stage, stage) for stage in range(stages)],
+        "motors": [motor_on(0)],
+    }
+
+
+def enter(design):
+    return f"/designs/{call('POST', '/designs', design)['id']}"
+
+
+def ask(path, from_shaft, rpm):
+    wish = {"from_shaft": name("shaft", from_shaft), "to_shaft": name("shaft", 199)}
+    return call("POST", f"{path}/suggestions", {**wish, "target_rpm": str(rpm)})
+
+
+def check_longest_train():
+    report = call("GET", f"{enter(long_train(199))}/report")
+    assert not report["jammed"] and len(report["shafts"]) == 200
+    for number, shaft in enumerate(report["shafts"]):
+        assert speed_of(number).items() <= shaft["speed"].items(), number
+
+
+def check_most_jams():
+    design = long_train(199)
+    path = enter(design)
+    design["links"] += [mesh(0, 198)] * 201
+    design["motors"] += [motor_on(shaft) for shaft in range(151, 200)]
+    call("PUT", path, {"revision": 1, "design": design})
+    assert call("GET", path)["design"]["links"] == design["links"]
+    kinds = [jam["kind"] for jam in call("GET", f"{path}/report")["jams"]]
+    assert kinds == ["locked_loop"] * 201 + ["motor_fight"] * 49
+
+
+def check_fullest_cupboard():
+    sizes = range(1, 1001)
+    for teeth in sizes:
+        call("PUT", f"/cupboard/{teeth}", {"count": 1_000_000})
+    assert len(call("GET", "/cupboard")["gears"]) == 1000
+
+    design = long_train(198)
+    design["links"] += [mesh(197, 197)] * 201
+    path = enter(design)
+    driving, target = Fraction(speed_of(198)["rpm"]), Fraction(22, 7)
+    suggestion = ask(path, 198, target)
+    wanted = target / driving
+    ratios = [Fraction(int(wanted * driven) + up, driven)
+              for driven in sizes for up in (0, 1) if int(wanted * driven) + up in sizes]
+    best = min(ratios, key=lambda ratio: abs(ratio - wanted))
+    assert Fraction(suggestion["speed"]["rpm"]) == driving * best
+
+    call("POST", f"/suggestions/{suggestion['id']}/approve")
+    assert call("GET", f"{path}/report")["shafts"][199]["speed"] == suggestion["speed"]
+
+
+def check_rush_for_five_gears():
+    call("PUT", "/cupboard/1", {"count": 5})
+    asked = [ask(enter(long_train(1)), 0, Fraction(1, 1000))["id"] for _ in range(12)]
+    with ThreadPoolExecutor(12) as pool:
+        replies = pool.map(lambda number: send("POST", f"/suggestions/{number}/approve"), asked)
+    statuses = sorted(status for status, _ in replies)
+    assert statuses == [200] * 5 + [409] * 7, statuses
+
+
+server = subprocess.Popen([os.environ["PROGRAM"]], env={**os.environ, "ADMIN_TOKEN": TOKEN})
+try:
+    wait_until_ready()
+    check_longest_train()
+    check_most_jams()
+    check_fullest_cupboard()
+    check_rush_for_five_gears()
+finally:
+    server.terminate()
+    server.wait()
