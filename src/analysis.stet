@@ -1,7 +1,7 @@
 // Finds what jams in a train, and so what each shaft really does.
 import ./gearing { Speed }
 import ./ratio { Ratio }
-import ./train { Motion, Train }
+import ./train { Link, Motion, Motor, Train }
 
 pub type State = turning(Speed) | idle | jammed
 
@@ -17,9 +17,39 @@ pub data Analysis { states: List<State>, jams: List<Jam> }
 
 // A jam stops every shaft that's joined to it, and no others.
 pub fn analyze(train: Train) -> Analysis {
+  claim result.states.size == train.shaft_count
+  claim result.jams.is_empty() == not result.states.has(:jammed)
+
+  // Unless it's jammed, a shaft meets the demand of every motor and link, and so of every path.
+  claim every motor in train.motors { obeys_motor(motor, result.states[motor.shaft]) }
+  claim every link in train.links {
+    obeys_link(link, result.states[link.a.shaft], result.states[link.b.shaft])
+  }
+
+  // Two meshing external gears are never said to turn the same way.
+  claim every link in train.links {
+    if link.coupling == :external_mesh
+        and result.states[link.a.shaft] is :turning(a)
+        and result.states[link.b.shaft] is :turning(b) {
+      a.direction != b.direction
+    }
+  }
+
   motions = train.follow()
   jams = locked_loops(train, motions) + motor_fights(train, motions)
   Analysis { states: motions.map(motion => state_of(motion, motions, jams)), jams }
+}
+
+spec fn obeys_motor(motor: Motor, state: State) -> Bool {
+  state is :jammed or (state is :turning(speed) and speed.is_same(motor.speed))
+}
+
+spec fn obeys_link(link: Link, a: State, b: State) -> Bool {
+  match (a, b) {
+    (:turning(a_speed), :turning(b_speed)) => link.allows(a_speed, b_speed)
+    (:idle, :idle) | (:jammed, :jammed) => true
+    else => false
+  }
 }
 
 fn state_of(motion: Motion, motions: [Motion], jams: [Jam]) -> State {
@@ -34,9 +64,27 @@ fn Jam.shaft(self) -> Size {
   }
 }
 
+spec fn has_jam(jams: [Jam], shaft: Size) -> Bool {
+  any jam in jams { jam.shaft() == shaft }
+}
+
+spec fn suits(link: Link, motions: [Motion]) -> Bool {
+  motions.get(link.a.shaft) is some(a)
+    and motions.get(link.b.shaft) is some(b)
+    and link.allows(a.speed, b.speed)
+}
+
 fn locked_loops(train: Train, motions: [Motion]) -> List<Jam> {
+  require motions.size == train.shaft_count
+  claim every jam in result { jam.shaft() < train.shaft_count }
+  claim every link in train.links { suits(link, motions) or has_jam(result, link.b.shaft) }
+
   var jams = List<Jam>()
   for at, link in train.links {
+    invariant every done in train.links[..at] {
+      suits(done, motions) or has_jam(jams, done.b.shaft)
+    }
+
     a = motions[link.a.shaft]
     b = motions[link.b.shaft]
     demanded = a.speed.through(link.coupling, link.a.teeth, link.b.teeth)
@@ -62,6 +110,12 @@ fn route_between(from: [Size], to: [Size]) -> List<Size> {
 }
 
 fn motor_fights(train: Train, motions: [Motion]) -> List<Jam> {
+  require motions.size == train.shaft_count
+  claim every jam in result { jam.shaft() < train.shaft_count }
+  claim every motor in train.motors {
+    motions[motor.shaft].speed.is_same(motor.speed) or has_jam(result, motor.shaft)
+  }
+
   var jams = List<Jam>()
   for at, motor in train.motors {
     motion = motions[motor.shaft]

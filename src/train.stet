@@ -8,6 +8,10 @@ pub data End { shaft: Size, teeth: Teeth }
 // A link passes motion either way.
 pub data Link { coupling: Coupling, a: End, b: End }
 
+pub spec fn Link.allows(self, a: Speed, b: Speed) -> Bool {
+  @coupling.allows(a, @a.teeth, b, @b.teeth)
+}
+
 pub data Motor { shaft: Size, speed: Speed }
 
 pub data Train { shaft_count: Size, links: List<Link>, motors: List<Motor> }
@@ -22,13 +26,49 @@ pub data Motion {
   path: List<Size>,  // The links that lead here from the origin.
 }
 
+pub spec fn Motion.source(self) -> (Size, Size?) { (@origin, @motor) }
+
 // Follows the motion outward from the motors, and returns it for each shaft. Shafts that no motor
 // reaches are turned by hand, at 1 rpm, so that their loops get checked too.
 pub fn Train.follow(self) -> List<Motion> {
+  claim result.size == @shaft_count
+  claim every link in @links {
+    result[link.a.shaft].source() == result[link.b.shaft].source()
+  }
+
+  claim every motor in @motors { result[motor.shaft].motor is not none }
+
   var reached = List<Motion?>.filled(@shaft_count, none)
-  while @next_shaft(reached) is some((shaft, motion)) { reached[shaft] = motion }
+  spec var source: (Size, Size?) = (0, 0)
+  while @next_shaft(reached) is some((shaft, motion)) {
+    invariant reached.size == @shaft_count
+    invariant every link in @links {
+      spreads_from(source, reached[link.a.shaft], reached[link.b.shaft])
+    }
+
+    // Nothing is turned by hand until every motor has been reached.
+    invariant every motor in @motors {
+      if reached[motor.shaft] is some(found) {
+        found.motor is not none
+      } else {
+        source.1 is not none
+      }
+    }
+
+    spec source = motion.source()
+    reached[shaft] = motion
+  }
 
   reached.map(motion => motion else panic("every shaft has been reached"))
+}
+
+// A link's ends share a source. If just one end has been reached, that's the latest source.
+spec fn spreads_from(latest: (Size, Size?), a: Motion?, b: Motion?) -> Bool {
+  match (a, b) {
+    (some(one), some(other)) => one.source() == other.source()
+    (some(one), none) | (none, some(one)) => one.source() == latest
+    (none, none) => true
+  }
 }
 
 // A new origin is only taken once no link leads any further from the last.
