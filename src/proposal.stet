@@ -17,6 +17,8 @@ pub data Proposal { wish: Wish, pair: Pair, speed: Speed }
 pub Proposal is Row
 
 pub fn propose(plan: Design, wish: Wish, bins: [Bin]) -> Proposal {
+  claim if succeeds { result.pair.is_in_stock(bins) }
+
   :turning(driving) = state_of(plan, wish.from_shaft)
     else fail error.conflict("from_shaft has to be a shaft that's turning", code: "not_turning")
   if state_of(plan, wish.to_shaft) != :idle {
