@@ -1,7 +1,9 @@
 // Finds what jams in a train, and so what each shaft really does.
+part proofs/analysis
+
 import ./gearing { Speed }
 import ./ratio { Ratio }
-import ./train { Link, Motion, Motor, Train }
+import ./train { Link, Motion, Motor, Train, equal_fractions, prediction_crosses }
 
 pub type State = turning(Speed) | idle | jammed
 
@@ -35,7 +37,18 @@ pub fn analyze(train: Train) -> Analysis {
     }
   }
 
+  // A train that can turn is never said to jam.
+  claim every speeds: List<Speed> {
+    if train.can_turn_at(speeds) { result.jams.is_empty() }
+  }
+
   motions = train.follow()
+  prove every speeds: List<Speed> {
+    if train.can_turn_at(speeds) { meets_every_demand(train, motions) }
+  } by {
+    right_motion_meets_every_demand(train, motions, speeds)
+  }
+
   jams = locked_loops(train, motions) + motor_fights(train, motions)
   Analysis { states: motions.map(motion => state_of(motion, motions, jams)), jams }
 }
@@ -64,23 +77,15 @@ fn Jam.shaft(self) -> Size {
   }
 }
 
-spec fn has_jam(jams: [Jam], shaft: Size) -> Bool {
-  any jam in jams { jam.shaft() == shaft }
-}
-
-spec fn suits(link: Link, motions: [Motion]) -> Bool {
-  motions.get(link.a.shaft) is some(a)
-    and motions.get(link.b.shaft) is some(b)
-    and link.allows(a.speed, b.speed)
-}
-
 fn locked_loops(train: Train, motions: [Motion]) -> List<Jam> {
   require motions.size == train.shaft_count
   claim every jam in result { jam.shaft() < train.shaft_count }
+  claim if train.links.all(link => suits(link, motions)) { result.is_empty() }
   claim every link in train.links { suits(link, motions) or has_jam(result, link.b.shaft) }
 
   var jams = List<Jam>()
   for at, link in train.links {
+    invariant if train.links.all(each => suits(each, motions)) { jams.is_empty() }
     invariant every done in train.links[..at] {
       suits(done, motions) or has_jam(jams, done.b.shaft)
     }
@@ -88,6 +93,7 @@ fn locked_loops(train: Train, motions: [Motion]) -> List<Jam> {
     a = motions[link.a.shaft]
     b = motions[link.b.shaft]
     demanded = a.speed.through(link.coupling, link.a.teeth, link.b.teeth)
+    proof link_allows_one_speed(link, a.speed, demanded, b.speed)
     if demanded.matches(b.speed) { continue }
 
     jams.push(:locked_loop(LockedLoop {
@@ -114,6 +120,10 @@ fn motor_fights(train: Train, motions: [Motion]) -> List<Jam> {
   claim every jam in result { jam.shaft() < train.shaft_count }
   claim every motor in train.motors {
     motions[motor.shaft].speed.is_same(motor.speed) or has_jam(result, motor.shaft)
+  }
+
+  claim if train.motors.all(motor => motions[motor.shaft].speed.is_same(motor.speed)) {
+    result.is_empty()
   }
 
   var jams = List<Jam>()

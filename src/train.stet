@@ -1,4 +1,6 @@
 // A design's moving parts, numbered from 0, and how motion spreads through them.
+part proofs/train
+
 import ./gearing { Coupling, Speed, Teeth }
 import ./ratio { Ratio }
 
@@ -18,6 +20,13 @@ pub data Train { shaft_count: Size, links: List<Link>, motors: List<Motor> }
   where every link in links { link.a.shaft < shaft_count and link.b.shaft < shaft_count }
     and every motor in motors { motor.shaft < shaft_count }
 
+// Whether all the shafts can turn at these speeds, none of which is zero.
+pub spec fn Train.can_turn_at(self, speeds: [Speed]) -> Bool {
+  speeds.size == @shaft_count
+    and every link in @links { link.allows(speeds[link.a.shaft], speeds[link.b.shaft]) }
+    and every motor in @motors { speeds[motor.shaft].is_same(motor.speed) }
+}
+
 // What the first path to reach a shaft demands of it.
 pub data Motion {
   speed: Speed,
@@ -28,6 +37,28 @@ pub data Motion {
 
 pub spec fn Motion.source(self) -> (Size, Size?) { (@origin, @motor) }
 
+// Whether this is the shaft's speed in `speeds`. Motion by hand is only right in proportion.
+pub spec fn Motion.predicts(self, speeds: [Speed], shaft: Size) -> Bool {
+  speeds.get(shaft) is some(actual)
+    and speeds.get(@origin) is some(start)
+    and if @motor is none {
+      is_multiple(
+        actual,
+        @speed,
+        start.rpm.top(),
+        start.rpm.bottom(),
+        start.direction != :clockwise,
+      )
+    } else {
+      actual.is_same(@speed)
+    }
+}
+
+spec fn is_multiple(speed: Speed, of: Speed, top: Int, bottom: Int, reverses: Bool) -> Bool {
+  speed.rpm.is_fraction(of.rpm.top() * top, of.rpm.bottom() * bottom)
+    and (speed.direction != of.direction) == reverses
+}
+
 // Follows the motion outward from the motors, and returns it for each shaft. Shafts that no motor
 // reaches are turned by hand, at 1 rpm, so that their loops get checked too.
 pub fn Train.follow(self) -> List<Motion> {
@@ -37,6 +68,11 @@ pub fn Train.follow(self) -> List<Motion> {
   }
 
   claim every motor in @motors { result[motor.shaft].motor is not none }
+  claim every speeds: List<Speed> {
+    if @can_turn_at(speeds) {
+      every shaft, motion in result { motion.predicts(speeds, shaft) }
+    }
+  }
 
   var reached = List<Motion?>.filled(@shaft_count, none)
   spec var source: (Size, Size?) = (0, 0)
@@ -55,6 +91,10 @@ pub fn Train.follow(self) -> List<Motion> {
       }
     }
 
+    invariant every speeds: List<Speed> {
+      if @can_turn_at(speeds) { all_predict(reached, speeds) }
+    }
+
     spec source = motion.source()
     reached[shaft] = motion
   }
@@ -62,17 +102,15 @@ pub fn Train.follow(self) -> List<Motion> {
   reached.map(motion => motion else panic("every shaft has been reached"))
 }
 
-// A link's ends share a source. If just one end has been reached, that's the latest source.
-spec fn spreads_from(latest: (Size, Size?), a: Motion?, b: Motion?) -> Bool {
-  match (a, b) {
-    (some(one), some(other)) => one.source() == other.source()
-    (some(one), none) | (none, some(one)) => one.source() == latest
-    (none, none) => true
-  }
-}
-
 // A new origin is only taken once no link leads any further from the last.
 fn Train.next_shaft(self, reached: [Motion?]) -> (Size, Motion)? {
+  require reached.size == @shaft_count
+  claim every speeds: List<Speed> {
+    if @can_turn_at(speeds) and all_predict(reached, speeds) and result is some((shaft, motion)) {
+      motion.predicts(speeds, shaft)
+    }
+  }
+
   for at, link in @links {
     if reached[link.a.shaft] is some(motion) and reached[link.b.shaft] is none {
       return (link.b.shaft, motion.across(at, link.coupling, link.a, link.b))
@@ -94,5 +132,15 @@ fn Train.next_shaft(self, reached: [Motion?]) -> (Size, Motion)? {
 }
 
 fn Motion.across(self, link: Size, coupling: Coupling, from: End, to: End) -> Motion {
+  claim every speeds: List<Speed> {
+    if @predicts(speeds, from.shaft)
+        and to.shaft < speeds.size
+        and coupling.allows(speeds[from.shaft], from.teeth, speeds[to.shaft], to.teeth) {
+      result.predicts(speeds, to.shaft)
+    }
+  } by {
+    prediction_crosses(coupling, from, to, self, result, speeds)
+  }
+
   Motion { ..self, speed: @speed.through(coupling, from.teeth, to.teeth), path: @path + [link] }
 }
