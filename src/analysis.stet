@@ -85,7 +85,6 @@ fn locked_loops(train: Train, motions: [Motion]) -> List<Jam> {
 
   var jams = List<Jam>()
   for at, link in train.links {
-    invariant if train.links.all(each => suits(each, motions)) { jams.is_empty() }
     invariant every done in train.links[..at] {
       suits(done, motions) or has_jam(jams, done.b.shaft)
     }

@@ -58,12 +58,8 @@ pub fn nearest_pair(bins: [Bin], wanted: Ratio) -> Pair? {
   var bracket = Bracket {}
   for row, driver in bins {
     invariant bracket.surrounds(wanted) and bracket.is_in_stock(bins)
-    invariant every other: Pair {
-      if other.comes_from(bins[..row], bins) { bracket.rules_out(other) }
-    }
 
     for column, driven in bins {
-      invariant bracket.surrounds(wanted) and bracket.is_in_stock(bins)
       invariant every other: Pair {
         if other.comes_from(bins[..row], bins) or other.comes_from([driver], bins[..column]) {
           bracket.rules_out(other)

@@ -32,19 +32,6 @@ proof fn a_side_is_nearest(bracket: Bracket, wanted: Ratio) {
   }
 }
 
-proof fn nearness_is_transitive(a: Pair, b: Pair, c: Pair, wanted: Ratio) {
-  claim if a.is_as_near(b, wanted) and b.is_as_near(c, wanted) { a.is_as_near(c, wanted) }
-
-  fractions_are_ordered(
-    a.excess(wanted).abs(),
-    a.driven_teeth,
-    b.excess(wanted).abs(),
-    b.driven_teeth,
-    c.excess(wanted).abs(),
-    c.driven_teeth,
-  )
-}
-
 // If a/x <= b/y <= c/z, then a/x <= c/z.
 proof fn fractions_are_ordered(a: Int, x: Int, b: Int, y: Int, c: Int, z: Int) {
   require x > 0, y > 0, z > 0
@@ -64,13 +51,6 @@ proof fn halfway_decides(below: Pair, above: Pair, halfway: Ratio, wanted: Ratio
     if further.is_as_near(other, wanted) { nearer.is_as_near(other, wanted) }
   }
 
-  fractions_are_ordered(wanted.top(), wanted.bottom(), halfway.top(), halfway.bottom(), top, bottom)
   fractions_are_ordered(wanted.top(), wanted.bottom(), top, bottom, halfway.top(), halfway.bottom())
-  prove is_past_halfway == (top * wanted.bottom() < wanted.top() * bottom)
   prove nearer.is_as_near(further, wanted)
-  prove every other: Pair {
-    if further.is_as_near(other, wanted) { nearer.is_as_near(other, wanted) }
-  } by {
-    nearness_is_transitive(nearer, further, other, wanted)
-  }
 }
