@@ -18,6 +18,13 @@ test "only mentors hand out tokens, and a new token ends the last one" {
   })
 }
 
+test "a mentor can look up whose an id is" {
+  with_server(() => {
+    expect join("ann").get("/accounts").status() == 403
+    expect mentor().get("/accounts").json_at("items.1") == `{"id":2,"name":"ann","role":"student"}`
+  })
+}
+
 fn set_up_student(name: Str) -> Customer {
   student = join(name)
   own = Design { ..arm(), name, shafts: arm().shafts + [name] }
