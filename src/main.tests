@@ -1,7 +1,7 @@
 import server/access_test { Customer }
 import server/scenarios { anonymous }
 import ./club { ask, enter, join, mentor, revise, stock_up, with_server }
-import ./design { Design }
+import ./design { Design, LinkKind }
 import ./parts { arm }
 
 with scenarios
@@ -29,6 +29,17 @@ fn set_up_student(name: Str) -> Customer {
   student = join(name)
   own = Design { ..arm(), name, shafts: arm().shafts + [name] }
   _ = enter(student, own)
+  for kind in [LinkKind.chain, LinkKind.belt, LinkKind.crossed_belt] {
+    var variant = copy own
+    variant.links[0].kind = kind
+    variant.motors[0].direction = :counterclockwise
+    for edit wheel in variant.wheels {
+      wheel.kind = if kind == :chain { :sprocket } else { :pulley }
+    }
+
+    _ = enter(student, variant)
+  }
+
   path = enter(student, own)
   _ = revise(student, path, 1, own)
 

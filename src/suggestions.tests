@@ -54,6 +54,9 @@ test "a design has room for 100 pending suggestions" {
     for _ in 0..100 { expect ask(ann, path, "claw", "10").status() == 201 }
     expect ask(ann, path, "claw", "10").text_at("code") == "too_many_suggestions"
     expect ask(ann, enter(ann, arm()), "claw", "10").status() == 201
+
+    expect mentor().post("/suggestions/1/reject", "").status() == 200
+    expect ask(ann, path, "claw", "10").status() == 201
   })
 }
 
