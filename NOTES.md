@@ -15,3 +15,19 @@
 5. A suggestion uses only gears that are in stock, and no gear is handed out twice.
 6. Only a mentor approves a suggestion, and an approved pair gives the speed that was promised.
 7. No other student sees or changes my designs.
+
+## Other rules
+- Directions are as seen from one side of the robot, and a wheel is fixed to its shaft.
+- A motor's rpm and a target are above zero, with at most 30 digits on each side of the fraction. Leave out a motor that's off.
+- A link joins two wheels on different shafts. Enter a chain round three sprockets as two links.
+- Names are compared exactly. No two shafts, wheels or motors of a design share one.
+- A jam stops every shaft that's joined to it, and those get no speed. The design's other shafts still do.
+- One loop is reported for each link that disagrees with the paths already followed, and each motor is compared with the first one that's joined to it. So mending one jam can clear or show another.
+- A target has no direction, since a pair of external gears always reverses its driving shaft.
+- The cupboard holds only external gears. Of two pairs that are as near, the slower is suggested, and then the one with smaller gears.
+- A suggestion reserves nothing. Approval gets 409, and leaves it pending, if a gear has gone, the shaft is no longer idle, the design is full, or the pair would now give another speed.
+- A decision is final. A mentor may decide on a suggestion for their own design.
+- Approved gears are named "cupboard gear 1" and so on. Approval raises the design's revision, so an edit that began before it gets 409.
+- Gears that a student enters aren't taken from the cupboard. Deleting a design or a gear puts nothing back, so a mentor recounts.
+- A wheel has 1 to 1,000 teeth, a design or a part has a name of up to 60 characters, and the cupboard has up to 1,000,000 gears of a size.
+- A design has up to 200 shafts, 400 wheels, 400 links, 50 motors and 100 pending suggestions. An account has up to 100 designs.
