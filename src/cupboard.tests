@@ -25,3 +25,12 @@ test "only a mentor sets a count, and only one that makes sense" {
     expect mentor().get("/cupboard").json_at("gears") == "[]"
   })
 }
+
+test "the cupboard has up to 1,000,000 gears of a size, with up to 1,000 teeth" {
+  with_server(() => {
+    stock_up([(1_000, 1_000_000)])
+    expect mentor().put("/cupboard/1000", `{"count":1000001}`).status() == 400
+    expect mentor().put("/cupboard/1001", `{"count":1}`).status() == 404
+    expect mentor().get("/cupboard").json_at("gears") == `[{"teeth":1000,"count":1000000}]`
+  })
+}

@@ -1,4 +1,4 @@
-import ./parts { arm, clockwise, mesh, train_of }
+import ./parts { arm, clockwise, crowded_arm, mesh, train_of }
 
 fn Design.complaint(self) -> Text {
   _ = @to_train() catch e { return e.public_message() }
@@ -37,6 +37,11 @@ test "a link has to be one that could be built" {
     == "links[0]: a chain can't join a gear to a gear"
   expect complaint_after(draft => draft.wheels[0].kind = :ring_gear)
     == "links[0]: a ring gear needs more teeth than the gear inside it"
+  expect complaint_after(draft => draft.wheels[0] = Wheel {
+    ..draft.wheels[0],
+    kind: :ring_gear,
+    teeth: 36,
+  }) == "links[0]: a ring gear needs more teeth than the gear inside it"
 }
 
 test "each kind of link joins its own kind of wheel" {
@@ -60,4 +65,19 @@ test "a design's size is limited" {
   expect Design { name: "long", shafts: List.filled_by(200, i => "{i}") }.complaint() == "none"
   expect Design { name: "long", shafts: List.filled_by(201, i => "{i}") }.complaint()
     == "shafts: a design can have at most 200"
+}
+
+test "a design has up to 400 wheels and 400 links" {
+  expect crowded_arm(400, 400).complaint() == "none"
+  expect crowded_arm(401, 400).complaint() == "wheels: a design can have at most 400"
+  expect crowded_arm(400, 401).complaint() == "links: a design can have at most 400"
+}
+
+fn arm_with_motors(count: Size) -> Design {
+  Design { ..arm(), motors: List.filled_by(count, at => Motor { ..arm().motors[0], name: "{at}" }) }
+}
+
+test "a design has up to 50 motors" {
+  expect arm_with_motors(50).complaint() == "none"
+  expect arm_with_motors(51).complaint() == "motors: a design can have at most 50"
 }

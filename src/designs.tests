@@ -2,7 +2,7 @@ import keys
 import tasks
 import server/scenarios { kill, start }
 import ./club { enter, join, mentor, revise, with_server }
-import ./parts { arm }
+import ./parts { arm, crowded_arm }
 
 with scenarios
 with Keys, keys.KeyChecks = club.secrets()
@@ -32,6 +32,41 @@ test "a design that makes no sense isn't saved" {
       ("claw", `\u0000`),
     ] {
       expect ann.post("/designs", json.encode(arm()).replace(good, bad)).status() == 400
+    }
+
+    expect ann.get("/designs").int_at("items.size") == 1 and ann.get(path).int_at("revision") == 1
+  })
+}
+
+test "a wheel has 1 to 1,000 teeth" {
+  with_server(() => {
+    ann = join("ann")
+    for (teeth, status) in [(0, 400), (1, 201), (1_000, 201), (1_001, 400)] {
+      body = json.encode(arm()).replace(`"teeth":12`, "\"teeth\":{teeth}")
+      expect ann.post("/designs", body).status() == status
+    }
+  })
+}
+
+test "a name has 1 to 60 characters, however many bytes they take" {
+  with_server(() => {
+    ann = join("ann")
+    for name in ["arm", "input", "pinion", "lift"] {
+      for (length, status) in [(0, 400), (1, 201), (60, 201), (61, 400)] {
+        body = json.encode(arm()).replace(json.quote(name), json.quote("é".repeat(length)))
+        expect ann.post("/designs", body).status() == status
+      }
+    }
+  })
+}
+
+test "a design that's too large isn't saved, whether it's new or an edit" {
+  with_server(() => {
+    ann = join("ann")
+    path = enter(ann, crowded_arm(400, 400))
+    for (field, large) in [("wheels", crowded_arm(401, 1)), ("links", crowded_arm(2, 401))] {
+      expect ann.post("/designs", json.encode(large)).text_at("field") == field
+      expect revise(ann, path, 1, large).text_at("field") == field
     }
 
     expect ann.get("/designs").int_at("items.size") == 1 and ann.get(path).int_at("revision") == 1

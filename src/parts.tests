@@ -37,3 +37,14 @@ pub fn arm() -> Design {
     motors: [design.Motor { name: "lift", shaft: "input", rpm: Ratio(100), direction: :clockwise }],
   }
 }
+
+// The arm, with spare gears and copies of its link added until it has this many of each.
+pub fn crowded_arm(wheels: Size, links: Size) -> Design {
+  var plan = arm()
+  for at in plan.wheels.size..wheels {
+    plan.wheels.push(design.Wheel { name: "spare {at}", shaft: "input", teeth: 12 })
+  }
+
+  plan.links = List.filled(links, plan.links[0])
+  plan
+}

@@ -1,5 +1,5 @@
 import ./design { Motor }
-import ./parts { arm, clockwise }
+import ./parts { arm, clockwise, crowded_arm }
 
 const bins: List<Bin> = [Bin { teeth: 12, count: 1 }, Bin { teeth: 36, count: 1 }]
 
@@ -58,4 +58,20 @@ test "a pair isn't fitted once it would give another speed, or none" {
 test "nothing is proposed for a design that's full" {
   full = Design { ..arm(), links: List.filled(400, arm().links[0]) }
   expect refusal(() => { _ = propose(full, wish_for("elbow", "claw"), bins) }) == "design_full"
+}
+
+test "a pair needs room for both of its wheels, and for its link" {
+  (wheels, links) = each((399, 1), (400, 1), (2, 400))
+  full = crowded_arm(wheels, links)
+  expect refusal(() => { _ = propose(full, wish_for("elbow", "claw"), bins) }) == "design_full"
+
+  // The design may also fill up after the pair was proposed.
+  proposed = propose(arm(), wish_for("elbow", "claw"), bins)
+  expect refusal(() => { _ = proposed.fitted_to(full) }) == "design_full"
+}
+
+test "a pair can take a design's last places" {
+  plan = crowded_arm(398, 399)
+  fitted = propose(plan, wish_for("elbow", "claw"), bins).fitted_to(plan)
+  expect fitted.wheels.size == 400 and fitted.links.size == 400
 }
