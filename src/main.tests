@@ -1,5 +1,7 @@
 import server/access_test { Customer }
+import server/request_search
 import server/scenarios { anonymous }
+import server/test_db
 import ./club { ask, enter, join, mentor, revise, stock_up, with_server }
 import ./design { Design, LinkKind }
 import ./parts { arm }
@@ -27,7 +29,11 @@ test "a mentor can look up whose an id is" {
 
 fn set_up_student(name: Str) -> Customer {
   student = join(name)
-  own = Design { ..arm(), name, shafts: arm().shafts + [name] }
+
+  // The access test takes a single word for an id, and tries it in the other student's requests.
+  // Anyone may use any name, so that would only use up the revision that an edit needs.
+  wrist = "a wrist by {name}"
+  own = Design { ..arm(), name: "an arm by {name}", shafts: arm().shafts + [wrist] }
   _ = enter(student, own)
   for kind in [LinkKind.chain, LinkKind.belt, LinkKind.crossed_belt] {
     var variant = copy own
@@ -44,7 +50,12 @@ fn set_up_student(name: Str) -> Customer {
   _ = revise(student, path, 1, own)
 
   stock_up([(12, 50), (36, 50)])
-  for rpm in ["10", "100"] { _ = ask(student, path, name, rpm) }
+  for rpm in ["10", "100"] { _ = ask(student, path, wrist, rpm) }
+  for decision in ["approve", "reject"] {
+    id = ask(student, enter(student, own), wrist, "10").int_at("id")
+    expect mentor().post("/suggestions/{id}/{decision}", "").status() == 200
+  }
+
   for list in ["/designs", "/suggestions"] {
     _ = student.get("{list}?after={student.get("{list}?limit=1").text_at("next")}")
   }
@@ -58,11 +69,21 @@ fn set_up_student(name: Str) -> Customer {
       "POST /suggestions/:id/approve",
       "POST /suggestions/:id/reject",
     ],
+    never_changes: [
+      ([student], "select id, name, role, token_hash::text from account order by id"),
+      ([student], "select * from bin order by teeth"),
+      ([student], "select * from suggestion where status <> 'pending' order by id"),
+    ],
   }
 }
 
 // This finds each route by itself, including any that are added later.
 test "each route keeps students apart" {
   set_time_limit(5m)
-  access_test.run(with_server, set_up_student, [:shared("GET /cupboard")])
+  access_test.run(with_server, set_up_student, [:shared("GET /cupboard")], read_rows: test_db.rows)
+}
+
+test "no request breaks one of the database's rules, or gets a 500" (seed: request_search.Seed) {
+  set_time_limit(5m)
+  request_search.run(with_server, seed, set_up_student, requests: 200)
 }
