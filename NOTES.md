@@ -6,6 +6,7 @@
 - **What if no pair gives the target exactly?** The nearest is suggested, however far off, and is marked as not exact.
 - **What does approval do?** It takes the two gears from the cupboard, and adds them to the design.
 - **Do all gears mesh with each other?** The spec gives only tooth counts, so pitch and the distance between shafts aren't checked. Shafts are parallel and fixed to the frame, so there are no bevel, worm or orbiting planet gears.
+- **May a student learn how many designs the club has made?** Taken as yes. Ids count up across the club, so a student's new id shows how many designs or suggestions came before it, but not whose or what they are. Hiding that would take random ids, which changes the API. The shared cupboard also shows when gears have gone.
 
 ## Rules that must always hold
 1. A speed is exactly what the tooth counts give. Nothing is rounded on the way.
