@@ -1,5 +1,6 @@
-// The tables.
+// The tables, and the rules that the database checks at each commit.
 import server/db
+import server/db_rules
 import server/idempotency_sql
 
 pub type Migrations {}
@@ -60,5 +61,34 @@ pub Migrations is db.Schema {
         create index suggestion_by_design on suggestion (design_id, id)
         """,
     ),
+
+    // The routes refuse these changes themselves, so breaking a rule is a bug, and gets a 500.
+    // Earlier builds keep the rules too, so it's safe to go back to one.
+    db_rules.on_update("decision_is_final", "suggestion", "old.status = 'pending'").ignorable(),
+    db_rules.on_update(
+      "promise_never_changes",
+      "suggestion",
+      """
+        new.design_id = old.design_id and new.target_rpm = old.target_rpm
+        and new.from_shaft = old.from_shaft and new.to_shaft = old.to_shaft
+        and new.driver_teeth = old.driver_teeth and new.driven_teeth = old.driven_teeth
+        and new.rpm = old.rpm and new.direction = old.direction
+        """,
+    ).ignorable(),
+    db_rules.on_insert("suggestion_starts_pending", "suggestion", "new.status = 'pending'")
+      .ignorable(),
+    db_rules.on_insert(
+      "suggestion_is_in_stock",
+      "suggestion",
+      """
+        exists (select 1 from bin where teeth = new.driver_teeth and count >= 1)
+        and exists (select 1 from bin where teeth = new.driven_teeth
+          and count >= case when new.driver_teeth = new.driven_teeth then 2 else 1 end)
+        """,
+    ).ignorable(),
+    db_rules.on_update("design_keeps_its_owner", "design", "new.owner_id = old.owner_id")
+      .ignorable(),
+    db_rules.on_update("edit_raises_the_revision", "design", "new.revision > old.revision")
+      .ignorable(),
   ]
 }

@@ -1,0 +1,107 @@
+// No route should be able to break the database's rules, so these tests send it plain statements.
+import keys
+import sql
+import server/scenarios
+import server/test_db
+import ./club { ask, enter, join, mentor, stock_up, with_server }
+import ./parts { arm }
+
+with scenarios
+with Keys, keys.KeyChecks = club.secrets()
+
+// Returns why the database refused the statement, or "saved".
+fn outcome(statement: sql.Statement) -> Text {
+  with db.Pool = db.new_pool(), db.Db = test_db.of_scene() {
+    db.transaction(tx => tx.execute(statement)) catch e { return "{e}" }
+  }
+
+  "saved"
+}
+
+// Suggestion 1 is approved, 2 is rejected and 3 is pending. Two 12s and one 36 are left.
+fn with_suggestions(scene: fn()) {
+  with_server(() => {
+    stock_up([(12, 3), (36, 2), (60, 0)])
+    ann = join("ann")
+    path = enter(ann, arm())
+    for _ in 0..3 { expect ask(ann, path, "claw", "10").status() == 201 }
+    expect mentor().post("/suggestions/1/approve", "").status() == 200
+    expect mentor().post("/suggestions/2/reject", "").status() == 200
+    scene()
+  })
+}
+
+test "a decision can't be changed or undone" {
+  with_suggestions(() => {
+    for (id, status) in [
+      (1, "pending"),
+      (1, "rejected"),
+      (1, "approved"),
+      (2, "pending"),
+      (2, "approved"),
+    ] {
+      expect outcome("update suggestion set status = {status} where id = {id}")
+        .contains("decision_is_final")
+    }
+
+    expect outcome("update suggestion set status = 'rejected' where id = 3") == "saved"
+  })
+}
+
+test "what was asked for and promised can't be changed" {
+  with_suggestions(() => {
+    _ = enter(mentor(), arm())
+    changes: List<sql.Fragment<Change>> = [
+      "design_id = 2",
+      "from_shaft = 'input'",
+      "to_shaft = 'roller'",
+      "target_rpm = '1'",
+      "driver_teeth = 1",
+      "driven_teeth = 1",
+      "rpm = '1'",
+      "direction = 'counterclockwise'",
+    ]
+    for change in changes {
+      expect outcome("update suggestion set {change} where id = 3")
+        .contains("promise_never_changes")
+    }
+  })
+}
+
+type Change {}
+
+fn added(status: Str, driver: Int, driven: Int) -> Text {
+  outcome("""
+    insert into suggestion
+      (design_id, status, from_shaft, to_shaft, target_rpm, driver_teeth, driven_teeth, rpm, direction)
+    values (1, {status}, 'elbow', 'roller', '10', {driver}, {driven}, '10', 'clockwise')
+    """)
+}
+
+test "a new suggestion has to be pending, and its gears in stock" {
+  with_suggestions(() => {
+    expect added("pending", 12, 12) == "saved" and added("pending", 36, 12) == "saved"
+    expect added("approved", 12, 36).contains("suggestion_starts_pending")
+    for (driver, driven) in [(36, 36), (12, 60), (60, 12), (12, 99), (99, 12)] {
+      expect added("pending", driver, driven).contains("suggestion_is_in_stock")
+    }
+  })
+}
+
+test "a count can't go below zero" {
+  with_suggestions(() => {
+    expect outcome("update bin set count = count - 1 where teeth = 36") == "saved"
+    expect outcome("update bin set count = count - 1 where teeth = 36") == "a value is invalid"
+  })
+}
+
+test "a design keeps its owner, and each edit raises its revision" {
+  with_suggestions(() => {
+    expect outcome("update design set owner_id = 1, revision = revision + 1")
+      .contains("design_keeps_its_owner")
+    expect outcome("update design set design = design - 'links'")
+      .contains("edit_raises_the_revision")
+    expect outcome("update design set design = design - 'links', revision = revision + 1")
+      == "saved"
+  })
+}
