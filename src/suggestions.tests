@@ -1,8 +1,11 @@
 import keys
+import random
 import tasks
 import server/scenarios { Reply, TestClient }
 import ./club { ask, enter, join, mentor, revise, stock_up, with_server }
+import ./design { Design }
 import ./parts { arm }
+import ./stock { Bin }
 
 with scenarios
 with Keys, keys.KeyChecks = club.secrets()
@@ -153,6 +156,50 @@ test "when approvals race for one design, each shaft gets one pair" {
   })
 }
 
+test "when an approval races a rejection, the gears go only if the approval wins" {
+  with_server(() => {
+    stock_up([(12, 2)])
+    ann = join("ann")
+    _ = ask(ann, enter(ann, arm()), "claw", "10")
+    decisions = ["approve", "reject"]
+    statuses = simulate(
+      only: [],
+      () => tasks.map_index(2, i => mentor().post("/suggestions/1/{decisions[i]}", "").status()),
+    )
+    expect statuses.sorted() == [200, 409]
+
+    expected = if statuses[0] == 200 {
+      ("approved", "[]")
+    } else {
+      ("rejected", `[{"teeth":12,"count":2}]`)
+    }
+
+    expect (ann.get("/suggestions/1").text_at("status"), gears_left()) == expected
+  })
+}
+
+test "when an approval races an edit, the pair is in the design or in the cupboard" {
+  with_server(() => {
+    stock_up([(12, 2)])
+    ann = join("ann")
+    path = enter(ann, arm())
+    suggestion = ask(ann, path, "claw", "10")
+    unpowered = Design { ..arm(), motors: [] }
+    statuses = simulate(only: [], () => tasks.map_index(2, i => {
+      if i == 0 {
+        approval(mentor(), suggestion).status()
+      } else {
+        revise(ann, path, 1, unpowered).status()
+      }
+    }))
+
+    expect statuses.sorted() == [200, 409]
+
+    expected = if statuses[0] == 200 { (4, "[]") } else { (2, `[{"teeth":12,"count":2}]`) }
+    expect (ann.get(path).int_at("design.wheels.size"), gears_left()) == expected
+  })
+}
+
 test "whatever fails, an approval that's retried takes one pair" {
   set_time_limit(5m)
   with_server(() => {
@@ -165,5 +212,106 @@ test "whatever fails, an approval that's retried takes one pair" {
     _ = simulate(() => approval(retrying, suggestion))
     expect approval(retrying, suggestion).status() == 200
     expect gears_left() == `[{"teeth":12,"count":3}]` and ann.get(path).int_at("revision") == 2
+  })
+}
+
+// ## A model of the cupboard
+// It keeps a heap of single gears, and a list of the suggestions for one design.
+
+data Asked { id: Int, shaft: Text, gears: List<Int>, status: Text }
+
+type Model {
+  heap: List<Int> = [],
+  asked: List<Asked> = [],
+  driven: List<Text> = [],  // The shafts that an approved pair turns.
+  revision: Int = 1,
+}
+
+// Returns what's left of the heap, or none if a gear isn't in it.
+fn without_gears(heap: [Int], gears: [Int]) -> List<Int>? {
+  var left = copy heap
+  for teeth in gears { left.remove(try left.find(teeth)) }
+  left
+}
+
+fn Model.recount(edit self, teeth: Int, count: Size) {
+  stock_up([(teeth, count)])
+  @heap.retain(gear => gear != teeth)
+  @heap.grow_by(count, teeth)
+}
+
+fn Model.suggest(edit self, student: TestClient, path: Str, shaft: Str, rpm: Str) {
+  reply = ask(student, path, shaft, rpm)
+  expect reply.status() == if @driven.has(shaft) or @heap.size < 2 { 409 } else { 201 }
+  if reply.status() != 201 { return }
+
+  gears = [reply.int_at("pair.driver_teeth"), reply.int_at("pair.driven_teeth")]
+  expect without_gears(@heap, gears) is not none
+  @asked.push(Asked { id: reply.int_at("id"), shaft, gears, status: "pending" })
+}
+
+fn Model.approve(edit self, at: Size) {
+  Asked { id, shaft, gears, status } = @asked[at]
+  reply = mentor().post("/suggestions/{id}/approve", "")
+  if status == "pending" and not @driven.has(shaft) and without_gears(@heap, gears) is some(left) {
+    expect reply.status() == 200
+    @heap = left
+    @driven.push(shaft)
+    @revision += 1
+    @asked[at].status = "approved"
+  } else {
+    expect reply.status() == 409
+  }
+}
+
+fn Model.reject(edit self, at: Size) {
+  edit asked = @asked[at]
+  is_pending = asked.status == "pending"
+  expect mentor().post("/suggestions/{asked.id}/reject", "").status()
+    == if is_pending { 200 } else { 409 }
+  if is_pending { asked.status = "rejected" }
+}
+
+// The student takes the approved pairs out of the design, which puts nothing back.
+fn Model.start_again(edit self, student: TestClient, path: Str) {
+  expect revise(student, path, @revision, arm()).status() == 200
+  @revision += 1
+  @driven.clear()
+}
+
+fn Model.expect_same(self, student: TestClient, path: Str) {
+  bins = json.decode<List<Bin>>(gears_left())
+  expect bins.flat_map(bin => List.filled(bin.count, Int(bin.teeth))) == @heap.sorted()
+  expect student.get(path).int_at("design.wheels.size") == 2 + 2 * @driven.size
+
+  listed = student.get("/suggestions")
+  expect listed.int_at("items.size") == @asked.size
+  for at, asked in @asked { expect listed.text_at("items.{at}.status") == asked.status }
+}
+
+test "the cupboard and the decisions agree with a model" (seed: u64) {
+  set_time_limit(5m)
+  with_server(() => {
+    ann = join("ann")
+    path = enter(ann, arm())
+    var rng = random.new(seed), model = Model {}
+    for teeth in [12, 36] { model.recount(teeth, 3) }
+
+    for _ in 0..15 {
+      match rng.below(8) {
+        0 => model.recount([12, 36][rng.below(2)], rng.below(4))
+        1 => model.start_again(ann, path)
+        2 if not model.asked.is_empty() => model.reject(rng.below(model.asked.size))
+        3..=5 if not model.asked.is_empty() => model.approve(rng.below(model.asked.size))
+        else => model.suggest(
+          ann,
+          path,
+          ["claw", "roller"][rng.below(2)],
+          ["10", "33", "100"][rng.below(3)],
+        )
+      }
+
+      model.expect_same(ann, path)
+    }
   })
 }
