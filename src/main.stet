@@ -15,6 +15,25 @@ import ./database
 import ./designs
 import ./suggestions
 
+// No other route takes gears from the cupboard, or makes a decision, so the claims on `approve` and
+// `decide` cover every request.
+claim never uses cupboard.hand_out except [suggestions.approve]
+claim never uses suggestions.decide except [suggestions.approve, suggestions.reject]
+
+// Only these functions write to the database.
+claim never uses Db.write except [
+  accounts.add_account,
+  accounts.replace_token,
+  cupboard.hand_out,
+  cupboard.set_count,
+  designs.add_design,
+  designs.delete_design,
+  designs.replace_design,
+  suggestions.approve,
+  suggestions.decide,
+  suggestions.suggest,
+]
+
 fn add_routes(edit router: http.Router<Text>) {
   accounts.add_routes(edit router)
   cupboard.add_routes(edit router)

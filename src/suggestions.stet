@@ -98,6 +98,33 @@ fn show_suggestion(user: MaybeStaff<Text>, edit tx: Tx, id: Id<Suggestions>) -> 
 
 // The decision, the cupboard and the design change in one transaction, or not at all.
 fn approve(mentor: Staff<Text>, edit tx: Tx, id: Id<Suggestions>) -> View {
+  // Gears are taken once, and only those of the suggestion that this call has approved.
+  claim cupboard.hand_out.calls.size <= 1
+  claim before cupboard.hand_out(_, _, pair) {
+    any decide(_, _, decided_id, _) returned decided {
+      decided_id == id and decided.status == :approved and decided.proposal.pair == pair
+    }
+  }
+
+  claim if succeeds {
+    result.status == :approved
+      and any cupboard.hand_out(_, _, pair) returned _ { pair == result.pair }
+  }
+
+  // The design that's saved is the suggestion's own, with its pair fitted.
+  claim if succeeds {
+    any decide(_, _, _, _) returned decided {
+      any designs.find(_, _, design_id) returned found {
+        design_id == decided.design_id
+          and any Tx.save<access.Designs, sql.Everyone, designs.Saved>(
+            _, _, before, after,
+          ) returned _ {
+            before == found and after.design.value == decided.proposal.fitted_to(found.design.value)
+          }
+      }
+    }
+  }
+
   approved = decide(edit tx, mentor, id, :approved)
 
   rows = access.designs_for_mentor(mentor)
@@ -109,10 +136,24 @@ fn approve(mentor: Staff<Text>, edit tx: Tx, id: Id<Suggestions>) -> View {
 }
 
 fn reject(mentor: Staff<Text>, edit tx: Tx, id: Id<Suggestions>) -> View {
+  claim before decide(_, _, _, status) { status == :rejected }
+
   decide(edit tx, mentor, id, :rejected).view()
 }
 
 fn decide(edit tx: Tx, mentor: Staff<Text>, id: Id<Suggestions>, status: Status) -> Suggestion {
+  // Only a suggestion that was pending gets a decision, and nothing else of it changes.
+  claim before Tx.save<Suggestions, sql.Children, Suggestion>(_, _, before, after) {
+    before.status == :pending
+      and after == Suggestion { ..before, status }
+      and last Tx.find_for_update<Suggestion> returned stored
+      and stored == before
+  }
+
+  claim if succeeds {
+    Tx.save<Suggestions, sql.Children, Suggestion>(after: result) returned _
+  }
+
   rows = access.suggestions_for_mentor(mentor)
   found = error.found(tx.find_for_update<Suggestion>(rows, id))
   if found.status != :pending {
