@@ -37,20 +37,49 @@ pub fn analyze(train: Train) -> Analysis {
     }
   }
 
-  // A train that can turn is never said to jam.
-  claim every speeds: List<Speed> {
-    if train.can_turn_at(speeds) { result.jams.is_empty() }
+  // A part that can turn is never said to jam, whatever the rest of the train does.
+  claim every speeds: List<Speed?> {
+    if train.can_turn_at(speeds) {
+      every shaft, state in result.states { state.admits(speeds[shaft]) }
+    }
+  }
+
+  // A part that has no motor is never said to turn.
+  claim every speeds: List<Speed?> {
+    if train.can_turn_at(speeds) and every motor in train.motors { speeds[motor.shaft] is none } {
+      every shaft, state in result.states { speeds[shaft] is none or state is :idle }
+    }
+  }
+
+  // Whatever isn't said to jam can turn, even if it's idle.
+  claim any speeds: List<Speed?> {
+    train.can_turn_at(speeds)
+      and every shaft, state in result.states { (speeds[shaft] is none) == (state is :jammed) }
   }
 
   motions = train.follow()
-  prove every speeds: List<Speed> {
-    if train.can_turn_at(speeds) { meets_every_demand(train, motions) }
+  jams = locked_loops(train, motions) + motor_fights(train, motions)
+  states = motions.map(motion => state_of(motion, motions, jams))
+  prove every speeds: List<Speed?> {
+    if train.can_turn_at(speeds) {
+      every jam in jams { speeds[jam.shaft()] is none }
+    }
   } by {
     right_motion_meets_every_demand(train, motions, speeds)
   }
 
-  jams = locked_loops(train, motions) + motor_fights(train, motions)
-  Analysis { states: motions.map(motion => state_of(motion, motions, jams)), jams }
+  proof unjammed_shafts_can_turn(train, motions, states)
+  Analysis { states, jams }
+}
+
+// Whether this is fair to say of a shaft that can turn at this speed, if there's one.
+pub spec fn State.admits(self, possible: Speed?) -> Bool {
+  actual = possible else return true
+  match self {
+    :turning(speed) => actual.is_same(speed)
+    :idle => true
+    :jammed => false
+  }
 }
 
 spec fn obeys_motor(motor: Motor, state: State) -> Bool {
@@ -80,7 +109,7 @@ fn Jam.shaft(self) -> Size {
 fn locked_loops(train: Train, motions: [Motion]) -> List<Jam> {
   require motions.size == train.shaft_count
   claim every jam in result { jam.shaft() < train.shaft_count }
-  claim if train.links.all(link => suits(link, motions)) { result.is_empty() }
+  claim every jam in result { not meets_demands_on(jam.shaft(), train, motions) }
   claim every link in train.links { suits(link, motions) or has_jam(result, link.b.shaft) }
 
   var jams = List<Jam>()
@@ -121,9 +150,7 @@ fn motor_fights(train: Train, motions: [Motion]) -> List<Jam> {
     motions[motor.shaft].speed.is_same(motor.speed) or has_jam(result, motor.shaft)
   }
 
-  claim if train.motors.all(motor => motions[motor.shaft].speed.is_same(motor.speed)) {
-    result.is_empty()
-  }
+  claim every jam in result { not meets_demands_on(jam.shaft(), train, motions) }
 
   var jams = List<Jam>()
   for at, motor in train.motors {

@@ -14,17 +14,30 @@ pub spec fn Link.allows(self, a: Speed, b: Speed) -> Bool {
   @coupling.allows(a, @a.teeth, b, @b.teeth)
 }
 
+// Either both ends turn, at speeds that it allows, or neither is meant to.
+pub spec fn Link.can_turn_at(self, a: Speed?, b: Speed?) -> Bool {
+  match (a, b) {
+    (some(a_speed), some(b_speed)) => @allows(a_speed, b_speed)
+    (none, none) => true
+    else => false
+  }
+}
+
 pub data Motor { shaft: Size, speed: Speed }
 
 pub data Train { shaft_count: Size, links: List<Link>, motors: List<Motor> }
   where every link in links { link.a.shaft < shaft_count and link.b.shaft < shaft_count }
     and every motor in motors { motor.shaft < shaft_count }
 
-// Whether all the shafts can turn at these speeds, none of which is zero.
-pub spec fn Train.can_turn_at(self, speeds: [Speed]) -> Bool {
+// Whether the shafts that have a speed here can all turn at it. The others are left out, with their
+// motors, and no link may lead to one. So this asks about the whole train, or a separate part of
+// it.
+pub spec fn Train.can_turn_at(self, speeds: [Speed?]) -> Bool {
   speeds.size == @shaft_count
-    and every link in @links { link.allows(speeds[link.a.shaft], speeds[link.b.shaft]) }
-    and every motor in @motors { speeds[motor.shaft].is_same(motor.speed) }
+    and every link in @links { link.can_turn_at(speeds[link.a.shaft], speeds[link.b.shaft]) }
+    and every motor in @motors {
+      if speeds[motor.shaft] is some(speed) { speed.is_same(motor.speed) }
+    }
 }
 
 // What the first path to reach a shaft demands of it.
@@ -37,21 +50,19 @@ pub data Motion {
 
 pub spec fn Motion.source(self) -> (Size, Size?) { (@origin, @motor) }
 
-// Whether this is the shaft's speed in `speeds`. Motion by hand is only right in proportion.
-pub spec fn Motion.predicts(self, speeds: [Speed], shaft: Size) -> Bool {
-  speeds.get(shaft) is some(actual)
-    and speeds.get(@origin) is some(start)
-    and if @motor is none {
-      is_multiple(
-        actual,
-        @speed,
-        start.rpm.top(),
-        start.rpm.bottom(),
-        start.direction != :clockwise,
-      )
-    } else {
-      actual.is_same(@speed)
-    }
+// Whether this is the shaft's speed in `speeds`, or else both it and its origin are left out.
+// Motion by hand is only right in proportion.
+pub spec fn Motion.predicts(self, speeds: [Speed?], shaft: Size) -> Bool {
+  if shaft >= speeds.size or @origin >= speeds.size { return false }
+  actual = speeds[shaft] else return speeds[@origin] is none
+  start = speeds[@origin] else return false
+  if @motor is not none { return actual.is_same(@speed) }
+  is_multiple(actual, @speed, start.rpm.top(), start.rpm.bottom(), start.direction != :clockwise)
+}
+
+// Whether the motor that this names, if any, is on its origin.
+pub spec fn Motion.starts_at_its_motor(self, motors: [Motor]) -> Bool {
+  if @motor is some(at) { at < motors.size and motors[at].shaft == @origin }
 }
 
 spec fn is_multiple(speed: Speed, of: Speed, top: Int, bottom: Int, reverses: Bool) -> Bool {
@@ -68,7 +79,8 @@ pub fn Train.follow(self) -> List<Motion> {
   }
 
   claim every motor in @motors { result[motor.shaft].motor is not none }
-  claim every speeds: List<Speed> {
+  claim every motion in result { motion.starts_at_its_motor(@motors) }
+  claim every speeds: List<Speed?> {
     if @can_turn_at(speeds) {
       every shaft, motion in result { motion.predicts(speeds, shaft) }
     }
@@ -91,7 +103,11 @@ pub fn Train.follow(self) -> List<Motion> {
       }
     }
 
-    invariant every speeds: List<Speed> {
+    invariant every found in reached {
+      if found is some(known) { known.starts_at_its_motor(@motors) }
+    }
+
+    invariant every speeds: List<Speed?> {
       if @can_turn_at(speeds) { all_predict(reached, speeds) }
     }
 
@@ -105,7 +121,7 @@ pub fn Train.follow(self) -> List<Motion> {
 // A new origin is only taken once no link leads any further from the last.
 fn Train.next_shaft(self, reached: [Motion?]) -> (Size, Motion)? {
   require reached.size == @shaft_count
-  claim every speeds: List<Speed> {
+  claim every speeds: List<Speed?> {
     if @can_turn_at(speeds) and all_predict(reached, speeds) and result is some((shaft, motion)) {
       motion.predicts(speeds, shaft)
     }
@@ -132,10 +148,10 @@ fn Train.next_shaft(self, reached: [Motion?]) -> (Size, Motion)? {
 }
 
 fn Motion.across(self, link: Size, coupling: Coupling, from: End, to: End) -> Motion {
-  claim every speeds: List<Speed> {
+  claim every speeds: List<Speed?> {
     if @predicts(speeds, from.shaft)
         and to.shaft < speeds.size
-        and coupling.allows(speeds[from.shaft], from.teeth, speeds[to.shaft], to.teeth) {
+        and Link { coupling, a: from, b: to }.can_turn_at(speeds[from.shaft], speeds[to.shaft]) {
       result.predicts(speeds, to.shaft)
     }
   } by {

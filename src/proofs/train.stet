@@ -1,4 +1,4 @@
-// Why following the motion gives the real speeds, whenever the train can turn.
+// Why following the motion gives the real speeds, in any part of the train that can turn.
 part of train
 
 // A link's ends share a source. If just one end has been reached, that's the latest source.
@@ -10,7 +10,7 @@ spec fn spreads_from(latest: (Size, Size?), a: Motion?, b: Motion?) -> Bool {
   }
 }
 
-spec fn all_predict(reached: [Motion?], speeds: [Speed]) -> Bool {
+spec fn all_predict(reached: [Motion?], speeds: [Speed?]) -> Bool {
   every shaft, found in reached {
     if found is some(motion) { motion.predicts(speeds, shaft) }
   }
@@ -24,24 +24,20 @@ pub proof fn prediction_crosses(
   to: End,
   near: Motion,
   far: Motion,
-  speeds: [Speed],
+  speeds: [Speed?],
 ) {
   require near.source() == far.source(), near.predicts(speeds, from.shaft), to.shaft < speeds.size
-  require coupling.allows(speeds[from.shaft], from.teeth, speeds[to.shaft], to.teeth)
+  require Link { coupling, a: from, b: to }.can_turn_at(speeds[from.shaft], speeds[to.shaft])
   claim far.predicts(speeds, to.shaft)
-    == coupling.allows(near.speed, from.teeth, far.speed, to.teeth)
+    == (speeds[to.shaft] is none or coupling.allows(near.speed, from.teeth, far.speed, to.teeth))
 
-  spec top = if near.motor is none { speeds[near.origin].rpm.top() } else { 1 }
-  spec bottom = if near.motor is none { speeds[near.origin].rpm.bottom() } else { 1 }
+  real_near = speeds[from.shaft] else return
+  real_far = speeds[to.shaft] else return
+  start = speeds[near.origin] else return
+  spec top = if near.motor is none { start.rpm.top() } else { 1 }
+  spec bottom = if near.motor is none { start.rpm.bottom() } else { 1 }
   gearing_scales(
-    near.speed.rpm,
-    far.speed.rpm,
-    speeds[from.shaft].rpm,
-    speeds[to.shaft].rpm,
-    from.teeth,
-    to.teeth,
-    top,
-    bottom,
+    near.speed.rpm, far.speed.rpm, real_near.rpm, real_far.rpm, from.teeth, to.teeth, top, bottom,
   )
 }
 
