@@ -1,4 +1,6 @@
 // A design as a student enters it, with its parts named, and the checks that it makes sense.
+part design_rules, proofs/design
+
 import error
 import json { Json }
 import ./gearing { Coupling, Direction, Speed, Teeth }
@@ -39,6 +41,14 @@ pub fn Motor.speed(self) -> Speed { Speed { rpm: @rpm, direction: @direction } }
 // Numbers the parts by their places in the design's lists. If the design makes no sense, it fails
 // with 400, and names the field at fault.
 pub fn Design.to_train(self) -> Train {
+  claim succeeds == @makes_sense()
+  claim if succeeds { @is_numbered_as(result) }
+  claim every speeds: List<Speed?> {
+    if succeeds { result.can_turn_at(speeds) == @can_turn_at(speeds) }
+  } by {
+    if succeeds { numbering_keeps_motion(self, result) }
+  }
+
   check_size("shafts", @shafts.size, max_shafts)
   check_size("wheels", @wheels.size, max_wheels)
   check_size("links", @links.size, max_links)
@@ -50,12 +60,17 @@ pub fn Design.to_train(self) -> Train {
 
   var ends = List<End>()
   for at, wheel in @wheels {
+    invariant ends.size == at and every i in 0..at { @is_end(@wheels[i], ends[i]) }
+
     shaft = shafts.get(wheel.shaft) else fail mistake("wheels[{at}].shaft", "there's no such shaft")
     ends.push(End { shaft, teeth: wheel.teeth })
   }
 
   var links = List<train.Link>()
   for at, link in @links {
+    invariant links.size == at
+      and every i in 0..at { @can_build(@links[i]) and @is_link(@links[i], links[i]) }
+
     field = "links[{at}]"
     a = wheels.get(link.a) else fail mistake("{field}.a", "there's no such wheel")
     b = wheels.get(link.b) else fail mistake("{field}.b", "there's no such wheel")
@@ -66,6 +81,8 @@ pub fn Design.to_train(self) -> Train {
 
   var motors = List<train.Motor>()
   for at, motor in @motors {
+    invariant motors.size == at and every i in 0..at { @is_motor(@motors[i], motors[i]) }
+
     shaft = shafts.get(motor.shaft) else fail mistake("motors[{at}].shaft", "there's no such shaft")
     motors.push(train.Motor { shaft, speed: motor.speed() })
   }
@@ -83,8 +100,13 @@ fn check_size(field: Str, size: Size, limit: Size) {
 
 // Returns each name's place in the list, and fails if one is there twice.
 fn places_of(field: Str, names: [Name]) -> Map<Text, Size> {
+  claim succeeds == are_distinct(names)
+  claim if succeeds { is_index(result, names) }
+
   var places = Map<Text, Size>()
   for at, name in names {
+    invariant is_index(places, names[..at])
+
     if places.has(name) { fail mistake("{field}[{at}]", "that name is already used") }
     places[name] = at
   }
@@ -93,6 +115,9 @@ fn places_of(field: Str, names: [Name]) -> Map<Text, Size> {
 }
 
 fn couple(field: Str, kind: LinkKind, a: Wheel, b: Wheel) -> Coupling {
+  claim succeeds == kind.can_join(a, b)
+  claim if succeeds { is_coupling(kind, a, b, result) }
+
   coupling = coupling_of(kind, a.kind, b.kind)
     else fail mistake(field, "a {kind} can't join a {a.kind} to a {b.kind}")
 

@@ -49,6 +49,8 @@ fn show_report(user: MaybeStaff<Text>, edit tx: Tx, id: Int) -> Report {
 data Receipt is Json, Row { id: Int, revision: Int }
 
 fn add_design(owner: SignedIn<Text>, edit tx: Tx, new: Design) -> Created<Receipt> {
+  claim if succeeds { new.makes_sense() }
+
   _ = new.to_train()
   rows = access.own_designs(owner)
   if row.required(tx.one<Int>("select count(*) from {rows}")) >= max_designs_each {
@@ -68,6 +70,8 @@ fn add_design(owner: SignedIn<Text>, edit tx: Tx, new: Design) -> Created<Receip
 data Edit is Json { revision: Int, design: Design }
 
 fn replace_design(owner: SignedIn<Text>, edit tx: Tx, id: Int, change: Edit) -> Receipt {
+  claim if succeeds { change.design.makes_sense() }
+
   rows = access.own_designs(owner)
   saved = find(edit tx, rows.read_only(), id)
   if saved.revision != change.revision {
