@@ -43,6 +43,15 @@ fn show_design(user: MaybeStaff<Text>, edit tx: Tx, id: Int) -> Saved {
 }
 
 fn show_report(user: MaybeStaff<Text>, edit tx: Tx, id: Int) -> Report {
+  // The reply is the report on the design that was asked for, and has nothing else in it.
+  claim if succeeds {
+    any find(_, _, found_id) returned found {
+      found_id == id and any report.report_on(plan) returned shown {
+        identical(plan, found.design.value) and identical(shown, result)
+      }
+    }
+  }
+
   report.report_on(find(edit tx, access.visible_designs(user), id).design.value)
 }
 

@@ -1,4 +1,6 @@
 // An analysis as a student reads it, with the parts called by their names.
+part proofs/report
+
 import json { Json }
 import ./analysis { Jam, State }
 import ./design { Design, Link }
@@ -28,8 +30,99 @@ pub Finding is Json { tag = :member("kind") }
 pub data Report { jammed: Bool, jams: List<Finding>, shafts: List<Part>, wheels: List<Part> }
 pub Report is Json
 
+// What a reader takes a part to be doing, or none if its state and its speed don't go together.
+pub spec fn Part.read(self) -> State? {
+  match (@state, @speed) {
+    (:turning, some(shown)) => :turning(Speed { rpm: shown.rpm, direction: shown.direction })
+    (:idle, none) => :idle
+    (:jammed, none) => :jammed
+    else => none
+  }
+}
+
+spec fn Part.exact_speed(self) -> Speed? {
+  if @read() is some(:turning(speed)) { speed } else { none }
+}
+
+spec fn Report.speeds(self) -> [Speed?] { @shafts.map(shaft => shaft.exact_speed()) }
+
+pub spec fn Report.state_of(self, shaft: Str) -> State? {
+  (try @shafts.first_where(shown => shown.name == shaft)).read()
+}
+
+// Every shaft and wheel is listed by its name, and a wheel does what its shaft does.
+spec fn Report.lists_parts_of(self, plan: Design) -> Bool {
+  @shafts.size == plan.shafts.size
+    and @wheels.size == plan.wheels.size
+    and every at, shaft in @shafts { shaft.name == plan.shafts[at] and shaft.read() is not none }
+    and every at, wheel in @wheels {
+      wheel.name == plan.wheels[at].name
+        and wheel.read() is not none
+        and wheel.read() == @state_of(plan.wheels[at].shaft)
+    }
+}
+
+spec fn Report.keeps_gears_opposed(self, plan: Design, link: Link) -> Bool {
+  i = plan.wheels.find_where(wheel => wheel.name == link.a) else return false
+  j = plan.wheels.find_where(wheel => wheel.name == link.b) else return false
+  if link.kind != :mesh or plan.wheels[i].kind != :gear or plan.wheels[j].kind != :gear {
+    return true
+  }
+
+  if @wheels.get(i)?.speed is some(a) and @wheels.get(j)?.speed is some(b) {
+    a.direction != b.direction
+  }
+}
+
 pub fn report_on(plan: Design) -> Report {
-  found = analysis.analyze(plan.to_train())
+  claim succeeds == plan.makes_sense()
+  claim if succeeds { result.lists_parts_of(plan) }
+  claim if succeeds {
+    result.jammed == result.shafts.any(shaft => shaft.state == :jammed)
+      and result.jammed == not result.jams.is_empty()
+  }
+
+  // The speeds that are shown meet the demand of every motor and link, and no motor is left idle.
+  claim if succeeds { plan.can_turn_at(result.speeds()) }
+
+  claim if succeeds {
+    every motor in plan.motors { result.state_of(motor.shaft) != :idle }
+  }
+
+  // Two meshing external gears are never shown turning the same way.
+  claim if succeeds {
+    every link in plan.links { result.keeps_gears_opposed(plan, link) }
+  } by {
+    turning_gears_are_opposed(plan, result)
+  }
+
+  // Whatever isn't shown as jammed can turn, so two paths that disagree always give a jam.
+  claim if succeeds {
+    any speeds: List<Speed?> {
+      plan.can_turn_at(speeds)
+        and every at, shaft in result.shafts { (speeds[at] is none) == (shaft.state == :jammed) }
+    }
+  }
+
+  // A part that can turn is never shown as jammed, or at a speed that it doesn't have to take.
+  claim every speeds: List<Speed?> {
+    if succeeds and plan.can_turn_at(speeds) {
+      every at, shaft in result.shafts { shaft.read() is some(state) and state.admits(speeds[at]) }
+    }
+  }
+
+  // A part that can turn, and has no motor, is shown as idle.
+  claim every speeds: List<Speed?> {
+    if succeeds
+        and plan.can_turn_at(speeds)
+        and every motor in plan.motors { plan.speed_of(motor.shaft, speeds) is none } {
+      every at, shaft in result.shafts { speeds[at] is none or shaft.state == :idle }
+    }
+  }
+
+  train = plan.to_train()
+  proof design.numbering_keeps_motors(plan, train)
+  found = analysis.analyze(train)
   Report {
     jammed: not found.jams.is_empty(),
     jams: found.jams.map(jam => finding_for(plan, jam)),
@@ -42,6 +135,8 @@ pub fn report_on(plan: Design) -> Report {
 }
 
 fn part_for(name: Str, state: State) -> Part {
+  claim result.name == name and result.read() == state
+
   match state {
     :turning(speed) => Part { name, state: :turning, speed: show_speed(speed) }
     :idle => Part { name, state: :idle }

@@ -41,3 +41,17 @@ proof fn numbering_keeps_motion(plan: Design, numbered: Train) {
   require plan.is_numbered_as(numbered)
   claim every speeds: List<Speed?> { plan.can_turn_at(speeds) == numbered.can_turn_at(speeds) }
 }
+
+pub proof fn numbering_keeps_motors(plan: Design, numbered: Train) {
+  require plan.is_numbered_as(numbered)
+  claim every speeds: List<Speed?> {
+    if speeds.size == plan.shafts.size
+        and every motor in plan.motors { plan.speed_of(motor.shaft, speeds) is none } {
+      every motor in numbered.motors { speeds[motor.shaft] is none }
+    }
+  } by {
+    prove every at, motor in numbered.motors {
+      speeds[motor.shaft] == plan.speed_of(plan.motors[at].shaft, speeds)
+    }
+  }
+}
