@@ -1,11 +1,14 @@
 // Proposes a gear pair that drives an idle shaft from a turning one, and fits it to the design.
+part proofs/proposal
+
 import error
 import json { Json }
 import sql { Row }
 import ./analysis { State }
 import ./design { Design, Link, Name, Wheel }
-import ./gearing { Speed, Teeth }
+import ./gearing { Coupling, Speed, Teeth }
 import ./ratio { Ratio }
+import ./report { report_on }
 import ./stock { Bin, Pair }
 
 // The target has no direction, since one pair of external gears always reverses it.
@@ -16,8 +19,36 @@ pub Wish is Json, Row
 pub data Proposal { wish: Wish, pair: Pair, speed: Speed }
 pub Proposal is Row
 
+spec fn gives(pair: Pair, driving: Speed, driven: Speed) -> Bool {
+  Coupling.external_mesh.allows(driving, pair.driver_teeth, driven, pair.driven_teeth)
+}
+
+// Whether the pair gives the promised speed, and no pair in stock gives one nearer to the target.
+spec fn Proposal.is_best(self, driving: Speed, bins: [Bin]) -> Bool {
+  gives(@pair, driving, @speed) and every other: Pair {
+    every other_speed: Speed {
+      if other.is_in_stock(bins) and gives(other, driving, other_speed) {
+        @speed.rpm.is_as_near(other_speed.rpm, @wish.target_rpm)
+      }
+    }
+  }
+}
+
 pub fn propose(plan: Design, wish: Wish, bins: [Bin]) -> Proposal {
-  claim if succeeds { result.pair.is_in_stock(bins) }
+  claim if succeeds { result.pair.is_in_stock(bins) and result.wish == wish }
+  claim if succeeds and report_on(plan) returns shown {
+    shown.state_of(wish.from_shaft) is some(:turning(driving)) and result.is_best(driving, bins)
+  }
+
+  // A wish is refused only if it can't be met.
+  claim if report_on(plan) returns shown {
+    succeeds
+      == (shown.state_of(wish.from_shaft) is some(:turning(_))
+        and shown.state_of(wish.to_shaft) == :idle
+        and plan.wheels.size <= 398
+        and plan.links.size <= 399
+        and any pair: Pair { pair.is_in_stock(bins) })
+  }
 
   :turning(driving) = state_of(plan, wish.from_shaft)
     else fail error.conflict("from_shaft has to be a shaft that's turning", code: "not_turning")
@@ -26,9 +57,11 @@ pub fn propose(plan: Design, wish: Wish, bins: [Bin]) -> Proposal {
   }
 
   check_room(plan)
-  pair = stock.nearest_pair(bins, wish.target_rpm.over(driving.rpm))
+  wanted = wish.target_rpm.over(driving.rpm)
+  pair = stock.nearest_pair(bins, wanted)
     else fail error.conflict("the cupboard has no pair of gears", code: "out_of_stock")
   speed = driving.through(:external_mesh, pair.driver_teeth, pair.driven_teeth)
+  proof nearest_ratio_gives_nearest_speed(Proposal { wish, pair, speed }, driving, wanted, bins)
   Proposal { wish, pair, speed }
 }
 
@@ -62,6 +95,8 @@ fn outdated() -> error.Error {
 
 // Returns none if the design has no such shaft.
 fn state_of(plan: Design, shaft: Name) -> State? {
+  claim if report_on(plan) returns shown { succeeds and result == shown.state_of(shaft) }
+
   at = try plan.shafts.find(shaft)
   analysis.analyze(plan.to_train()).states[at]
 }

@@ -26,6 +26,15 @@ pub spec fn Ratio.is_fraction(self, top: Int, bottom: Int) -> Bool {
   @top() * bottom == top * @bottom()
 }
 
+// The distance from `target`, times both of their denominators.
+pub spec fn Ratio.gap(self, target: Ratio) -> Int {
+  (@top() * target.bottom() - target.top() * @bottom()).abs()
+}
+
+pub spec fn Ratio.is_as_near(self, other: Ratio, target: Ratio) -> Bool {
+  @gap(target) * other.bottom() <= other.gap(target) * @bottom()
+}
+
 fn lowest_terms(numerator: Nat, denominator: Nat) -> Ratio {
   require not numerator.is_zero() and not denominator.is_zero()
   claim result.is_fraction(numerator.value(), denominator.value())

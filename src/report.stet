@@ -120,6 +120,13 @@ pub fn report_on(plan: Design) -> Report {
     }
   }
 
+  // A proposal starts from the analysis, and this says that a report shows the same.
+  claim if succeeds {
+    every at, shaft in result.shafts {
+      shaft.read() == analysis.analyze(plan.to_train()).states[at]
+    }
+  }
+
   train = plan.to_train()
   proof design.numbering_keeps_motors(plan, train)
   found = analysis.analyze(train)

@@ -39,11 +39,11 @@ pub spec fn Pair.is_in_stock(self, bins: [Bin]) -> Bool {
 }
 
 // The pair's ratio less `wanted`, times both of their denominators.
-spec fn Pair.excess(self, wanted: Ratio) -> Int {
+pub spec fn Pair.excess(self, wanted: Ratio) -> Int {
   @driver_teeth * wanted.bottom() - wanted.top() * @driven_teeth
 }
 
-spec fn Pair.is_as_near(self, other: Pair, wanted: Ratio) -> Bool {
+pub spec fn Pair.is_as_near(self, other: Pair, wanted: Ratio) -> Bool {
   @excess(wanted).abs() * other.driven_teeth <= other.excess(wanted).abs() * @driven_teeth
 }
 
