@@ -65,9 +65,32 @@ pub fn propose(plan: Design, wish: Wish, bins: [Bin]) -> Proposal {
   Proposal { wish, pair, speed }
 }
 
+// Whether `fitted` is `plan` with the pair's two gears, meshing, and no other change.
+spec fn Proposal.is_added(self, plan: Design, fitted: Design) -> Bool {
+  if fitted.wheels.size != plan.wheels.size + 2 { return false }
+  driver = fitted.wheels[plan.wheels.size]
+  driven = fitted.wheels[plan.wheels.size + 1]
+  driver == Wheel {
+    name: driver.name,
+    shaft: @wish.from_shaft,
+    kind: :gear,
+    teeth: @pair.driver_teeth,
+  }
+    and driven
+      == Wheel { name: driven.name, shaft: @wish.to_shaft, kind: :gear, teeth: @pair.driven_teeth }
+    and fitted.wheels == plan.wheels + [driver, driven]
+    and fitted.links == plan.links + [Link { kind: :mesh, a: driver.name, b: driven.name }]
+    and fitted == Design { ..plan, wheels: fitted.wheels, links: fitted.links }
+}
+
 // Returns the design with the pair in it. It may have been edited since the pair was proposed, so
 // this fails with 409 unless the pair is still needed, and still gives the speed that was promised.
 pub fn Proposal.fitted_to(self, plan: Design) -> Design {
+  claim if succeeds { @is_added(plan, result) and result.makes_sense() }
+  claim if succeeds and report_on(result) returns shown {
+    shown.state_of(@wish.to_shaft) is some(:turning(speed)) and speed.is_same(@speed)
+  }
+
   if not plan.shafts.has(@wish.from_shaft) or state_of(plan, @wish.to_shaft) != :idle {
     fail outdated()
   }

@@ -1,4 +1,6 @@
+import random
 import ./design { Motor }
+import ./gearing { Direction }
 import ./parts { arm, clockwise, crowded_arm }
 
 const bins: List<Bin> = [Bin { teeth: 12, count: 1 }, Bin { teeth: 36, count: 1 }]
@@ -74,4 +76,40 @@ test "a pair can take a design's last places" {
   plan = crowded_arm(398, 399)
   fitted = propose(plan, wish_for("elbow", "claw"), bins).fitted_to(plan)
   expect fitted.wheels.size == 400 and fitted.links.size == 400
+}
+
+// It has few shafts and sizes, so that it often has idle parts, loops and jams.
+fn small_design(edit rng: random.Rng) -> Design {
+  var plan = Design { name: "small", shafts: ["a", "b", "c", "d", "e"] }
+  for _ in 0..rng.below(5) {
+    rng.shuffle(edit plan.shafts)
+    a = add_gear(edit plan, plan.shafts[0], 10 + rng.below(2))
+    b = add_gear(edit plan, plan.shafts[1], 10 + rng.below(2))
+    plan.links.push(Link { kind: :mesh, a, b })
+  }
+
+  for at in 0..=rng.below(2) {
+    plan.motors.push(Motor {
+      name: "motor {at}",
+      shaft: plan.shafts[rng.below(5)],
+      rpm: Ratio(1 + rng.below(100)),
+      direction: Direction.all[rng.below(2)],
+    })
+  }
+
+  plan
+}
+
+test "a new proposal always fits, and it neither jams a shaft nor changes a speed" (seed: u64) {
+  var rng = random.new(seed)
+  plan = small_design(edit rng)
+  before = report_on(plan).shafts
+  for from in before.filter(shaft => shaft.state == :turning) {
+    for to in before.filter(shaft => shaft.state == :idle) {
+      proposed = propose(plan, wish_for(from.name, to.name), bins)
+      for at, after in report_on(proposed.fitted_to(plan)).shafts {
+        expect after == before[at] or (before[at].state == :idle and after.state == :turning)
+      }
+    }
+  }
 }
