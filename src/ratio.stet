@@ -1,4 +1,6 @@
 // Exact fractions above zero. A dozen stages of gears can outgrow 64 bits, so they have no limit.
+part proofs/ratio
+
 import big { Nat }
 
 pub type Positive = Int where it > 0
@@ -90,8 +92,29 @@ pub fn Ratio.to_float(self) -> F64? {
 // The limit for each side of a fraction that comes from outside. Results may be longer.
 const max_digits = 30
 
+// Whether the text is this number exactly, as in "100/3", "12.5" or "100".
+spec fn Ratio.is_written_as(self, text: [u8]) -> Bool {
+  if text.cut('/') is (top, some(bottom)) {
+    return is_number(top)
+      and is_number(bottom)
+      and @is_fraction(value_of_digits(top, 10), value_of_digits(bottom, 10))
+  }
+
+  (whole, after_point) = text.cut('.')
+  places = after_point else return is_number(text) and @is_fraction(value_of_digits(text, 10), 1)
+  is_number(whole + places)
+    and @is_fraction(value_of_digits(whole + places, 10), Int(10).power(places.size))
+}
+
+spec fn is_number(text: [u8]) -> Bool {
+  text.size > 0 and every c in text { '0' <= c <= '9' }
+}
+
 pub Ratio is Shown {
   fn text(self) -> Text {
+    claim @is_written_as(result)
+
+    proof fraction_is_written(self)
     if @denominator.to_u64() == 1 { "{@numerator}" } else { "{@numerator}/{@denominator}" }
   }
 }
@@ -99,11 +122,23 @@ pub Ratio is Shown {
 pub Ratio is FromText {
   is_number = true
   misfit = "must be above 0, with at most 30 digits, as in 100, 12.5 or 100/3"
-  fn read(text: Str) -> Ratio? { parse(text, max_digits) }
-  fn read_saved(text: Str) -> Ratio? { parse(text, text.size) }
+
+  fn read(text: Str) -> Ratio? {
+    claim if result is some(ratio) { ratio.is_written_as(text) }
+
+    parse(text, max_digits)
+  }
+
+  fn read_saved(text: Str) -> Ratio? {
+    claim if result is some(ratio) { ratio.is_written_as(text) }
+
+    parse(text, text.size)
+  }
 }
 
 fn parse(text: Str, digits: Size) -> Ratio? {
+  claim if result is some(ratio) { ratio.is_written_as(text) }
+
   (top, bottom) = try fraction_digits(text)
   numerator = try Nat.parse_decimal(top, digits)
   denominator = try Nat.parse_decimal(bottom, digits)
@@ -116,5 +151,6 @@ fn fraction_digits(text: Str) -> (Text, Text)? {
   if text.cut('/') is (top, some(bottom)) { return (top, bottom) }
   (whole, some(places)) = text.cut('.') else return (text, "1")
   if whole.is_empty() or places.is_empty() { return none }
+  proof one_and_zeros(places.size)
   (whole + places, "1" + "0".repeat(places.size))
 }
