@@ -11,6 +11,7 @@ import server/verbs { Verbs }
 import ./access { Suggestions }
 import ./cupboard
 import ./designs
+import ./gearing { Speed }
 import ./proposal { Proposal, Wish, propose }
 import ./report { ShownSpeed }
 import ./stock { Pair }
@@ -47,6 +48,11 @@ View is row_ids.Searchable {
 }
 
 fn Suggestion.view(self) -> View {
+  claim Speed { rpm: result.speed.rpm, direction: result.speed.direction } == @proposal.speed
+  claim result.pair == @proposal.pair and result.asked == @proposal.wish
+  claim result.exact
+    == result.speed.rpm.is_fraction(result.asked.target_rpm.top(), result.asked.target_rpm.bottom())
+
   Proposal { wish, pair, speed } = @proposal
   exact = speed.rpm.compare(wish.target_rpm) == 0
   View {
