@@ -114,7 +114,6 @@ pub Ratio is Shown {
   fn text(self) -> Text {
     claim @is_written_as(result)
 
-    proof fraction_is_written(self)
     if @denominator.to_u64() == 1 { "{@numerator}" } else { "{@numerator}/{@denominator}" }
   }
 }

@@ -89,7 +89,6 @@ pub fn Train.follow(self) -> List<Motion> {
   var reached = List<Motion?>.filled(@shaft_count, none)
   spec var source: (Size, Size?) = (0, 0)
   while @next_shaft(reached) is some((shaft, motion)) {
-    invariant reached.size == @shaft_count
     invariant every link in @links {
       spreads_from(source, reached[link.a.shaft], reached[link.b.shaft])
     }

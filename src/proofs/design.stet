@@ -49,9 +49,5 @@ pub proof fn numbering_keeps_motors(plan: Design, numbered: Train) {
         and every motor in plan.motors { plan.speed_of(motor.shaft, speeds) is none } {
       every motor in numbered.motors { speeds[motor.shaft] is none }
     }
-  } by {
-    prove every at, motor in numbered.motors {
-      speeds[motor.shaft] == plan.speed_of(plan.motors[at].shaft, speeds)
-    }
   }
 }

@@ -79,6 +79,7 @@ proof fn scaling_keeps_order(
   require c * w * bottom == a * y * top, d * x * bottom == b * z * top
   claim c * z <= d * y
 
+  // Multiply both sides of what's known, and then put c and d in place of a and b.
   prove (a * x) * (y * z * top) <= (b * w) * (y * z * top)
   prove (c * z) * (w * x * bottom) <= (d * y) * (w * x * bottom)
 }
