@@ -12,9 +12,9 @@
 1. A speed is exactly what the tooth counts give. Nothing is rounded on the way.
 2. Two meshing external gears always turn opposite ways.
 3. If two paths demand different speeds of one shaft, my design is reported as jammed.
-4. A design that can turn is never reported as jammed.
-5. A suggestion uses only gears that are in stock, and no gear is handed out twice.
-6. Only a mentor approves a suggestion, and an approved pair gives the speed that was promised.
+4. A design that can turn, or a separate part of one that can, is never reported as jammed.
+5. A suggestion uses only gears that are in stock, and no pair in stock comes nearer to my target. No gear is handed out twice.
+6. Only a mentor approves a suggestion, and an approved pair gives the speed that was promised. A decision is final.
 7. No other student sees or changes my designs.
 
 ## Other rules
@@ -27,7 +27,7 @@
 - A target has no direction, since a pair of external gears always reverses its driving shaft.
 - The cupboard holds only external gears. Of two pairs that are as near, the slower is suggested, and then the one with smaller gears.
 - A suggestion reserves nothing. Approval gets 409, and leaves it pending, if a gear has gone, the shaft is no longer idle, the design is full, or the pair would now give another speed.
-- A decision is final. A mentor may decide on a suggestion for their own design.
+- A mentor may decide on a suggestion for their own design.
 - Approved gears are named "cupboard gear 1" and so on. Approval raises the design's revision, so an edit that began before it gets 409.
 - Gears that a student enters aren't taken from the cupboard. Deleting a design or a gear puts nothing back, so a mentor recounts.
 - A wheel has 1 to 1,000 teeth, a design or a part has a name of up to 60 characters, and the cupboard has up to 1,000,000 gears of a size.

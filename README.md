@@ -72,22 +72,44 @@ NOTES.md has the limits and the smaller rules.
 
 ## What's checked
 
-**Proved,** for the analysis of any train and for any cupboard:
-- A shaft that isn't marked as jammed meets the demand of every motor and link on it, exactly. So two paths that disagree always give a jam.
-- Two meshing external gears are never said to turn the same way.
-- If all of a train's shafts can turn, no jam is found.
-- A suggested pair is in the stock that was read, with two gears there if both are one size. No pair in that stock is nearer to the wanted ratio, and one is found whenever there is one.
+**Proved,** of the report on any design, by the names and kinds that the student entered:
+- A design gets a report just if it makes sense: its names are distinct and name something, its links could be built, and it's within the limits on its parts. Entering or editing one that doesn't is refused.
+- Every shaft and wheel is listed, and a wheel does what its shaft does.
+- The speeds that are shown meet the demand of every motor and link, exactly. Two meshing external gears are never shown turning the same way.
+- Whatever isn't shown as jammed can turn, even if it's idle. So two paths that disagree always give a jam.
+- A separate part that can turn is never shown as jammed, whatever the rest does. It's idle just if it has no motor.
+- `jammed` is true, and `jams` has something in it, just if a shaft is jammed.
+- An rpm that's accepted has exactly the value that was typed, and an rpm is printed exactly.
+
+**Proved,** of suggestions:
+- For a design that makes sense, a pair is found just if the report shows one shaft turning and the other idle, the design has room, and the stock that was read has a pair.
+- That pair is in that stock, with two gears there if both are one size. It gives the speed that's promised, and no pair in that stock gives a speed nearer to the target. It's called `exact` just if that's the target.
+- A decision is only made on a suggestion that was read as pending.
+- An approval that succeeds asks the cupboard for that suggestion's pair, once. No other route asks it for gears.
+- It saves the suggestion's design with those two gears meshing, and no other change to it. That design still makes sense.
+
+**Where the proofs stop.** They begin with the records that are read from a request or the database, and end with those that are handed back, so JSON and what a SQL statement does are only tested. They say nothing of a request that panics or runs out of time.
+
+**Checked by the compiler:**
+- Only `access` makes the rows that a statement may reach. Reaching every student's designs or suggestions, or changing the cupboard, takes the proof that the caller is a mentor.
+- Only the functions that `main` lists write to the database.
 
 **Checked at run time:**
 - Each approval analyzes the design with the pair in it, and is refused unless that gives the promised speed.
-- The database refuses a count of gears below zero.
+- Each fraction's common factor is checked to divide it.
+- At each commit, whichever route made the change, the database checks that:
+  - no count of gears is below zero
+  - a new suggestion is pending, and its gears are in stock
+  - a decision is final, and what a suggestion asked for and promised never changes
+  - a design keeps its owner, and each edit raises its revision
 
 **Only tested:**
-- Turning a design's names and kinds into the train that's analyzed, and the analysis into a report. Reading and printing fractions, and working out the wanted ratio from a target.
-- Which links and motors a jam blames, that it stops only the shafts joined to it, and that shafts with no motor are idle.
-- That no gear is handed out twice, even when approvals race, or the server crashes and they're retried.
-- That only mentors approve and restock, and that students can't see or change each other's work.
+- Which links and motors a jam blames, `about_rpm`, lowest terms, which spellings of an rpm are accepted, and which pair wins a tie.
+- That a suggestion is saved as it was proposed, that it can be approved if nothing has changed, and that its pair neither jams a shaft nor changes another's speed.
+- That asking the cupboard for a pair lowers its counts by just those gears, and that a refused approval changes nothing. So "no gear is handed out twice" rests on tests for those two steps: against a model, in races, and with crashes and retries.
+- Signing in, and that each route uses the real caller's rows. Every route is tried as another student, and in two worlds that differ only in one student's work. The other's replies are the same in both, except that a new id counts the club's earlier ones (NOTES.md). Timing isn't compared.
+- The limits on teeth, names, counts, designs and pending suggestions.
 
 ## The code
 
-In src/, `ratio`, `gearing`, `train` and `analysis` work out the motion, `design` and `report` go from and to a student's names, and `stock` and `proposal` choose a pair. None of those touches the database. `accounts`, `cupboard`, `designs` and `suggestions` have the routes, `access` says who reaches which rows, and `database` has the tables.
+In src/, `ratio`, `gearing`, `train` and `analysis` work out the motion, `design` and `report` go from and to a student's names, and `stock` and `proposal` choose a pair. None of those touches the database. `accounts`, `cupboard`, `designs` and `suggestions` have the routes, `access` says who reaches which rows, and `database` has the tables and their rules. `design_rules` says what a design means, for the claims, and src/proofs has the lemmas.
