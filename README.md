@@ -92,7 +92,7 @@ NOTES.md has the limits and the smaller rules.
 
 **Checked by the compiler:**
 - Only `access` makes the rows that a statement may reach. Reaching every student's designs or suggestions, or changing the cupboard, takes the proof that the caller is a mentor.
-- Only the functions that `main` lists write to the database.
+- Apart from the server library, only the functions that `main` lists write to the database.
 
 **Checked at run time:**
 - Each approval analyzes the design with the pair in it, and is refused unless that gives the promised speed.
