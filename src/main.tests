@@ -1,6 +1,7 @@
+import tasks
 import server/access_test { Customer }
 import server/request_search
-import server/scenarios { anonymous }
+import server/scenarios { anonymous, wait }
 import server/test_db
 import ./club { ask, enter, join, mentor, revise, stock_up, with_server }
 import ./design { Design, LinkKind }
@@ -17,6 +18,21 @@ test "only mentors hand out tokens, and a new token ends the last one" {
     expect ann.post("/accounts/2/token", "").status() == 403
     expect mentor().post("/accounts/2/token", "").status() == 201
     expect ann.get("/cupboard").status() == 401
+  })
+}
+
+test "a mentor whose token is replaced can't get a new one from a request that he held open" {
+  with_server(() => {
+    max = join("max", "mentor").with_slow_body(2s)
+    (held, replaced) = tasks.all(
+      () => max.post("/accounts/2/token", `{      }`),
+      () => {
+        wait(1s)
+        mentor().post("/accounts/2/token", "")
+      },
+    )
+
+    expect replaced.status() == 201 and held.status() == 401
   })
 }
 
