@@ -9,3 +9,6 @@ limits src/main.stet
   only src/access may use server/tables
   nobody may use db.unchecked
   nobody may use other opt-outs
+
+  // These trust a token that was looked up before the request's body came. Routes take access's.
+  nobody may use http.SignedIn.admit, http.Staff.admit, http.MaybeStaff.admit

@@ -1,7 +1,7 @@
 import tasks
 import server/access_test { Customer }
 import server/request_search
-import server/scenarios { anonymous, wait }
+import server/scenarios { Reply, TestClient, anonymous, fill_in_path, served_routes, wait }
 import server/test_db
 import ./club { ask, enter, join, mentor, revise, stock_up, with_server }
 import ./design { Design, LinkKind }
@@ -21,18 +21,36 @@ test "only mentors hand out tokens, and a new token ends the last one" {
   })
 }
 
+// A new mentor sends the request, and his token is replaced while its body is still arriving.
+fn send_during_replacement(request: fn(TestClient) -> Reply) -> Reply {
+  max = join("max", "mentor")
+  newest_id = mentor().get("/accounts").int_at("items.size")
+  (held, replaced) = tasks.all(
+    () => request(max.with_slow_body(2s)),
+    () => {
+      wait(1s)
+      mentor().post("/accounts/{newest_id}/token", "")
+    },
+  )
+
+  expect replaced.status() == 201
+  held
+}
+
 test "a mentor whose token is replaced can't get a new one from a request that he held open" {
   with_server(() => {
-    max = join("max", "mentor").with_slow_body(2s)
-    (held, replaced) = tasks.all(
-      () => max.post("/accounts/2/token", `{      }`),
-      () => {
-        wait(1s)
-        mentor().post("/accounts/2/token", "")
-      },
-    )
+    expect send_during_replacement(max => max.post("/accounts/2/token", `{      }`)).status() == 401
+  })
+}
 
-    expect replaced.status() == 201 and held.status() == 401
+test "no route serves a token that was replaced after its request began" {
+  with_server(() => {
+    for (method, pattern) in served_routes() {
+      if pattern == "/healthz" { continue }
+      for path in fill_in_path(pattern, ["1"]) {
+        expect send_during_replacement(max => max.call(method, path, `{      }`)).status() == 401
+      }
+    }
   })
 }
 
