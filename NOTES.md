@@ -16,6 +16,7 @@
 5. A suggestion uses only gears that are in stock, and no pair in stock comes nearer to my target. No gear is handed out twice.
 6. Only a mentor approves a suggestion, and an approved pair gives the speed that was promised. A decision is final.
 7. No other student sees or changes my designs.
+8. Once a token is replaced, no request with it begins its work, even one that was already open.
 
 ## Other rules
 - Directions are as seen from one side of the robot, and a wheel is fixed to its shaft.

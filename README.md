@@ -92,6 +92,7 @@ NOTES.md has the limits and the smaller rules.
 
 **Checked by the compiler:**
 - Only `access` makes the rows that a statement may reach. Reaching every student's designs or suggestions, or changing the cupboard, takes the proof that the caller is a mentor.
+- No route takes one of the library's signed-in callers. Those in `access` look the token up again, in the request's transaction.
 - Apart from the server library, only the functions that `main` lists write to the database.
 
 **Checked at run time:**
@@ -108,6 +109,7 @@ NOTES.md has the limits and the smaller rules.
 - That a suggestion is saved as it was proposed, that it can be approved if nothing has changed, and that its pair neither jams a shaft nor changes another's speed.
 - That asking the cupboard for a pair lowers its counts by just those gears, and that a refused approval changes nothing. So "no gear is handed out twice" rests on tests for those two steps: against a model, in races, and with crashes and retries.
 - Signing in, and that each route uses the real caller's rows. Every route is tried as another student, and in two worlds that differ only in one student's work. The other's replies are the same in both, except that a new id counts the club's earlier ones (NOTES.md). Timing isn't compared.
+- That a replaced token is refused, on every route, even if the request was already open.
 - The limits on teeth, names, counts, designs and pending suggestions.
 
 ## The code

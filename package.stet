@@ -12,3 +12,4 @@ limits src/main.stet
 
   // These trust a token that was looked up before the request's body came. Routes take access's.
   nobody may use http.SignedIn.admit, http.Staff.admit, http.MaybeStaff.admit
+  nobody may use http.IfSignedIn.admit, verbs.HasRole.admit

@@ -1,13 +1,16 @@
 // Who is calling, and which rows they may reach. A statement takes each table from one of these
 // functions, and the library adds the owner's condition, so a handler can't forget it.
 
+import error
 import json { Json }
 import keys
 import sql { Row }
 import server/auth
+import server/db { Tx }
 import server/http { MaybeStaff, SignedIn, Staff }
 import server/row_ids
 import server/tables
+import server/verbs
 import ./stock { Bin }
 
 // ## Callers
@@ -21,22 +24,67 @@ pub Role is Row
 // The first migration adds this account, which is a mentor.
 const admin_id: Str = "1"
 
+// Whom a request's token belonged to when its headers came. The admin's token has no hash.
+pub type Login { account_id: Text, token_hash: [u8; 32]? }
+
 data TokenOwner is Row { id: Int, role: Role }
 
 // The admin's token is a setting. Every other is stored, as its hash.
-pub fn sign_in(request: http.SignInRequest, admin_token: keys.Key) -> auth.SignIn<Text> {
+pub fn sign_in(request: http.SignInRequest, admin_token: keys.Key) -> auth.SignIn<Login> {
   proof = auth.verify_key("ADMIN_TOKEN", request.bearer(), admin_token) catch e {
     return auth.key_unavailable(e)
   }
 
   if proof is not none {
-    return auth.by_proof_lookup(proof, _ => :found(copy admin_id, Int(Role.mentor)))
+    admin = Login { account_id: admin_id, token_hash: none }
+    return auth.by_proof_lookup_with_id(
+      proof,
+      _ => :found(admin, Int(Role.mentor)),
+      login => login.account_id,
+    )
   }
 
-  auth.by_hash(request.bearer(), hash => {
-    owner = Accounts.whole().find_by_token<TokenOwner>("token_hash", hash) else return :unknown
-    :found("{owner.id}", Int(owner.role))
-  })
+  auth.by_hash_with_id(request.bearer(), find_login, login => login.account_id)
+}
+
+fn find_login(take hash: [u8; 32]) -> auth.LookupResult<Login> {
+  owner = Accounts.whole().find_by_token<TokenOwner>("token_hash", hash) else return :unknown
+  :found(Login { account_id: "{owner.id}", token_hash: hash }, Int(owner.role))
+}
+
+// A student or a mentor.
+pub check Member { user: MaybeStaff<Login> }
+
+pub Member is verbs.Caller<Login> {
+  checks = ["current token"]
+
+  fn admit(take by: MaybeStaff<Login>, _given: (), edit tx: Tx) -> Member {
+    check_token(edit tx, by.caller)
+    Member { user: by }
+  }
+}
+
+pub check Mentor { staff: Staff<Login> }
+
+pub Mentor is verbs.Caller<Login> {
+  checks = ["current token"]
+
+  fn admit(take by: Staff<Login>, _given: (), edit tx: Tx) -> Mentor {
+    check_token(edit tx, http.caller_of_staff(by))
+    Mentor { staff: by }
+  }
+}
+
+fn Member.as_mentor(self) -> Mentor? { Mentor { staff: try @user.staff } }
+
+// A caller can hold a request open while their token is replaced, so it's looked up again in the
+// request's own transaction.
+fn check_token(edit tx: Tx, caller: SignedIn<Login>) {
+  hash = caller.id.token_hash else return
+  own = Accounts.readable(caller.owner())
+  if tx.one<Int>("select id from {own} where token_hash = {hash}") is none {
+    fail error.new(401, "this token has been replaced")
+  }
 }
 
 // ## Tables
@@ -48,8 +96,8 @@ Accounts is tables.OfMember {
   member_column = "id"
 }
 
-pub fn accounts_for_mentor(mentor: Staff<Text>) -> sql.Writable<Accounts, sql.Everyone> {
-  Accounts.whole().for_staff(mentor)
+pub fn accounts_for_mentor(mentor: Mentor) -> sql.Writable<Accounts, sql.Everyone> {
+  Accounts.whole().for_staff(mentor.staff)
 }
 
 pub type Bins {}
@@ -61,8 +109,8 @@ Bins is tables.Unowned {
 
 pub fn bins() -> sql.Rows<Bin> { Bins.readable() }
 
-pub fn bins_for_mentor(mentor: Staff<Text>) -> sql.Writable<Bins, sql.Everyone> {
-  Bins.whole().for_staff(mentor)
+pub fn bins_for_mentor(mentor: Mentor) -> sql.Writable<Bins, sql.Everyone> {
+  Bins.whole().for_staff(mentor.staff)
 }
 
 pub type Designs {}
@@ -72,18 +120,18 @@ Designs is tables.OfMember {
   member_column = "owner_id"
 }
 
-pub fn own_designs(owner: SignedIn<Text>) -> sql.Writable<Designs> {
-  Designs.writable(owner.owner())
+pub fn own_designs(owner: Member) -> sql.Writable<Designs> {
+  Designs.writable(owner.user.caller.owner())
 }
 
-pub fn designs_for_mentor(mentor: Staff<Text>) -> sql.Writable<Designs, sql.Everyone> {
-  Designs.whole().for_staff(mentor)
+pub fn designs_for_mentor(mentor: Mentor) -> sql.Writable<Designs, sql.Everyone> {
+  Designs.whole().for_staff(mentor.staff)
 }
 
 // A mentor sees everyone's designs, and a student only their own.
-pub fn visible_designs(user: MaybeStaff<Text>) -> sql.Rows<Designs> {
-  if user.staff is some(mentor) { return designs_for_mentor(mentor).read_only() }
-  Designs.readable(user.caller.owner())
+pub fn visible_designs(member: Member) -> sql.Rows<Designs> {
+  if member.as_mentor() is some(mentor) { return designs_for_mentor(mentor).read_only() }
+  own_designs(member).read_only()
 }
 
 pub type Suggestions {}
@@ -100,19 +148,19 @@ pub Suggestions is row_ids.Table {
 }
 
 // A write through these can't leave a suggestion approved, so only a mentor's can.
-pub fn own_pending_suggestions(owner: SignedIn<Text>, design_id: Int) -> sql.Writable<Suggestions> {
+pub fn own_pending_suggestions(owner: Member, design_id: Int) -> sql.Writable<Suggestions> {
   Suggestions.under(own_designs(owner).as_parents())
     .writable()
     .under_parent(design_id)
     .restrict_to("status = 'pending'")
 }
 
-pub fn suggestions_for_mentor(mentor: Staff<Text>) -> sql.Writable<Suggestions, sql.Children> {
+pub fn suggestions_for_mentor(mentor: Mentor) -> sql.Writable<Suggestions, sql.Children> {
   Suggestions.under(designs_for_mentor(mentor).as_parents()).writable()
 }
 
 // A suggestion is seen by whoever sees its design.
-pub fn visible_suggestions(user: MaybeStaff<Text>) -> sql.Rows<Suggestions> {
-  if user.staff is some(mentor) { return suggestions_for_mentor(mentor).read_only() }
-  Suggestions.under(own_designs(user.caller).as_parents()).readable()
+pub fn visible_suggestions(member: Member) -> sql.Rows<Suggestions> {
+  if member.as_mentor() is some(mentor) { return suggestions_for_mentor(mentor).read_only() }
+  Suggestions.under(own_designs(member).as_parents()).readable()
 }

@@ -3,14 +3,14 @@ import json { Json }
 import sql { Row }
 import server/auth
 import server/db { Page, Tx }
-import server/http { Created, Staff }
+import server/http { Created }
 import server/owned
 import server/row
 import server/verbs { Verbs }
-import ./access { Role }
+import ./access { Login, Mentor, Role }
 
-pub fn add_routes(edit router: http.Router<Text>) {
-  router.read("GET /accounts", list_accounts)
+pub fn add_routes(edit router: http.Router<Login>) {
+  router.query("GET /accounts", list_accounts)
   router.change("POST /accounts", add_account)
 
   // A token is never stored, so a retry can't be sent the same one. It gets a new one.
@@ -21,14 +21,14 @@ type Name = Text where 1 <= it.char_count() <= 100
 
 data Account is Json, Row { id: Int, name: Name, role: Role }
 
-fn list_accounts(mentor: Staff<Text>, paging: owned.Wanted<100>) -> Page<Account> {
-  db.page<Account>(access.accounts_for_mentor(mentor), "id", paging.page())
+fn list_accounts(mentor: Mentor, edit tx: Tx, paging: owned.Wanted<100>) -> Page<Account> {
+  tx.page<Account>(access.accounts_for_mentor(mentor), "id", paging.page())
 }
 
 data NewAccount is Json { name: Name, role: Role }
 data Added is Json, Row { id: Int }
 
-fn add_account(mentor: Staff<Text>, edit tx: Tx, new: NewAccount) -> Created<Added> {
+fn add_account(mentor: Mentor, edit tx: Tx, new: NewAccount) -> Created<Added> {
   Created(row.required(tx.execute_one<Added>("""
     insert into {access.accounts_for_mentor(mentor)} (name, role) values ({new.name}, {new.role})
     returning *
@@ -36,7 +36,7 @@ fn add_account(mentor: Staff<Text>, edit tx: Tx, new: NewAccount) -> Created<Add
 }
 
 // The account's last token stops working. `must_change` fails with 404 if no row matches.
-fn replace_token(mentor: Staff<Text>, edit tx: Tx, id: Int) -> http.Response {
+fn replace_token(mentor: Mentor, edit tx: Tx, id: Int) -> http.Response {
   token = auth.new_token()
   tx.must_change(
     "update {access.accounts_for_mentor(mentor)} set token_hash = {token.hash} where id = {id}"

@@ -2,13 +2,13 @@
 import error
 import json { Json }
 import server/db { Tx }
-import server/http { SignedIn, Staff }
+import server/http
 import server/verbs { Verbs }
-import ./access
+import ./access { Login, Member, Mentor }
 import ./gearing { Teeth }
 import ./stock { Bin, GearCount, Pair }
 
-pub fn add_routes(edit router: http.Router<Text>) {
+pub fn add_routes(edit router: http.Router<Login>) {
   router.query("GET /cupboard", show_cupboard)
   router.change("PUT /cupboard/:teeth", set_count)
 }
@@ -19,7 +19,7 @@ pub fn load(edit tx: Tx) -> List<Bin> {
 }
 
 // If either gear is missing, this fails with 409, and the transaction's rollback keeps the other.
-pub fn hand_out(edit tx: Tx, mentor: Staff<Text>, pair: Pair) {
+pub fn hand_out(edit tx: Tx, mentor: Mentor, pair: Pair) {
   bins = access.bins_for_mentor(mentor)
   for teeth in [pair.driver_teeth, pair.driven_teeth].sorted() {  // in order, to avoid deadlocks
     _ = tx.execute_one<Bin>(
@@ -30,11 +30,11 @@ pub fn hand_out(edit tx: Tx, mentor: Staff<Text>, pair: Pair) {
 
 data Contents is Json { gears: List<Bin> }
 
-fn show_cupboard(_: SignedIn<Text>, edit tx: Tx) -> Contents { Contents { gears: load(edit tx) } }
+fn show_cupboard(_: Member, edit tx: Tx) -> Contents { Contents { gears: load(edit tx) } }
 
 data Recount is Json { count: GearCount }
 
-fn set_count(mentor: Staff<Text>, edit tx: Tx, teeth: Teeth, recount: Recount) -> Bin {
+fn set_count(mentor: Mentor, edit tx: Tx, teeth: Teeth, recount: Recount) -> Bin {
   tx.execute("""
     insert into {access.bins_for_mentor(mentor)} (teeth, count) values ({teeth}, {recount.count})
     on conflict (teeth) do update set count = excluded.count

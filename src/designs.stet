@@ -3,16 +3,16 @@ import error
 import json { Json }
 import sql { Row }
 import server/db { Page, Tx }
-import server/http { Created, MaybeStaff, SignedIn }
+import server/http { Created }
 import server/owned
 import server/row
 import server/verbs { Verbs }
-import ./access { Designs }
+import ./access { Designs, Login, Member }
 import ./design { Design }
 import ./report { Report }
 
-pub fn add_routes(edit router: http.Router<Text>) {
-  router.read("GET /designs", list_designs)
+pub fn add_routes(edit router: http.Router<Login>) {
+  router.query("GET /designs", list_designs)
   router.query("GET /designs/:id", show_design)
   router.query("GET /designs/:id/report", show_report)
   router.change("DELETE /designs/:id", delete_design)
@@ -34,15 +34,15 @@ pub fn find(edit tx: Tx, rows: sql.Rows<Designs>, id: Int) -> Saved {
 
 data Summary is Json, Row { id: Int, owner_id: Int, revision: Int, name: Text }
 
-fn list_designs(user: MaybeStaff<Text>, paging: owned.Wanted<100>) -> Page<Summary> {
-  db.page<Summary>(access.visible_designs(user), "id", paging.page())
+fn list_designs(member: Member, edit tx: Tx, paging: owned.Wanted<100>) -> Page<Summary> {
+  tx.page<Summary>(access.visible_designs(member), "id", paging.page())
 }
 
-fn show_design(user: MaybeStaff<Text>, edit tx: Tx, id: Int) -> Saved {
-  find(edit tx, access.visible_designs(user), id)
+fn show_design(member: Member, edit tx: Tx, id: Int) -> Saved {
+  find(edit tx, access.visible_designs(member), id)
 }
 
-fn show_report(user: MaybeStaff<Text>, edit tx: Tx, id: Int) -> Report {
+fn show_report(member: Member, edit tx: Tx, id: Int) -> Report {
   // The reply is the report on the design that was asked for, and has nothing else in it.
   claim if succeeds {
     any find(_, _, found_id) returned found {
@@ -52,12 +52,12 @@ fn show_report(user: MaybeStaff<Text>, edit tx: Tx, id: Int) -> Report {
     }
   }
 
-  report.report_on(find(edit tx, access.visible_designs(user), id).design.value)
+  report.report_on(find(edit tx, access.visible_designs(member), id).design.value)
 }
 
 data Receipt is Json, Row { id: Int, revision: Int }
 
-fn add_design(owner: SignedIn<Text>, edit tx: Tx, new: Design) -> Created<Receipt> {
+fn add_design(owner: Member, edit tx: Tx, new: Design) -> Created<Receipt> {
   claim if succeeds { new.makes_sense() }
 
   _ = new.to_train()
@@ -78,7 +78,7 @@ fn add_design(owner: SignedIn<Text>, edit tx: Tx, new: Design) -> Created<Receip
 // `revision` is the one that the edit began from, so that it can't undo a change made since.
 data Edit is Json { revision: Int, design: Design }
 
-fn replace_design(owner: SignedIn<Text>, edit tx: Tx, id: Int, change: Edit) -> Receipt {
+fn replace_design(owner: Member, edit tx: Tx, id: Int, change: Edit) -> Receipt {
   claim if succeeds { change.design.makes_sense() }
 
   rows = access.own_designs(owner)
@@ -97,6 +97,6 @@ pub fn Saved.revised(self, new: Design) -> Saved {
   Saved { ..self, revision: @revision + 1, design: json.AsText(new) }
 }
 
-fn delete_design(owner: SignedIn<Text>, edit tx: Tx, id: Int) {
+fn delete_design(owner: Member, edit tx: Tx, id: Int) {
   tx.must_change("delete from {access.own_designs(owner)} where id = {id}")
 }

@@ -8,7 +8,7 @@ import system
 import server/config
 import server/db { Db }
 import server/http
-import ./access { Role }
+import ./access { Login, Role }
 import ./accounts
 import ./cupboard
 import ./database
@@ -34,7 +34,7 @@ claim never uses Db.write except [
   suggestions.suggest,
 ]
 
-fn add_routes(edit router: http.Router<Text>) {
+fn add_routes(edit router: http.Router<Login>) {
   accounts.add_routes(edit router)
   cupboard.add_routes(edit router)
   designs.add_routes(edit router)

@@ -54,6 +54,15 @@ test "no route serves a token that was replaced after its request began" {
   })
 }
 
+test "when a token's holder races its replacement, the replacement is the one that works" {
+  with_server(() => {
+    clients = [mentor(), join("max", "mentor")]
+    replies =
+      simulate(only: [], () => tasks.map_index(2, i => clients[i].post("/accounts/2/token", "")))
+    expect club.with_token("heir", replies[0].text_at("token")).get("/cupboard").status() == 200
+  })
+}
+
 test "a mentor can look up whose an id is" {
   with_server(() => {
     expect join("ann").get("/accounts").status() == 403

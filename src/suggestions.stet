@@ -3,12 +3,12 @@ import error
 import json { Json }
 import sql { Row }
 import server/db { Page, Tx }
-import server/http { Created, MaybeStaff, SignedIn, Staff }
+import server/http { Created }
 import server/owned
 import server/row
 import server/row_ids { Id }
 import server/verbs { Verbs }
-import ./access { Suggestions }
+import ./access { Login, Member, Mentor, Suggestions }
 import ./cupboard
 import ./designs
 import ./gearing { Speed }
@@ -16,9 +16,9 @@ import ./proposal { Proposal, Wish, propose }
 import ./report { ShownSpeed }
 import ./stock { Pair }
 
-pub fn add_routes(edit router: http.Router<Text>) {
+pub fn add_routes(edit router: http.Router<Login>) {
   router.change("POST /designs/:id/suggestions", suggest)
-  router.read("GET /suggestions", list_suggestions)
+  router.query("GET /suggestions", list_suggestions)
   router.query("GET /suggestions/:id", show_suggestion)
   router.change("POST /suggestions/:id/approve", approve)
   router.change("POST /suggestions/:id/reject", reject)
@@ -66,7 +66,7 @@ fn Suggestion.view(self) -> View {
   }
 }
 
-fn suggest(owner: SignedIn<Text>, edit tx: Tx, id: Int, wish: Wish) -> Created<View> {
+fn suggest(owner: Member, edit tx: Tx, id: Int, wish: Wish) -> Created<View> {
   saved = designs.find(edit tx, access.own_designs(owner).read_only(), id)
   rows = access.own_pending_suggestions(owner, id)
   pending = row.required(tx.one<Int>("select count(*) from {rows}"))
@@ -87,23 +87,24 @@ fn suggest(owner: SignedIn<Text>, edit tx: Tx, id: Int, wish: Wish) -> Created<V
 data Filter is http.Query { design_id: Int? = none, status: Status? = none }
 
 fn list_suggestions(
-  user: MaybeStaff<Text>,
+  member: Member,
+  edit tx: Tx,
   filter: Filter,
   paging: owned.Wanted<100>,
 ) -> Page<View> {
-  var rows = access.visible_suggestions(user)
+  var rows = access.visible_suggestions(member)
   if filter.design_id is some(design_id) { rows = rows.where("design_id = {design_id}") }
   if filter.status is some(status) { rows = rows.where("status = {status}") }
-  page = db.page<Suggestion>(rows, "id", paging.page())
+  page = tx.page<Suggestion>(rows, "id", paging.page())
   Page { items: page.items.map(suggestion => suggestion.view()), next: page.next }
 }
 
-fn show_suggestion(user: MaybeStaff<Text>, edit tx: Tx, id: Id<Suggestions>) -> View {
-  error.found(tx.find<Suggestion>(access.visible_suggestions(user), id)).view()
+fn show_suggestion(member: Member, edit tx: Tx, id: Id<Suggestions>) -> View {
+  error.found(tx.find<Suggestion>(access.visible_suggestions(member), id)).view()
 }
 
 // The decision, the cupboard and the design change in one transaction, or not at all.
-fn approve(mentor: Staff<Text>, edit tx: Tx, id: Id<Suggestions>) -> View {
+fn approve(mentor: Mentor, edit tx: Tx, id: Id<Suggestions>) -> View {
   // Gears are taken once, and only those of the suggestion that this call has approved.
   claim cupboard.hand_out.calls.size <= 1
   claim before cupboard.hand_out(_, _, pair) {
@@ -141,13 +142,13 @@ fn approve(mentor: Staff<Text>, edit tx: Tx, id: Id<Suggestions>) -> View {
   approved.view()
 }
 
-fn reject(mentor: Staff<Text>, edit tx: Tx, id: Id<Suggestions>) -> View {
+fn reject(mentor: Mentor, edit tx: Tx, id: Id<Suggestions>) -> View {
   claim before decide(_, _, _, status) { status == :rejected }
 
   decide(edit tx, mentor, id, :rejected).view()
 }
 
-fn decide(edit tx: Tx, mentor: Staff<Text>, id: Id<Suggestions>, status: Status) -> Suggestion {
+fn decide(edit tx: Tx, mentor: Mentor, id: Id<Suggestions>, status: Status) -> Suggestion {
   // Only a suggestion that was pending gets a decision, and nothing else of it changes.
   claim before Tx.save<Suggestions, sql.Children, Suggestion>(_, _, before, after) {
     before.status == :pending
