@@ -1,4 +1,5 @@
-import ./design { Motor, Wheel }
+import ./design { Motor, Name, Wheel }
+import ./gearing { Teeth }
 import ./parts { arm, clockwise, counterclockwise }
 
 test "every shaft and wheel is listed, and a wheel turns with its shaft" {
@@ -40,4 +41,31 @@ test "a fight names both motors, and what each demands" {
 
   found = report_on(plan)
   expect found.jammed and found.jams == [:motor_fight(Fight { shaft: "elbow", demands })]
+}
+
+// ## A report's size
+
+// The most that a request for a design may hold.
+const two_megabytes = 2 << 20
+
+// JSON takes six bytes for each of these characters.
+fn longest_name(start: Str) -> Name { start.pad_end(60, fill: '\u{1}') }
+
+// Puts a new gear on each of the two shafts, and meshes them.
+fn Design.add_stage(edit self, shafts: (Size, Size), teeth: (Teeth, Teeth)) {
+  (a, b) = (longest_name("a{@links.size}"), longest_name("b{@links.size}"))
+  @wheels.push(Wheel { name: a, shaft: @shafts[shafts.0], teeth: teeth.0 })
+  @wheels.push(Wheel { name: b, shaft: @shafts[shafts.1], teeth: teeth.1 })
+  @links.push(Link { kind: :mesh, a, b })
+}
+
+fn bare_shafts(count: Size) -> Design {
+  Design { name: "large", shafts: List.filled_by(count, at => longest_name("{at}")) }
+}
+
+test "a long train that's locked many times over has a report of under 2 MB" {
+  var plan = bare_shafts(200)
+  for at in 0..199 { plan.add_stage((at, at + 1), (997, 991)) }
+  plan.links.grow_to(400, Link { kind: :mesh, a: plan.links[0].a, b: plan.links[198].b })
+  expect json.encode(report_on(plan)).size < two_megabytes
 }
