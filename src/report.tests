@@ -1,3 +1,4 @@
+import random
 import ./design { Motor, Name, Wheel }
 import ./gearing { Teeth }
 import ./parts { arm, clockwise, counterclockwise }
@@ -68,4 +69,39 @@ test "a long train that's locked many times over has a report of under 2 MB" {
   for at in 0..199 { plan.add_stage((at, at + 1), (997, 991)) }
   plan.links.grow_to(400, Link { kind: :mesh, a: plan.links[0].a, b: plan.links[198].b })
   expect json.encode(report_on(plan)).size < two_megabytes
+}
+
+// Rows of shafts, each row a separate part, with links across each row and motors on it.
+fn large_design(edit rng: random.Rng) -> Design {
+  var plan = bare_shafts(200)
+  stages = [1, 4, 24, 99, 199][rng.below(5)]
+  for at in 0..199 {
+    if at % (stages + 1) == stages { continue }
+    plan.add_stage((at, at + 1), (1 + rng.below(1_000), 1 + rng.below(1_000)))
+  }
+
+  rows = copy plan.links
+  for _ in 0..rng.below(401 - rows.size) {
+    row = rows[rng.below(rows.size / stages) * stages..][..stages]
+    (i, j) = (rng.below(stages), rng.below(stages))
+    plan.links.push(Link { kind: :mesh, a: row[min(i, j)].a, b: row[max(i, j)].b })
+  }
+
+  for at in 0..rng.below(51) {
+    shaft = plan.shafts[rng.below(200)]
+    plan.motors.push(Motor {
+      name: longest_name("{at}"),
+      shaft,
+      rpm: Ratio(100),
+      direction: :clockwise,
+    })
+  }
+
+  plan
+}
+
+test "no design's report is as large as a request for a design may be" (seed: u64) {
+  set_time_limit(120s)
+  var rng = random.new(seed)
+  expect json.encode(report_on(large_design(edit rng))).size < two_megabytes
 }
