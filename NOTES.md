@@ -7,6 +7,7 @@
 - **What does approval do?** It takes the two gears from the cupboard, and adds them to the design.
 - **Do all gears mesh with each other?** The spec gives only tooth counts, so pitch and the distance between shafts aren't checked. Shafts are parallel and fixed to the frame, so there are no bevel, worm or orbiting planet gears.
 - **May a student learn how many designs the club has made?** Taken as yes. Ids count up across the club, so a student's new id shows how many designs or suggestions came before it, but not whose or what they are. Hiding that would take random ids, which changes the API. The shared cupboard also shows when gears have gone.
+- **Is it enough to list ten locked loops for each separate part?** Taken as yes. The rest show as those are mended. Listing them all can take 29 MB, unless a loop gives its links by number, which changes the API.
 
 ## Rules that must always hold
 1. A speed is exactly what the tooth counts give. Nothing is rounded on the way.
@@ -24,7 +25,7 @@
 - A link joins two wheels on different shafts. Enter a chain round three sprockets as two links.
 - Names are compared exactly. No two shafts, wheels or motors of a design share one.
 - A jam stops every shaft that's joined to it, and those get no speed. The design's other shafts still do.
-- One loop is reported for each link that disagrees with the paths already followed, and each motor is compared with the first one that's joined to it. So mending one jam can clear or show another.
+- One loop is reported for each link that disagrees with the paths already followed, up to ten for each separate part, and each motor is compared with the first one that's joined to it. So mending one jam can clear or show another.
 - A target has no direction, since a pair of external gears always reverses its driving shaft.
 - The cupboard holds only external gears. Of two pairs that are as near, the slower is suggested, and then the one with smaller gears.
 - A suggestion reserves nothing. Approval gets 409, and leaves it pending, if a gear has gone, the shaft is no longer idle, the design is full, or the pair would now give another speed.

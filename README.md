@@ -65,7 +65,7 @@ A list has `items`, and a `next` to pass as `?after=` if there are more. A refus
 | `crossed_belt` | `pulley` | opposite ways |
 
 Write an rpm as `100`, `12.5` or `"100/3"`. In a reply `rpm` is an exact fraction, and `about_rpm` is the nearest float. Each shaft and wheel is `turning`, `idle` or `jammed`. There are two kinds of jam:
-- A `locked_loop` lists its `links`. Going round them, one turn of `shaft` comes back as `ratio` turns, and backward if `reverses` is true.
+- A `locked_loop` lists its `links`. Going round them, one turn of `shaft` comes back as `ratio` turns, and backward if `reverses` is true. Up to ten are listed for each separate part.
 - A `motor_fight` lists the `demands` that two motors make of one `shaft`.
 
 NOTES.md has the limits and the smaller rules.
@@ -105,6 +105,7 @@ NOTES.md has the limits and the smaller rules.
   - a design keeps its owner, and each edit raises its revision
 
 **Only tested:**
+- That each jammed part has a jam that names one of its shafts, and that a report is under 2 MB.
 - Which links and motors a jam blames, `about_rpm`, lowest terms, which spellings of an rpm are accepted, and which pair wins a tie.
 - That a suggestion is saved as it was proposed, that it can be approved if nothing has changed, and that its pair neither jams a shaft nor changes another's speed.
 - That asking the cupboard for a pair lowers its counts by just those gears, and that a refused approval changes nothing. So "no gear is handed out twice" rests on tests for those two steps: against a model, in races, and with crashes and retries.

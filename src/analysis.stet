@@ -58,7 +58,9 @@ pub fn analyze(train: Train) -> Analysis {
   }
 
   motions = train.follow()
-  jams = locked_loops(train, motions) + motor_fights(train, motions)
+  loops = locked_loops(train, motions)
+  fights = motor_fights(train, motions)
+  jams = loops + fights
   states = motions.map(motion => state_of(motion, motions, jams))
   prove every speeds: List<Speed?> {
     if train.can_turn_at(speeds) {
@@ -69,7 +71,7 @@ pub fn analyze(train: Train) -> Analysis {
   }
 
   proof unjammed_shafts_can_turn(train, motions, states)
-  Analysis { states, jams }
+  Analysis { states, jams: first_of_each_part(loops, motions) + fights }
 }
 
 // Whether this is fair to say of a shaft that can turn at this speed, if there's one.
@@ -133,6 +135,22 @@ fn locked_loops(train: Train, motions: [Motion]) -> List<Jam> {
   }
 
   jams
+}
+
+// A loop can run through every shaft of its part, so listing them all could take tens of megabytes.
+const max_loops_per_part = 10
+
+fn first_of_each_part(loops: [Jam], motions: [Motion]) -> List<Jam> {
+  claim result.is_empty() == loops.is_empty()
+
+  var listed = List<Jam>(), counts = Map<Size, Int>()
+  for jam in loops {
+    origin = motions[jam.shaft()].origin
+    counts.increment(origin)
+    if counts[origin] <= max_loops_per_part { listed.push(jam) }
+  }
+
+  listed
 }
 
 // Given two paths from one origin, returns the links from the end of one to the end of the other.

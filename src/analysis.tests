@@ -48,6 +48,21 @@ test "a jam leaves shafts that aren't joined to it alone" {
     == [:jammed, :jammed, :turning(clockwise(3)), :idle]
 }
 
+test "each separate part lists its first ten loops, and all of its fights" {
+  loops = each(9, 10, 11, 30)
+  var links = List<Link>()
+  for extra in 0..=loops {
+    links.extend([mesh((0, 12), (1, 12 + extra)), mesh((2, 12), (3, 12 + extra))])
+  }
+
+  found = analyze(train_of(4, links, [(0, clockwise(1)), (0, clockwise(2))]))
+  listed = min(loops, 10)
+  expect found.states.all(state => state == :jammed)
+  expect found.jams.map(jam => jam.shaft())
+    == List.filled(listed, [1, 3]).flat_map(pair => pair) + [0]
+  expect found.jams[0] is :locked_loop(first) and first.links == [0, 2]
+}
+
 // ## A slow model
 // It walks every path, as the spec puts it. A speed is a whole number, which is negative if it's
 // counterclockwise. Wheels have 1 to 3 teeth and a path has at most 5 links, so a multiple of this
@@ -112,6 +127,14 @@ test "the analysis agrees with walking every path" (seed: u64) {
       }
     }
   }
+}
+
+test "a shaft is jammed just if it's joined to one that a jam names" (seed: u64) {
+  var rng = random.new(seed)
+  train = small_train(edit rng)
+  found = analyze(train)
+  reached = demands_from(train, found.jams.map(jam => (jam.shaft(), unit)))
+  for shaft, state in found.states { expect (state == :jammed) == not reached[shaft].is_empty() }
 }
 
 test "each loop that's reported leads back to its shaft, with the ratio that it gives" (seed: u64) {

@@ -103,7 +103,7 @@ def check_most_jams():
     call("PUT", path, {"revision": 1, "design": design})
     assert call("GET", path)["design"]["links"] == design["links"]
     kinds = [jam["kind"] for jam in call("GET", f"{path}/report")["jams"]]
-    assert kinds == ["locked_loop"] * 201 + ["motor_fight"] * 49
+    assert kinds == ["locked_loop"] * 10 + ["motor_fight"] * 49
 
 
 def check_fullest_cupboard():
