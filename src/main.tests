@@ -63,6 +63,21 @@ test "when a token's holder races its replacement, the replacement is the one th
   })
 }
 
+fn with_key(client: TestClient, key: Int) -> TestClient {
+  client.with_header("idempotency-key", "{key}")
+}
+
+test "an account can store 2,000 idempotency keys in an hour, and no more" {
+  set_time_limit(5m)
+  with_server(() => {
+    max = join("max", "mentor")
+    statuses =
+      List.filled_by(2_001, key => with_key(max, key).put("/cupboard/12", `{"count":1}`).status())
+    expect statuses.count(status => status == 200) == 2_000
+    expect test_db.rows("select key from acted_once").size == 2_000
+  })
+}
+
 test "a mentor can look up whose an id is" {
   with_server(() => {
     expect join("ann").get("/accounts").status() == 403
