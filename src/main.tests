@@ -67,7 +67,7 @@ fn with_key(client: TestClient, key: Int) -> TestClient {
   client.with_header("idempotency-key", "{key}")
 }
 
-test "an account can store 2,000 idempotency keys in an hour, and no more" {
+test "an account can store 2,000 idempotency keys in an hour, and no route lets it store more" {
   set_time_limit(5m)
   with_server(() => {
     max = join("max", "mentor")
@@ -75,6 +75,21 @@ test "an account can store 2,000 idempotency keys in an hour, and no more" {
       List.filled_by(2_001, key => with_key(max, key).put("/cupboard/12", `{"count":1}`).status())
     expect statuses.count(status => status == 200) == 2_000
     expect test_db.rows("select key from acted_once").size == 2_000
+
+    for (method, pattern) in served_routes() {
+      if method == "GET" { continue }
+      for path in fill_in_path(pattern, ["1"]) {
+        expect with_key(max, 2_001).call(method, path, "\{}").status() == 429
+      }
+    }
+
+    // He can still read, and write with no key, and nobody else is held up.
+    expect with_key(max, 2_001).get("/cupboard").status() == 200
+    expect max.put("/cupboard/12", `{"count":2}`).status() == 200
+    expect with_key(join("ann"), 0).post("/designs", `{"name":"sketch"}`).status() == 201
+
+    wait(2h, jumps: 10)
+    expect with_key(max, 2_001).put("/cupboard/12", `{"count":3}`).status() == 200
   })
 }
 
