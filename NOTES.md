@@ -34,3 +34,4 @@
 - Gears that a student enters aren't taken from the cupboard. Deleting a design or a gear puts nothing back, so a mentor recounts.
 - A wheel has 1 to 1,000 teeth, a design or a part has a name of up to 60 characters, and the cupboard has up to 1,000,000 gears of a size.
 - A design has up to 200 shafts, 400 wheels, 400 links, 50 motors and 100 pending suggestions. An account has up to 100 designs.
+- An account may send 2,000 writes with an `Idempotency-Key` in an hour, counting repeats and refusals, and then gets 429. Each copy of the server counts by itself, and forgets at a restart. A key lasts a day.

@@ -111,7 +111,7 @@ NOTES.md has the limits and the smaller rules.
 - That asking the cupboard for a pair lowers its counts by just those gears, and that a refused approval changes nothing. So "no gear is handed out twice" rests on tests for those two steps: against a model, in races, and with crashes and retries.
 - Signing in, and that each route uses the real caller's rows. Every route is tried as another student, and in two worlds that differ only in one student's work. The other's replies are the same in both, except that a new id counts the club's earlier ones (NOTES.md). Timing isn't compared.
 - That a replaced token is refused, on every route, even if the request was already open.
-- The limits on teeth, names, counts, designs and pending suggestions.
+- The limits on teeth, names, counts, designs, pending suggestions and idempotency keys.
 
 ## The code
 

@@ -8,6 +8,7 @@ import sql { Row }
 import server/auth
 import server/db { Tx }
 import server/http { MaybeStaff, SignedIn, Staff }
+import server/rate
 import server/row_ids
 import server/tables
 import server/verbs
@@ -58,6 +59,8 @@ pub check Member { user: MaybeStaff<Login> }
 pub Member is verbs.Caller<Login> {
   checks = ["current token"]
 
+  fn enter(by: MaybeStaff<Login>, request: http.Request) { limit_keys(by.caller.id, request) }
+
   fn admit(take by: MaybeStaff<Login>, _given: (), edit tx: Tx) -> Member {
     check_token(edit tx, by.caller)
     Member { user: by }
@@ -68,6 +71,8 @@ pub check Mentor { staff: Staff<Login> }
 
 pub Mentor is verbs.Caller<Login> {
   checks = ["current token"]
+
+  fn enter(by: Staff<Login>, request: http.Request) { limit_keys(by.id, request) }
 
   fn admit(take by: Staff<Login>, _given: (), edit tx: Tx) -> Mentor {
     check_token(edit tx, http.caller_of_staff(by))
@@ -85,6 +90,15 @@ fn check_token(edit tx: Tx, caller: SignedIn<Login>) {
   if tx.one<Int>("select id from {own} where token_hash = {hash}") is none {
     fail error.new(401, "this token has been replaced")
   }
+}
+
+// It's enough for a mentor to stock every size of gear, and to retry each one.
+const keyed_writes = rate.Rate { name: "keyed_writes", n: 2_000, per: 1h }
+
+// A write's idempotency key is stored for a day, even if what it saved is deleted.
+fn limit_keys(login: Login, request: http.Request) {
+  if request.method is "GET" | "HEAD" or request.header("idempotency-key") is none { return }
+  rate.enforce(keyed_writes, login.account_id)
 }
 
 // ## Tables
