@@ -84,9 +84,10 @@ NOTES.md has the limits and the smaller rules.
 **Proved,** of suggestions:
 - For a design that makes sense, a pair is found just if the report shows one shaft turning and the other idle, the design has room, and the stock that was read has a pair.
 - That pair is in that stock, with two gears there if both are one size. It gives the speed that's promised, and no pair in that stock gives a speed nearer to the target. It's called `exact` just if that's the target.
-- A decision is only made on a suggestion that was read as pending.
+- The route chooses that pair for the wish that was sent, on the design that it looked up, from all of the stock that it read.
+- A decision is only made on the suggestion that was looked up by its id, and read as pending. A suggestion is shown with the status that it has.
 - An approval that succeeds asks the cupboard for that suggestion's pair, once. No other route asks it for gears.
-- It saves the suggestion's design with those two gears meshing, and no other change to it. That design still makes sense.
+- It saves the suggestion's design once, with those two gears meshing, and no other change to it. That design still makes sense.
 
 **Where the proofs stop.** They begin with the records that are read from a request or the database, and end with those that are handed back, so JSON and what a SQL statement does are only tested. They say nothing of a request that panics or runs out of time.
 

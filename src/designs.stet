@@ -29,6 +29,12 @@ pub Saved is Json, Row
 
 // Fails with 404 if the design isn't one of `rows`.
 pub fn find(edit tx: Tx, rows: sql.Rows<Designs>, id: Int) -> Saved {
+  claim if succeeds {
+    any Tx.find<Saved, sql.Rows<Designs>, Int>(_, _, found_id) returned some(found) {
+      found_id == id and identical(found, result)
+    }
+  }
+
   error.found(tx.find<Saved>(rows, id))
 }
 

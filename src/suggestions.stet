@@ -49,6 +49,7 @@ View is row_ids.Searchable {
 
 fn Suggestion.view(self) -> View {
   claim Speed { rpm: result.speed.rpm, direction: result.speed.direction } == @proposal.speed
+  claim result.id == @id and result.design_id == @design_id and result.status == @status
   claim result.pair == @proposal.pair and result.asked == @proposal.wish
   claim result.exact
     == result.speed.rpm.is_fraction(result.asked.target_rpm.top(), result.asked.target_rpm.bottom())
@@ -67,6 +68,16 @@ fn Suggestion.view(self) -> View {
 }
 
 fn suggest(owner: Member, edit tx: Tx, id: Int, wish: Wish) -> Created<View> {
+  // The pair is chosen for this wish and this design, from all of the stock that was read.
+  claim if succeeds { propose returned _ }
+  claim before propose(plan, asked, bins) {
+    asked == wish
+      and any cupboard.load(_) returned stocked { stocked == bins }
+      and any designs.find(_, _, found_id) returned found {
+        found_id == id and found.design.value == plan
+      }
+  }
+
   saved = designs.find(edit tx, access.own_designs(owner).read_only(), id)
   rows = access.own_pending_suggestions(owner, id)
   pending = row.required(tx.one<Int>("select count(*) from {rows}"))
@@ -118,7 +129,8 @@ fn approve(mentor: Mentor, edit tx: Tx, id: Id<Suggestions>) -> View {
       and any cupboard.hand_out(_, _, pair) returned _ { pair == result.pair }
   }
 
-  // The design that's saved is the suggestion's own, with its pair fitted.
+  // The design that's saved is the suggestion's own, with its pair fitted, and it's saved once.
+  claim Tx.save<access.Designs, sql.Everyone, designs.Saved>.calls.size <= 1
   claim if succeeds {
     any decide(_, _, _, _) returned decided {
       any designs.find(_, _, design_id) returned found {
@@ -156,6 +168,10 @@ fn decide(edit tx: Tx, mentor: Mentor, id: Id<Suggestions>, status: Status) -> S
       and last Tx.find_for_update<Suggestion> returned stored
       and stored == before
   }
+
+  claim before Tx.find_for_update<Suggestion, Suggestions, sql.Children, Id<Suggestions>>(
+    _, _, found_id,
+  ) { found_id == id }
 
   claim if succeeds {
     Tx.save<Suggestions, sql.Children, Suggestion>(after: result) returned _
