@@ -41,7 +41,7 @@ She wants the claw at 10 rpm, and is offered 12 teeth driving 40. Approval moves
 | Route | Who | What |
 |-|-|-|
 | `GET /accounts`, `POST /accounts` | mentor | Lists accounts, or adds a `student` or a `mentor` |
-| `POST /accounts/:id/token` | mentor | Issues a token, and ends the last one |
+| `POST /accounts/:id/token` | mentor | Issues a token, and ends the last one that was issued |
 | `GET /cupboard` | anyone signed in | Lists the gears in stock |
 | `PUT /cupboard/:teeth` | mentor | Sets the `count` of one size |
 | `POST /designs` | anyone signed in | Saves a design, even one that jams |
@@ -64,7 +64,7 @@ A list has `items`, and a `next` to pass as `?after=` if there are more. A refus
 | `belt` | `pulley` | the same way |
 | `crossed_belt` | `pulley` | opposite ways |
 
-Write an rpm as `100`, `12.5` or `"100/3"`. In a reply `rpm` is an exact fraction, and `about_rpm` is the nearest float. Each shaft and wheel is `turning`, `idle` or `jammed`. There are two kinds of jam:
+Write an rpm as `100`, `12.5` or `"100/3"`. In a reply `rpm` is an exact fraction, and `about_rpm` is the nearest float, which is left out if the speed is too large for one. Each shaft and wheel is `turning`, `idle` or `jammed`. There are two kinds of jam:
 - A `locked_loop` lists its `links`. Going round them, one turn of `shaft` comes back as `ratio` turns, and backward if `reverses` is true. Up to ten are listed for each separate part.
 - A `motor_fight` lists the `demands` that two motors make of one `shaft`.
 

@@ -1,7 +1,9 @@
 import tasks
 import server/access_test { Customer }
 import server/request_search
-import server/scenarios { Reply, TestClient, anonymous, fill_in_path, served_routes, wait }
+import server/scenarios {
+  Reply, TestClient, anonymous, becomes_true, fill_in_path, served_routes, set_peer, wait,
+}
 import server/test_db
 import ./club { ask, enter, join, mentor, revise, stock_up, with_server }
 import ./design { Design, LinkKind }
@@ -90,6 +92,23 @@ test "an account can store 2,000 idempotency keys in an hour, and no route lets 
 
     wait(2h, jumps: 10)
     expect with_key(max, 2_001).put("/cupboard/12", `{"count":3}`).status() == 200
+  })
+}
+
+test "a token for the first account works beside the admin's" {
+  with_server(() => {
+    second = club.with_token("second", mentor().post("/accounts/1/token", "").text_at("token"))
+    expect mentor().get("/accounts").status() == 200 and second.get("/accounts").status() == 200
+  })
+}
+
+test "while the database is down, a token is neither accepted nor called wrong" {
+  with_server(() => {
+    ann = join("ann")
+    set_peer("sql", :down)
+    expect ann.get("/designs").status() == 503 and mentor().get("/designs").status() == 503
+    set_peer("sql", :ok)
+    expect becomes_true(1m, () => ann.get("/designs").status() == 200)
   })
 }
 
