@@ -17,8 +17,8 @@ Set `DATABASE_URL` to an empty database on Postgres 14 or later. The server make
 
     api $ADMIN_TOKEN POST /accounts '{"name": "ann", "role": "student"}'
     ANN=$(api $ADMIN_TOKEN POST /accounts/2/token | cut -d'"' -f4)
-    api $ADMIN_TOKEN PUT /cupboard/12 '{"count": 4}'
-    api $ADMIN_TOKEN PUT /cupboard/40 '{"count": 1}'
+    api $ADMIN_TOKEN PUT /cupboard/12 '{"count": 4, "last_seen": 0}'
+    api $ADMIN_TOKEN PUT /cupboard/40 '{"count": 1, "last_seen": 0}'
 
 Ann enters a design. Its report has the elbow turning counterclockwise at `"100/3"` rpm, and the claw idle:
 

@@ -7,6 +7,7 @@ import server/test_db
 import ./database
 import ./design { Design }
 import ./main
+import ./stock { Bin }
 
 const admin_token: Str = "the admin's token for tests"
 
@@ -29,10 +30,20 @@ pub fn join(name: Str, role: Str = "student") -> TestClient {
   with_token(name, mentor().post("/accounts/{id}/token", "").text_at("token"))
 }
 
+pub fn gears_left() -> Text { mentor().get("/cupboard").json_at("gears") }
+
+pub fn shown_count(teeth: Int) -> Int {
+  json.decode<List<Bin>>(gears_left()).first_where(bin => bin.teeth == teeth)?.count else 0
+}
+
+pub fn send_count(client: TestClient, teeth: Int, count: Int, last_seen: Int) -> Reply {
+  body = json.object().int("count", count).int("last_seen", last_seen).finish()
+  client.put("/cupboard/{teeth}", body)
+}
+
 pub fn stock_up(bins: [(Int, Int)]) {
   for (teeth, count) in bins {
-    body = json.object().int("count", count).finish()
-    expect mentor().put("/cupboard/{teeth}", body).status() == 200
+    expect send_count(mentor(), teeth, count, last_seen: shown_count(teeth)).status() == 200
   }
 }
 

@@ -32,7 +32,8 @@ data Contents is Json { gears: List<Bin> }
 
 fn show_cupboard(_: Member, edit tx: Tx) -> Contents { Contents { gears: load(edit tx) } }
 
-data Recount is Json { count: GearCount }
+// `last_seen` is the count that was shown when the mentor began counting.
+data Recount is Json { count: GearCount, last_seen: GearCount }
 
 fn set_count(mentor: Mentor, edit tx: Tx, teeth: Teeth, recount: Recount) -> Bin {
   tx.execute("""

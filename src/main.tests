@@ -5,7 +5,7 @@ import server/scenarios {
   Reply, TestClient, anonymous, becomes_true, fill_in_path, served_routes, set_peer, wait,
 }
 import server/test_db
-import ./club { ask, enter, join, mentor, revise, stock_up, with_server }
+import ./club { ask, enter, join, mentor, revise, send_count, stock_up, with_server }
 import ./design { Design, LinkKind }
 import ./parts { arm }
 
@@ -73,8 +73,11 @@ test "an account can store 2,000 idempotency keys in an hour, and no route lets 
   set_time_limit(5m)
   with_server(() => {
     max = join("max", "mentor")
-    statuses =
-      List.filled_by(2_001, key => with_key(max, key).put("/cupboard/12", `{"count":1}`).status())
+    stock_up([(12, 1)])
+    statuses = List.filled_by(2_001, key => {
+      send_count(with_key(max, key), 12, count: 1, last_seen: 1).status()
+    })
+
     expect statuses.count(status => status == 200) == 2_000
     expect test_db.rows("select key from acted_once").size == 2_000
 
@@ -87,11 +90,11 @@ test "an account can store 2,000 idempotency keys in an hour, and no route lets 
 
     // He can still read, and write with no key, and nobody else is held up.
     expect with_key(max, 2_001).get("/cupboard").status() == 200
-    expect max.put("/cupboard/12", `{"count":2}`).status() == 200
+    expect send_count(max, 12, count: 2, last_seen: 1).status() == 200
     expect with_key(join("ann"), 0).post("/designs", `{"name":"sketch"}`).status() == 201
 
     wait(2h, jumps: 10)
-    expect with_key(max, 2_001).put("/cupboard/12", `{"count":3}`).status() == 200
+    expect send_count(with_key(max, 2_001), 12, count: 3, last_seen: 2).status() == 200
   })
 }
 

@@ -2,7 +2,7 @@ import keys
 import random
 import tasks
 import server/scenarios { Reply, TestClient }
-import ./club { ask, enter, join, mentor, revise, stock_up, with_server }
+import ./club { ask, enter, gears_left, join, mentor, revise, stock_up, with_server }
 import ./design { Design }
 import ./parts { arm }
 import ./stock { Bin }
@@ -66,8 +66,6 @@ test "a design has room for 100 pending suggestions" {
 fn approval(client: TestClient, suggestion: Reply) -> Reply {
   client.post("/suggestions/{suggestion.int_at("id")}/approve", "")
 }
-
-fn gears_left() -> Text { mentor().get("/cupboard").json_at("gears") }
 
 test "a mentor's approval moves the pair from the cupboard to the design, once" {
   with_server(() => {

@@ -109,7 +109,7 @@ def check_most_jams():
 def check_fullest_cupboard():
     sizes = range(1, 1001)
     for teeth in sizes:
-        call("PUT", f"/cupboard/{teeth}", {"count": 1_000_000})
+        call("PUT", f"/cupboard/{teeth}", {"count": 1_000_000, "last_seen": 0})
     assert len(call("GET", "/cupboard")["gears"]) == 1000
 
     design = long_train(198)
@@ -128,7 +128,7 @@ def check_fullest_cupboard():
 
 
 def check_rush_for_five_gears():
-    call("PUT", "/cupboard/1", {"count": 5})
+    call("PUT", "/cupboard/1", {"count": 5, "last_seen": 1_000_000})
     asked = [ask(enter(long_train(1)), 0, Fraction(1, 1000))["id"] for _ in range(12)]
     with ThreadPoolExecutor(12) as pool:
         replies = pool.map(lambda number: send("POST", f"/suggestions/{number}/approve"), asked)
