@@ -1,6 +1,6 @@
 import keys
-import server/scenarios
-import ./club { gears_left, join, mentor, send_count, stock_up, with_server }
+import server/scenarios { Reply, TestClient }
+import ./club { gears_left, join, mentor, send_count, shown_count, stock_up, with_server }
 
 with scenarios
 with Keys, keys.KeyChecks = club.secrets()
@@ -52,5 +52,72 @@ test "a recount has to give the count that was last seen" {
 
     expect send_count(join("ann"), 12, count: 9, last_seen: 4).status() == 403
     expect gears_left() == `[{"teeth":12,"count":4}]`
+  })
+}
+
+// Enters a design whose motor turns shaft a at 100 rpm, and asks for 30 rpm on shaft b.
+fn ask_for_30_rpm(student: TestClient) -> Reply {
+  motor = `{"name":"drive","shaft":"a","rpm":100,"direction":"clockwise"}`
+  added = student.post("/designs", `{"name":"robot","shafts":["a","b"],"motors":[` + motor + `]}`)
+  wish = `{"from_shaft":"a","to_shaft":"b","target_rpm":30}`
+  student.post("/designs/{added.int_at("id")}/suggestions", wish)
+}
+
+// The cupboard has four 12s and one 40, and suggestion 1 is for 12 driving 40.
+fn with_pending_pair(scene: fn()) {
+  with_server(() => {
+    stock_up([(12, 4), (40, 1)])
+    expect ask_for_30_rpm(join("ann")).json_at("pair") == `{"driver_teeth":12,"driven_teeth":40}`
+    scene()
+  })
+}
+
+fn approve_pair(client: TestClient) {
+  expect client.post("/suggestions/1/approve", "").status() == 200
+}
+
+fn expect_stale(reply: Reply, present: Int) {
+  expect reply.status() == 409 and reply.text_at("code") == "count_changed"
+  expect reply.text_at("error") == "the count is now {present}"
+}
+
+test "a recount that began before an approval doesn't put its gear back" {
+  with_pending_pair(() => {
+    approve_pair(join("max", "mentor"))
+    for count in [1, 0] {
+      expect_stale(send_count(mentor(), 40, count, last_seen: 1), present: 0)
+    }
+
+    expect gears_left() == `[{"teeth":12,"count":3}]`
+
+    second = ask_for_30_rpm(join("bo"))
+    expect second.json_at("pair") == `{"driver_teeth":12,"driven_teeth":12}`
+    expect second.text_at("speed.rpm") == "100" and second.json_at("exact") == "false"
+    expect second.text_at("speed.direction") == "counterclockwise"
+  })
+}
+
+test "a size that isn't listed was last seen as 0, whether or not it was ever stocked" {
+  with_server(() => {
+    expect_stale(send_count(mentor(), 60, count: 2, last_seen: 1), present: 0)
+    expect gears_left() == "[]"
+    expect send_count(mentor(), 60, count: 2, last_seen: 0).status() == 200
+    expect send_count(mentor(), 60, count: 0, last_seen: 2).status() == 200
+    expect send_count(mentor(), 60, count: 5, last_seen: 0).status() == 200
+    expect gears_left() == `[{"teeth":60,"count":5}]`
+  })
+}
+
+test "a recount that's repeated with its key gets its first reply, and undoes no approval" {
+  with_pending_pair(() => {
+    retrying = mentor().with_header("idempotency-key", "k")
+    first = send_count(retrying, 12, count: 9, last_seen: 4)
+    expect first.status() == 200 and first.int_at("count") == 9
+    approve_pair(join("max", "mentor"))
+
+    again = send_count(retrying, 12, count: 9, last_seen: 4)
+    expect again.status() == 200 and again.body == first.body
+    expect_stale(send_count(mentor(), 12, count: 9, last_seen: 4), present: 8)
+    expect shown_count(12) == 8
   })
 }
