@@ -1,6 +1,7 @@
 // The routes for the cupboard, which everyone can look in and mentors keep stocked.
 import error
 import json { Json }
+import sql
 import server/db { Tx }
 import server/http
 import server/verbs { Verbs }
@@ -36,9 +37,29 @@ fn show_cupboard(_: Member, edit tx: Tx) -> Contents { Contents { gears: load(ed
 data Recount is Json { count: GearCount, last_seen: GearCount }
 
 fn set_count(mentor: Mentor, edit tx: Tx, teeth: Teeth, recount: Recount) -> Bin {
+  // It only overwrites a count that the mentor has seen, and only with the one that they sent.
+  claim before overwrite(_, _, bin) {
+    bin == Bin { teeth, count: recount.count }
+      and any Tx.find<Bin, sql.Rows<Bin>, Teeth>(_, _, found_teeth) returned found {
+        found_teeth == teeth and (found?.count else 0) == recount.last_seen
+      }
+  }
+
+  // It isn't refused if they have seen it.
+  claim every Tx.find<Bin, sql.Rows<Bin>, Teeth>(_, _, _) returned found {
+    if (found?.count else 0) == recount.last_seen { succeeds }
+  }
+
+  claim if succeeds { overwrite(bin: result) called }
+
+  counted = Bin { teeth, count: recount.count }
+  overwrite(edit tx, mentor, counted)
+  counted
+}
+
+fn overwrite(edit tx: Tx, mentor: Mentor, bin: Bin) {
   tx.execute("""
-    insert into {access.bins_for_mentor(mentor)} (teeth, count) values ({teeth}, {recount.count})
+    insert into {access.bins_for_mentor(mentor)} (teeth, count) values ({bin.teeth}, {bin.count})
     on conflict (teeth) do update set count = excluded.count
     """)
-  Bin { teeth, count: recount.count }
 }

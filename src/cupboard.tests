@@ -1,4 +1,5 @@
 import keys
+import tasks
 import server/scenarios { Reply, TestClient }
 import ./club { gears_left, join, mentor, send_count, shown_count, stock_up, with_server }
 
@@ -119,5 +120,29 @@ test "a recount that's repeated with its key gets its first reply, and undoes no
     expect again.status() == 200 and again.body == first.body
     expect_stale(send_count(mentor(), 12, count: 9, last_seen: 4), present: 8)
     expect shown_count(12) == 8
+  })
+}
+
+test "when a recount races an approval, the approved gear stays out of the cupboard" {
+  with_pending_pair(() => {
+    (max, liz) = (join("max", "mentor"), join("liz", "mentor"))
+    (_, recount) = simulate(
+      only: [],
+      () => tasks.all(() => approve_pair(max), () => send_count(liz, 40, count: 5, last_seen: 1)),
+    )
+    expect (recount.status(), shown_count(40)) is (200, 4) | (409, 0)
+  })
+}
+
+test "when two recounts race from the same count, only one is saved" {
+  last_seen = each(0, 4)
+  with_server(() => {
+    if last_seen > 0 { stock_up([(12, last_seen)]) }  // Otherwise there's no row to lock.
+    counts = [7, 9]
+    statuses = simulate(
+      only: [],
+      () => tasks.map_index(2, i => send_count(mentor(), 12, counts[i], last_seen).status()),
+    )
+    expect (statuses[0], statuses[1], shown_count(12)) is (200, 409, 7) | (409, 200, 9)
   })
 }

@@ -20,12 +20,15 @@ import ./suggestions
 claim never uses cupboard.hand_out except [suggestions.approve]
 claim never uses suggestions.decide except [suggestions.approve, suggestions.reject]
 
+// Nor does any other overwrite a count, so the same goes for the claims on `set_count`.
+claim never uses cupboard.overwrite except [cupboard.set_count]
+
 // Only these functions write to the database.
 claim never uses Db.write except [
   accounts.add_account,
   accounts.replace_token,
   cupboard.hand_out,
-  cupboard.set_count,
+  cupboard.overwrite,
   designs.add_design,
   designs.delete_design,
   designs.replace_design,

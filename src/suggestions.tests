@@ -2,7 +2,7 @@ import keys
 import random
 import tasks
 import server/scenarios { Reply, TestClient }
-import ./club { ask, enter, gears_left, join, mentor, revise, stock_up, with_server }
+import ./club { ask, enter, gears_left, join, mentor, revise, send_count, stock_up, with_server }
 import ./design { Design }
 import ./parts { arm }
 import ./stock { Bin }
@@ -232,8 +232,12 @@ fn without_gears(heap: [Int], gears: [Int]) -> List<Int>? {
   left
 }
 
-fn Model.recount(edit self, teeth: Int, count: Size) {
-  stock_up([(teeth, count)])
+fn Model.recount(edit self, teeth: Int, count: Size, seen_heap: [Int]) {
+  last_seen = seen_heap.count(gear => gear == teeth)
+  is_fresh = last_seen == @heap.count(gear => gear == teeth)
+  expect send_count(mentor(), teeth, count, last_seen).status() == if is_fresh { 200 } else { 409 }
+  if not is_fresh { return }
+
   @heap.retain(gear => gear != teeth)
   @heap.grow_by(count, teeth)
 }
@@ -293,14 +297,17 @@ test "the cupboard and the decisions agree with a model" (seed: u64) {
     ann = join("ann")
     path = enter(ann, arm())
     var rng = random.new(seed), model = Model {}
-    for teeth in [12, 36] { model.recount(teeth, 3) }
+    for teeth in [12, 36] { model.recount(teeth, 3, seen_heap: []) }
 
-    for _ in 0..15 {
-      match rng.below(8) {
-        0 => model.recount([12, 36][rng.below(2)], rng.below(4))
+    var heaps: List<List<Int>> = [[]]  // A mentor may have begun counting at any of these.
+    for _ in 0..20 {
+      heaps.push(model.heap)
+      match rng.below(10) {
+        0 => model.recount([12, 36][rng.below(2)], rng.below(4), model.heap)
         1 => model.start_again(ann, path)
         2 if not model.asked.is_empty() => model.reject(rng.below(model.asked.size))
         3..=5 if not model.asked.is_empty() => model.approve(rng.below(model.asked.size))
+        8 | 9 => model.recount([12, 36][rng.below(2)], rng.below(4), heaps[rng.below(heaps.size)])
         else => model.suggest(
           ann,
           path,
