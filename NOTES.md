@@ -8,7 +8,6 @@
 - **Do all gears mesh with each other?** The spec gives only tooth counts, so pitch and the distance between shafts aren't checked. Shafts are parallel and fixed to the frame, so there are no bevel, worm or orbiting planet gears.
 - **May a student learn how many designs the club has made?** Taken as yes. Ids count up across the club, so a student's new id shows how many designs or suggestions came before it, but not whose or what they are. Hiding that would take random ids, which changes the API. The shared cupboard also shows when gears have gone.
 - **Is every mentor trusted with every account?** Taken as yes. A mentor can issue a token for anyone, and so edit a student's design or shut out another mentor. That includes account 1, whose issued token works beside `ADMIN_TOKEN` and outlasts a change to it, so after a leak, replace both. The alternative is to let only the admin issue mentors' tokens, and none for account 1.
-- **May a recount overwrite an approval?** Taken as yes, since the mentor has counted the real gears. But if a pair is approved between the counting and the `PUT`, or hasn't left the shelf yet, it's in stock again and can be promised twice. The alternative is to send the count that the mentor last saw, which changes the API.
 - **Should one account's requests be capped?** Taken as no, since callers are club members. A student who opens thousands of requests for large reports, and doesn't read them, can use a quarter of the server's memory. `calls_per_tenant` in `main` would stop that, and would also refuse a mentor's script that sends many at once.
 - **Is it enough to list ten locked loops for each separate part?** Taken as yes. The rest show as those are mended. Listing them all can take 29 MB, unless a loop gives its links by number, which changes the API.
 
@@ -21,6 +20,7 @@
 6. Only a mentor approves a suggestion, and an approved pair gives the speed that was promised. A decision is final.
 7. No other student sees or changes my designs.
 8. Once a token is replaced, no request with it begins its work, even one that was already open.
+9. A recount changes the cupboard only if that size's count is still the one that the mentor last saw, even when approvals and other recounts arrive at the same moment.
 
 ## Other rules
 - Directions are as seen from one side of the robot, and a wheel is fixed to its shaft.
@@ -35,6 +35,7 @@
 - A mentor may decide on a suggestion for their own design.
 - Approved gears are named "cupboard gear 1" and so on. Approval raises the design's revision, so an edit that began before it gets 409.
 - Gears that a student enters aren't taken from the cupboard. Deleting a design or a gear puts nothing back, so a mentor recounts.
+- A recount compares only its own size's count, so it's accepted if that has changed and changed back. One with a stale `last_seen` is refused even if its `count` is the present one.
 - A wheel has 1 to 1,000 teeth, a design or a part has a name of up to 60 characters, and the cupboard has up to 1,000,000 gears of a size.
 - A design has up to 200 shafts, 400 wheels, 400 links, 50 motors and 100 pending suggestions. An account has up to 100 designs.
 - An account may send 2,000 writes with an `Idempotency-Key` in an hour, counting repeats and refusals, and then gets 429. Each copy of the server counts by itself, and forgets at a restart. A key lasts a day.

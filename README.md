@@ -43,7 +43,7 @@ She wants the claw at 10 rpm, and is offered 12 teeth driving 40. Approval moves
 | `GET /accounts`, `POST /accounts` | mentor | Lists accounts, or adds a `student` or a `mentor` |
 | `POST /accounts/:id/token` | mentor | Issues a token, and ends the last one that was issued |
 | `GET /cupboard` | anyone signed in | Lists the gears in stock |
-| `PUT /cupboard/:teeth` | mentor | Sets the `count` of one size |
+| `PUT /cupboard/:teeth` | mentor | Sets the `count` of one size, if its present count is `last_seen` |
 | `POST /designs` | anyone signed in | Saves a design, even one that jams |
 | `GET /designs`, `GET /designs/:id` | owner, mentor | Lists or shows designs |
 | `PUT /designs/:id` | owner | Takes the new `design`, and the `revision` that the edit began from |
@@ -55,6 +55,8 @@ She wants the claw at 10 rpm, and is offered 12 teeth driving 40. Approval moves
 | `GET /healthz` | anyone | Says that the server is up |
 
 A list has `items`, and a `next` to pass as `?after=` if there are more. A refusal has an `error`, and often a `code` and the `field` at fault. A write that's repeated with the same `Idempotency-Key` header gets its first reply, apart from issuing a token.
+
+To recount a size, look at `GET /cupboard` before you begin, and send the count that it shows as `last_seen`, or 0 if the size isn't listed. If that count has changed since, nothing is saved, and you get 409 with the `code` `count_changed` and the present count. Then count again. **Leave out any approved gears that are still lying on the shelf.** The service has already taken them off its count, and can't know that they're there.
 
 | A link's `kind` | Joins wheels whose `kind` is | They turn |
 |-|-|-|

@@ -52,6 +52,11 @@ fn set_count(mentor: Mentor, edit tx: Tx, teeth: Teeth, recount: Recount) -> Bin
 
   claim if succeeds { overwrite(bin: result) called }
 
+  present = tx.find<Bin>(access.bins(), teeth)?.count else 0
+  if present != recount.last_seen {
+    fail error.conflict("the count is now {present}", code: "count_changed")
+  }
+
   counted = Bin { teeth, count: recount.count }
   overwrite(edit tx, mentor, counted)
   counted

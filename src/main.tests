@@ -144,7 +144,8 @@ fn set_up_student(name: Str) -> Customer {
   path = enter(student, own)
   _ = revise(student, path, 1, own)
 
-  stock_up([(12, 50), (36, 50)])
+  // The first recount changes no count, so the access test can send it again and again.
+  stock_up([(60, 0), (12, 50), (36, 50)])
   for rpm in ["10", "100"] { _ = ask(student, path, wrist, rpm) }
   for decision in ["approve", "reject"] {
     id = ask(student, enter(student, own), wrist, "10").int_at("id")

@@ -10,7 +10,8 @@ pub type GearCount = Int where 0 <= it <= 1_000_000
 
 // All of the cupboard's gears of one size.
 pub data Bin { teeth: Teeth, count: GearCount }
-pub Bin is Json, Row
+pub Bin is Json
+pub Bin is Row { keyed_by = ["teeth"] }
 
 // Two external gears. The driven one turns at driver_teeth / driven_teeth of the driver's speed.
 pub data Pair { driver_teeth: Teeth, driven_teeth: Teeth }
