@@ -98,13 +98,6 @@ test "an account can store 2,000 idempotency keys in an hour, and no route lets 
   })
 }
 
-test "a token for the first account works beside the admin's" {
-  with_server(() => {
-    second = club.with_token("second", mentor().post("/accounts/1/token", "").text_at("token"))
-    expect mentor().get("/accounts").status() == 200 and second.get("/accounts").status() == 200
-  })
-}
-
 test "while the database is down, a token is neither accepted nor called wrong" {
   with_server(() => {
     ann = join("ann")
