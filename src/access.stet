@@ -23,10 +23,10 @@ pub Role is Json
 pub Role is Row
 
 // The first migration adds this account, which is a mentor.
-const admin_id: Str = "1"
+const admin_id = 1
 
 // Whom a request's token belonged to when its headers came. The admin's token has no hash.
-pub type Login { account_id: Text, token_hash: [u8; 32]? }
+pub type Login { account_id: Int, token_hash: [u8; 32]? }
 
 data TokenOwner is Row { id: Int, role: Role }
 
@@ -41,16 +41,16 @@ pub fn sign_in(request: http.SignInRequest, admin_token: keys.Key) -> auth.SignI
     return auth.by_proof_lookup_with_id(
       proof,
       _ => :found(admin, Int(Role.mentor)),
-      login => login.account_id,
+      login => "{login.account_id}",
     )
   }
 
-  auth.by_hash_with_id(request.bearer(), find_login, login => login.account_id)
+  auth.by_hash_with_id(request.bearer(), find_login, login => "{login.account_id}")
 }
 
 fn find_login(take hash: [u8; 32]) -> auth.LookupResult<Login> {
   owner = Accounts.whole().find_by_token<TokenOwner>("token_hash", hash) else return :unknown
-  :found(Login { account_id: "{owner.id}", token_hash: hash }, Int(owner.role))
+  :found(Login { account_id: owner.id, token_hash: hash }, Int(owner.role))
 }
 
 // A student or a mentor.
@@ -80,6 +80,8 @@ pub Mentor is verbs.Caller<Login> {
   }
 }
 
+pub fn Mentor.account_id(self) -> Int { @staff.id.account_id }
+
 fn Member.as_mentor(self) -> Mentor? { Mentor { staff: try @user.staff } }
 
 // A caller can hold a request open while their token is replaced, so it's looked up again in the
@@ -98,7 +100,7 @@ const keyed_writes = rate.Rate { name: "keyed_writes", n: 2_000, per: 1h }
 // A write's idempotency key is stored for a day, even if what it saved is deleted.
 fn limit_keys(login: Login, request: http.Request) {
   if request.method is "GET" | "HEAD" or request.header("idempotency-key") is none { return }
-  rate.enforce(keyed_writes, login.account_id)
+  rate.enforce(keyed_writes, "{login.account_id}")
 }
 
 // ## Tables

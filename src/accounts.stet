@@ -7,7 +7,7 @@ import server/http { Created }
 import server/owned
 import server/row
 import server/verbs { Verbs }
-import ./access { Login, Mentor, Role }
+import ./access { Accounts, Login, Mentor, Role }
 
 pub fn add_routes(edit router: http.Router<Login>) {
   router.query("GET /accounts", list_accounts)
@@ -35,8 +35,22 @@ fn add_account(mentor: Mentor, edit tx: Tx, new: NewAccount) -> Created<Added> {
     """)))
 }
 
-// The account's last token stops working. `must_change` fails with 404 if no row matches.
 fn replace_token(mentor: Mentor, edit tx: Tx, id: Int) -> http.Response {
+  // The admin's account never gets a token.
+  claim before issue_token(_, _, holder_id) { holder_id == id and id != 1 }
+
+  // Only the admin, or that mentor, replaces a mentor's.
+  claim before issue_token(_, _, _) {
+    any Tx.find<Account, sql.Rows<Accounts>, Int>(_, _, found_id) returned some(holder) {
+      found_id == id and if holder.role == :mentor { [1, id].has(mentor.account_id()) }
+    }
+  }
+
+  issue_token(edit tx, mentor, id)
+}
+
+// The account's last token stops working. `must_change` fails with 404 if no row matches.
+fn issue_token(edit tx: Tx, mentor: Mentor, id: Int) -> http.Response {
   token = auth.new_token()
   tx.must_change(
     "update {access.accounts_for_mentor(mentor)} set token_hash = {token.hash} where id = {id}"

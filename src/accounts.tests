@@ -1,6 +1,6 @@
 import keys
 import server/db { Schema }
-import server/scenarios { Reply, TestClient }
+import server/scenarios { Reply, TestClient, fill_in_path, served_routes }
 import server/test_db
 import ./club { join, mentor, with_server, with_token }
 import ./database
@@ -48,6 +48,32 @@ test "a mentor can replace a student's token or their own, but not another mento
       issued = ask_for_token(issuer, id)
       expect issued.status() == 201 and sign_in_status(holder) == 401
       expect sign_in_status(with_token("heir", issued.text_at("token"))) == 200
+    }
+  })
+}
+
+// Returns the clients of accounts 1 to 5.
+fn whole_club() -> List<TestClient> {
+  [mentor(), join("ann"), join("max", "mentor"), join("liz", "mentor"), join("bo")]
+}
+
+test "whichever route they call, each caller can shut out just the accounts that they may" {
+  (caller_id, allowed_ids): (Int, List<Int>) =
+    each((1, [2, 3, 4, 5]), (2, []), (3, [2, 3, 5]), (4, [2, 4, 5]))
+  id = each(1..=5)
+  with_server(() => {
+    clients = whole_club()
+    for (method, pattern) in served_routes() {
+      for path in fill_in_path(pattern, ["{id}"]) {
+        status = clients[caller_id - 1].call(method, path, "").status()
+        if path.ends_with("/token") {
+          expect status == if allowed_ids.has(id) { 201 } else { 403 }
+        }
+      }
+    }
+
+    for at, client in clients {
+      expect sign_in_status(client) == if at + 1 == id and allowed_ids.has(id) { 401 } else { 200 }
     }
   })
 }

@@ -105,3 +105,11 @@ test "a design keeps its owner, and each edit raises its revision" {
       == "saved"
   })
 }
+
+test "the admin's account can't have a stored token" {
+  with_server(() => {
+    _ = join("ann")
+    expect outcome("update account set token_hash = 'a' where id = 1") == "a value is invalid"
+    expect outcome("update account set token_hash = 'b' where id = 2") == "saved"
+  })
+}

@@ -20,13 +20,14 @@ import ./suggestions
 claim never uses cupboard.hand_out except [suggestions.approve]
 claim never uses suggestions.decide except [suggestions.approve, suggestions.reject]
 
-// Nor does any other overwrite a count, so the same goes for the claims on `set_count`.
+// The same goes for overwriting a count, and for issuing a token.
 claim never uses cupboard.overwrite except [cupboard.set_count]
+claim never uses accounts.issue_token except [accounts.replace_token]
 
 // Only these functions write to the database.
 claim never uses Db.write except [
   accounts.add_account,
-  accounts.replace_token,
+  accounts.issue_token,
   cupboard.hand_out,
   cupboard.overwrite,
   designs.add_design,
