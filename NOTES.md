@@ -7,7 +7,6 @@
 - **What does approval do?** It takes the two gears from the cupboard, and adds them to the design.
 - **Do all gears mesh with each other?** The spec gives only tooth counts, so pitch and the distance between shafts aren't checked. Shafts are parallel and fixed to the frame, so there are no bevel, worm or orbiting planet gears.
 - **May a student learn how many designs the club has made?** Taken as yes. Ids count up across the club, so a student's new id shows how many designs or suggestions came before it, but not whose or what they are. Hiding that would take random ids, which changes the API. The shared cupboard also shows when gears have gone.
-- **Is every mentor trusted with every account?** Taken as yes. A mentor can issue a token for anyone, and so edit a student's design or shut out another mentor. That includes account 1, whose issued token works beside `ADMIN_TOKEN` and outlasts a change to it, so after a leak, replace both. The alternative is to let only the admin issue mentors' tokens, and none for account 1.
 - **Should one account's requests be capped?** Taken as no, since callers are club members. A student who opens thousands of requests for large reports, and doesn't read them, can use a quarter of the server's memory. `calls_per_tenant` in `main` would stop that, and would also refuse a mentor's script that sends many at once.
 - **Is it enough to list ten locked loops for each separate part?** Taken as yes. The rest show as those are mended. Listing them all can take 29 MB, unless a loop gives its links by number, which changes the API.
 
@@ -21,6 +20,8 @@
 7. No other student sees or changes my designs.
 8. Once a token is replaced, no request with it begins its work, even one that was already open.
 9. A recount changes the cupboard only if that size's count is still the one that the mentor last saw, even when approvals and other recounts arrive at the same moment.
+10. Only `ADMIN_TOKEN` signs in as account 1.
+11. Only the admin, or that mentor, can replace a mentor's token.
 
 ## Other rules
 - Directions are as seen from one side of the robot, and a wheel is fixed to its shaft.

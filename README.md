@@ -10,7 +10,7 @@ Set `DATABASE_URL` to an empty database on Postgres 14 or later. The server make
     export ADMIN_TOKEN=$(openssl rand -hex 16)
     tmp/main &
 
-`ADMIN_TOKEN` signs in the first mentor, who adds a student and stocks the cupboard:
+`ADMIN_TOKEN` signs in the admin, who is account 1 and the first mentor. The admin adds a student and stocks the cupboard:
 
     api() { token=$1 method=$2 route=$3; curl -s -X $method 127.0.0.1:8080$route \
       -H "Authorization: Bearer $token" -H "Content-Type: application/json" -d "$4"; echo; }
@@ -41,7 +41,7 @@ She wants the claw at 10 rpm, and is offered 12 teeth driving 40. Approval moves
 | Route | Who | What |
 |-|-|-|
 | `GET /accounts`, `POST /accounts` | mentor | Lists accounts, or adds a `student` or a `mentor` |
-| `POST /accounts/:id/token` | mentor | Issues a token, and ends the last one that was issued |
+| `POST /accounts/:id/token` | mentor (see below) | Issues a token, and ends the last one that was issued |
 | `GET /cupboard` | anyone signed in | Lists the gears in stock |
 | `PUT /cupboard/:teeth` | mentor | Sets the `count` of one size, if its present count is `last_seen` |
 | `POST /designs` | anyone signed in | Saves a design, even one that jams |
@@ -55,6 +55,8 @@ She wants the claw at 10 rpm, and is offered 12 teeth driving 40. Approval moves
 | `GET /healthz` | anyone | Says that the server is up |
 
 A list has `items`, and a `next` to pass as `?after=` if there are more. A refusal has an `error`, and often a `code` and the `field` at fault. A write that's repeated with the same `Idempotency-Key` header gets its first reply, apart from issuing a token.
+
+Account 1 signs in by `ADMIN_TOKEN` alone, and nobody can issue a token for it. The admin can issue one for any other account. Any other mentor can issue one for a student or for their own account, so a new mentor's first token has to come from the admin. A request that breaks these rules gets 403, and ends no token. **A mentor who issues a student's token can act as that student.** That's intended.
 
 To recount a size, look at `GET /cupboard` before you begin, and send the count that it shows as `last_seen`, or 0 if the size isn't listed. If that count has changed since, nothing is saved, and you get 409 with the `code` `count_changed` and the present count. Then count again. **Leave out any approved gears that are still lying on the shelf.** The service has already taken them off its count, and can't know that they're there.
 

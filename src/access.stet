@@ -22,7 +22,7 @@ pub type Role = student | mentor
 pub Role is Json
 pub Role is Row
 
-// The first migration adds this account, which is a mentor.
+// The first migration adds this account, which is a mentor. The database refuses it a stored token.
 const admin_id = 1
 
 // Whom a request's token belonged to when its headers came. The admin's token has no hash.
@@ -81,6 +81,17 @@ pub Mentor is verbs.Caller<Login> {
 }
 
 pub fn Mentor.account_id(self) -> Int { @staff.id.account_id }
+
+// Fails with 403 unless this mentor may issue a token for the holder's account.
+pub fn Mentor.check_may_issue_token(self, holder_id: Int, holder_role: Role) {
+  if holder_id == admin_id {
+    fail error.forbidden("the admin signs in by ADMIN_TOKEN alone")
+  }
+
+  if holder_role == :mentor and @account_id() != admin_id and @account_id() != holder_id {
+    fail error.forbidden("only the admin can issue a token for another mentor")
+  }
+}
 
 fn Member.as_mentor(self) -> Mentor? { Mentor { staff: try @user.staff } }
 

@@ -1,4 +1,5 @@
 // Mentors add accounts, and hand out their tokens.
+import error
 import json { Json }
 import sql { Row }
 import server/auth
@@ -46,10 +47,12 @@ fn replace_token(mentor: Mentor, edit tx: Tx, id: Int) -> http.Response {
     }
   }
 
+  holder = error.found(tx.find<Account>(access.accounts_for_mentor(mentor).read_only(), id))
+  mentor.check_may_issue_token(id, holder.role)
   issue_token(edit tx, mentor, id)
 }
 
-// The account's last token stops working. `must_change` fails with 404 if no row matches.
+// The account's last token stops working.
 fn issue_token(edit tx: Tx, mentor: Mentor, id: Int) -> http.Response {
   token = auth.new_token()
   tx.must_change(

@@ -90,5 +90,16 @@ pub Migrations is db.Schema {
       .ignorable(),
     db_rules.on_update("edit_raises_the_revision", "design", "new.revision > old.revision")
       .ignorable(),
+
+    // Only ADMIN_TOKEN signs in as account 1. It isn't safe to go back past this step, since
+    // earlier builds let any mentor replace another's token.
+    db.step(
+      "admin_has_no_stored_token",
+      """
+        update account set token_hash = null where id = 1;
+        alter table account
+          add constraint admin_has_no_stored_token check (id <> 1 or token_hash is null)
+        """,
+    ),
   ]
 }
