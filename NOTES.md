@@ -1,14 +1,7 @@
 # Notes
 
 ## Open questions
-- **Does a bad loop count if no motor reaches it?** Taken as yes. It can't turn even by hand, so the design is reported as jammed.
-- **Where does a suggested pair go?** The student names a shaft that turns and one that's idle, and the pair joins them.
-- **What if no pair gives the target exactly?** The nearest is suggested, however far off, and is marked as not exact.
-- **What does approval do?** It takes the two gears from the cupboard, and adds them to the design.
-- **Do all gears mesh with each other?** The spec gives only tooth counts, so pitch and the distance between shafts aren't checked. Shafts are parallel and fixed to the frame, so there are no bevel, worm or orbiting planet gears.
-- **May a student learn how many designs the club has made?** Taken as yes. Ids count up across the club, so a student's new id shows how many designs or suggestions came before it, but not whose or what they are. Hiding that would take random ids, which changes the API. The shared cupboard also shows when gears have gone.
-- **Should one account's requests be capped?** Taken as no, since callers are club members. A student who opens thousands of requests for large reports, and doesn't read them, can use a quarter of the server's memory. `calls_per_tenant` in `main` would stop that, and would also refuse a mentor's script that sends many at once.
-- **Is it enough to list ten locked loops for each separate part?** Taken as yes. The rest show as those are mended. Listing them all can take 29 MB, unless a loop gives its links by number, which changes the API.
+None.
 
 ## Rules that must always hold
 1. A speed is exactly what the tooth counts give. Nothing is rounded on the way.
@@ -25,13 +18,17 @@
 
 ## Other rules
 - Directions are as seen from one side of the robot, and a wheel is fixed to its shaft.
+- Pitch and the distance between shafts aren't checked. Shafts are parallel and fixed to the frame, so there are no bevel, worm or orbiting planet gears.
 - A motor's rpm and a target are above zero, with at most 30 digits on each side of the fraction. Leave out a motor that's off.
 - A link joins two wheels on different shafts. Enter a chain round three sprockets as two links.
 - Names are compared exactly. No two shafts, wheels or motors of a design share one.
+- A bad loop jams even if no motor reaches it, since it can't be turned by hand either.
 - A jam stops every shaft that's joined to it, and those get no speed. The design's other shafts still do.
 - One loop is reported for each link that disagrees with the paths already followed, up to ten for each separate part, and each motor is compared with the first one that's joined to it. So mending one jam can clear or show another.
+- A suggested pair joins a shaft that turns to one that's idle. It's the nearest to the target, however far off, and is marked as not exact if it misses.
 - A target has no direction, since a pair of external gears always reverses its driving shaft.
 - The cupboard holds only external gears. Of two pairs that are as near, the slower is suggested, and then the one with smaller gears.
+- Approval takes the two gears from the cupboard, and adds them to the design.
 - A suggestion reserves nothing. Approval gets 409, and leaves it pending, if a gear has gone, the shaft is no longer idle, the design is full, or the pair would now give another speed.
 - A mentor may decide on a suggestion for their own design.
 - Approved gears are named "cupboard gear 1" and so on. Approval raises the design's revision, so an edit that began before it gets 409.
@@ -39,4 +36,6 @@
 - A recount compares only its own size's count, so it's accepted if that has changed and changed back. One with a stale `last_seen` is refused even if its `count` is the present one.
 - A wheel has 1 to 1,000 teeth, a design or a part has a name of up to 60 characters, and the cupboard has up to 1,000,000 gears of a size.
 - A design has up to 200 shafts, 400 wheels, 400 links, 50 motors and 100 pending suggestions. An account has up to 100 designs.
+- Ids count up across the club, so a student's new id shows how many designs or suggestions came before it, but not whose or what they are. The shared cupboard also shows when gears have gone.
+- An account's open requests aren't capped.
 - An account may send 2,000 writes with an `Idempotency-Key` in an hour, counting repeats and refusals, and then gets 429. Each copy of the server counts by itself, and forgets at a restart. A key lasts a day.

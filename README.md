@@ -93,6 +93,10 @@ NOTES.md has the limits and the smaller rules.
 - An approval that succeeds asks the cupboard for that suggestion's pair, once. No other route asks it for gears.
 - It saves the suggestion's design once, with those two gears meshing, and no other change to it. That design still makes sense.
 
+**Proved,** of recounts and tokens:
+- A recount asks the database to overwrite a count just if the count that it read for that size is `last_seen`, and it passes on the `count` that was sent. No other route uses that statement.
+- No token is issued for account 1. For an account that was read as a mentor's, one is only issued if the caller is signed in as account 1, or as that account. No other route uses the statement that stores a token.
+
 **Where the proofs stop.** They begin with the records that are read from a request or the database, and end with those that are handed back, so JSON and what a SQL statement does are only tested. They say nothing of a request that panics or runs out of time.
 
 **Checked by the compiler:**
@@ -105,6 +109,7 @@ NOTES.md has the limits and the smaller rules.
 - Each fraction's common factor is checked to divide it.
 - At each commit, whichever route made the change, the database checks that:
   - no count of gears is below zero
+  - account 1 has no stored token
   - a new suggestion is pending, and its gears are in stock
   - a decision is final, and what a suggestion asked for and promised never changes
   - a design keeps its owner, and each edit raises its revision
@@ -114,6 +119,8 @@ NOTES.md has the limits and the smaller rules.
 - Which links and motors a jam blames, `about_rpm`, lowest terms, which spellings of an rpm are accepted, and which pair wins a tie.
 - That a suggestion is saved as it was proposed, that it can be approved if nothing has changed, and that its pair neither jams a shaft nor changes another's speed.
 - That asking the cupboard for a pair lowers its counts by just those gears, and that a refused approval changes nothing. So "no gear is handed out twice" rests on tests for those two steps: against a model, in races, and with crashes and retries.
+- That no approval or other recount comes between a recount's reading and its writing, and that a repeat gets its first reply.
+- That mentors can issue the tokens that they're allowed to, that no route ends any other token, and that an upgrade ends only account 1's.
 - Signing in, and that each route uses the real caller's rows. Every route is tried as another student, and in two worlds that differ only in one student's work. The other's replies are the same in both, except that a new id counts the club's earlier ones (NOTES.md). Timing isn't compared.
 - That a replaced token is refused, on every route, even if the request was already open.
 - The limits on teeth, names, counts, designs, pending suggestions and idempotency keys.
