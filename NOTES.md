@@ -8,13 +8,15 @@ None.
 2. Two meshing external gears always turn opposite ways.
 3. If two paths demand different speeds of one shaft, my design is reported as jammed.
 4. A design that can turn, or a separate part of one that can, is never reported as jammed.
-5. A suggestion uses only gears that are in stock, and no pair in stock comes nearer to my target. No gear is handed out twice.
-6. Only a mentor approves a suggestion, and an approved pair gives the speed that was promised. A decision is final.
+5. A suggested gearbox uses no more gears of any size than are in stock, and meets the direction and tolerance that I asked for. No gear is handed out twice.
+6. Only a mentor approves a suggestion, and an approved gearbox gives the speed that was promised. A decision is final.
 7. No other student sees or changes my designs.
 8. Once a token is replaced, no request with it begins its work, even one that was already open.
 9. A recount changes the cupboard only if that size's count is still the one that the mentor last saw, even when approvals and other recounts arrive at the same moment.
 10. Only `ADMIN_TOKEN` signs in as account 1.
 11. Only the admin, or that mentor, can replace a mentor's token.
+12. No candidate suits my wish better than the gearbox that's suggested. A candidate has at most `max_stages` stages, gives any direction that I asked for, fits in my design, and has all of its gears in stock at once.
+13. An approval takes every gear of the gearbox or none, even when approvals race. My shaft then turns exactly as promised, and every shaft that was turning turns as before.
 
 ## Other rules
 - Directions are as seen from one side of the robot, and a wheel is fixed to its shaft.
@@ -25,13 +27,16 @@ None.
 - A bad loop jams even if no motor reaches it, since it can't be turned by hand either.
 - A jam stops every shaft that's joined to it, and those get no speed. The design's other shafts still do.
 - One loop is reported for each link that disagrees with the paths already followed, up to ten for each separate part, and each motor is compared with the first one that's joined to it. So mending one jam can clear or show another.
-- A suggested pair joins a shaft that turns to one that's idle. It's the nearest to the target, however far off, and is marked as not exact if it misses.
-- A target has no direction, since a pair of external gears always reverses its driving shaft.
-- The cupboard holds only external gears. Of two pairs that are as near, the slower is suggested, and then the one with smaller gears.
-- Approval takes the two gears from the cupboard, and adds them to the design.
-- A suggestion reserves nothing. Approval gets 409, and leaves it pending, if a gear has gone, the shaft is no longer idle, the design is full, or the pair would now give another speed.
+- A suggested gearbox joins a shaft that turns to one that's idle, and is marked as not exact if it misses the target.
+- The cupboard holds only external gears, so each stage reverses the direction.
+- With no tolerance, the nearest candidate is suggested, however far off. With one, it's the nearest of those that have the fewest stages and are within it. Ties go to fewer stages, then the slower, then fewer teeth in all, and then the smaller gear at the first difference, reading driver then driven, stage by stage.
+- A wish gets the first refusal that applies: `too_many_suggestions`, `not_turning`, `not_idle`, `too_many_sizes`, `wrong_direction`, `design_full`, `out_of_stock`, `out_of_reach`.
+- A wish for more than one stage is refused while over 60 sizes are in stock. Up to 60, any answer comes within two seconds.
+- An optional field of a wish that's null counts as left out.
+- Approval takes the gearbox's gears from the cupboard, and adds them to the design, with a mesh for each stage and a new shaft between each two.
+- A suggestion reserves nothing. Approval gets 409, and leaves it pending, if a gear has gone, the shaft is no longer idle, the design has no room for the whole gearbox, or that would now give another speed.
 - A mentor may decide on a suggestion for their own design.
-- Approved gears are named "cupboard gear 1" and so on. Approval raises the design's revision, so an edit that began before it gets 409.
+- Approved gears are named "cupboard gear 1" and so on, and new shafts "cupboard shaft 1". They take the lowest numbers that are free at approval, in order from `from_shaft`. Approval raises the design's revision once, so an edit that began before it gets 409.
 - Gears that a student enters aren't taken from the cupboard. Deleting a design or a gear puts nothing back, so a mentor recounts.
 - A recount compares only its own size's count, so it's accepted if that has changed and changed back. One with a stale `last_seen` is refused even if its `count` is the present one.
 - A wheel has 1 to 1,000 teeth, a design or a part has a name of up to 60 characters, and the cupboard has up to 1,000,000 gears of a size.
