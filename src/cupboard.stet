@@ -6,8 +6,9 @@ import server/db { Tx }
 import server/http
 import server/verbs { Verbs }
 import ./access { Login, Member, Mentor }
+import ./gearbox { Gearbox }
 import ./gearing { Teeth }
-import ./stock { Bin, GearCount, Pair }
+import ./stock { Bin, GearCount }
 
 pub fn add_routes(edit router: http.Router<Login>) {
   router.query("GET /cupboard", show_cupboard)
@@ -19,10 +20,10 @@ pub fn load(edit tx: Tx) -> List<Bin> {
   tx.all<Bin>("select * from {access.bins()} where count > 0 order by teeth")
 }
 
-// If either gear is missing, this fails with 409, and the transaction's rollback keeps the other.
-pub fn hand_out(edit tx: Tx, mentor: Mentor, pair: Pair) {
+// If any gear is missing, this fails with 409, and the transaction's rollback keeps the others.
+pub fn hand_out(edit tx: Tx, mentor: Mentor, gearbox: Gearbox) {
   bins = access.bins_for_mentor(mentor)
-  for teeth in [pair.driver_teeth, pair.driven_teeth].sorted() {  // in order, to avoid deadlocks
+  for teeth in gearbox.gears().sorted() {  // in order, to avoid deadlocks
     _ = tx.execute_one<Bin>(
       "update {bins} set count = count - 1 where teeth = {teeth} and count > 0 returning *"
     ) else fail error.conflict("too few {teeth}-tooth gears are left", code: "out_of_stock")

@@ -101,5 +101,33 @@ pub Migrations is db.Schema {
           add constraint admin_has_no_stored_token check (id <> 1 or token_hash is null)
         """,
     ),
+
+    // An earlier build would take a gearbox for its first pair, so it must not start.
+    db.step(
+      "add_later_stages",
+      "alter table suggestion add column later_stages jsonb not null default '[]'",
+    ).block_rollback(),
+    db_rules.on_update(
+      "later_stages_never_change",
+      "suggestion",
+      "new.later_stages = old.later_stages",
+    ),
+    db_rules.on_insert(
+      "gearbox_is_in_stock",
+      "suggestion",
+      """
+        not exists (
+          select 1
+          from unnest(array[
+            new.driver_teeth, new.driven_teeth,
+            (new.later_stages -> 0 ->> 'driver_teeth')::bigint,
+            (new.later_stages -> 0 ->> 'driven_teeth')::bigint,
+            (new.later_stages -> 1 ->> 'driver_teeth')::bigint,
+            (new.later_stages -> 1 ->> 'driven_teeth')::bigint]) as gear (teeth)
+          where gear.teeth is not null
+          group by gear.teeth
+          having count(*) > coalesce((select bin.count from bin where bin.teeth = gear.teeth), 0))
+        """,
+    ),
   ]
 }

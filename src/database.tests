@@ -1,10 +1,13 @@
 // No route should be able to break the database's rules, so these tests send it plain statements.
+import json
 import keys
 import sql
 import server/scenarios
 import server/test_db
 import ./club { ask, enter, join, mentor, stock_up, with_server }
+import ./gearing { Teeth }
 import ./parts { arm }
+import ./stock { Pair }
 
 with scenarios
 with Keys, keys.KeyChecks = club.secrets()
@@ -65,16 +68,25 @@ test "what was asked for and promised can't be changed" {
       expect outcome("update suggestion set {change} where id = 3")
         .contains("promise_never_changes")
     }
+
+    expect outcome("update suggestion set later_stages = {later([(1, 1)])} where id = 3")
+      .contains("later_stages_never_change")
   })
 }
 
 type Change {}
 
-fn added(status: Str, driver: Int, driven: Int) -> Text {
+fn later(stages: [(Teeth, Teeth)]) -> json.AsText<List<Pair>> {
+  json.AsText(stages.map(((driver_teeth, driven_teeth)) => Pair { driver_teeth, driven_teeth }))
+}
+
+fn added(status: Str, driver: Int, driven: Int, later_stages: [(Teeth, Teeth)] = []) -> Text {
   outcome("""
     insert into suggestion
-      (design_id, status, from_shaft, to_shaft, target_rpm, driver_teeth, driven_teeth, rpm, direction)
-    values (1, {status}, 'elbow', 'roller', '10', {driver}, {driven}, '10', 'clockwise')
+      (design_id, status, from_shaft, to_shaft, target_rpm, driver_teeth, driven_teeth, later_stages,
+        rpm, direction)
+    values (1, {status}, 'elbow', 'roller', '10', {driver}, {driven}, {later(later_stages)},
+      '10', 'clockwise')
     """)
 }
 
@@ -84,6 +96,17 @@ test "a new suggestion has to be pending, and its gears in stock" {
     expect added("approved", 12, 36).contains("suggestion_starts_pending")
     for (driver, driven) in [(36, 36), (12, 60), (60, 12), (12, 99), (99, 12)] {
       expect added("pending", driver, driven).contains("suggestion_is_in_stock")
+    }
+  })
+}
+
+test "all of a new gearbox's gears have to be in stock at once" {
+  with_suggestions(() => {
+    stock_up([(60, 3)])
+    expect added("pending", 12, 36, [(12, 60), (60, 60)]) == "saved"
+    for last in [(12, 60), (60, 36), (99, 60), (60, 99)] {
+      expect added("pending", 12, 36, [(12, 60), last]).contains("gearbox_is_in_stock")
+      expect added("pending", 12, 36, [last, (12, 60)]).contains("gearbox_is_in_stock")
     }
   })
 }

@@ -3,6 +3,7 @@ part design_rules, proofs/design
 
 import error
 import json { Json }
+import ./gearbox { StageCount }
 import ./gearing { Coupling, Direction, Speed, Teeth }
 import ./ratio { Ratio }
 import ./train { End, Train }
@@ -32,8 +33,11 @@ const max_wheels = 400
 const max_links = 400
 const max_motors = 50
 
-pub fn Design.has_room_for_pair(self) -> Bool {
-  @wheels.size + 2 <= max_wheels and @links.size < max_links
+// Each stage of a gearbox takes two wheels and a link, and there's a new shaft between each two.
+pub fn Design.has_room_for(self, stages: StageCount) -> Bool {
+  @shafts.size + stages - 1 <= max_shafts
+    and @wheels.size + 2 * stages <= max_wheels
+    and @links.size + stages <= max_links
 }
 
 pub fn Motor.speed(self) -> Speed { Speed { rpm: @rpm, direction: @direction } }

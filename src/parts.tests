@@ -1,7 +1,9 @@
 // Short ways to write speeds, trains and designs in tests.
 import ./design { Design }
+import ./gearbox { Gearbox }
 import ./gearing { Coupling, Speed, Teeth }
 import ./ratio { Positive, Ratio }
+import ./stock { Pair }
 import ./train { End, Link, Motor, Train }
 
 pub fn clockwise(top: Positive, bottom: Positive = 1) -> Speed {
@@ -21,6 +23,13 @@ pub fn mesh(a: (Size, Teeth), b: (Size, Teeth)) -> Link { link(:external_mesh, a
 
 pub fn train_of(shaft_count: Size, links: [Link], motors: [(Size, Speed)]) -> Train {
   Train { shaft_count, links, motors: motors.map(((shaft, speed)) => Motor { shaft, speed }) }
+}
+
+// Each stage is a driver's teeth and a driven gear's.
+pub fn gearbox_of(stages: [(Teeth, Teeth)]) -> Gearbox {
+  Gearbox {
+    stages: stages.map(((driver_teeth, driven_teeth)) => Pair { driver_teeth, driven_teeth }),
+  }
 }
 
 // The motor turns "input" clockwise at 100 rpm, which turns "elbow" the other way at 100/3. Nothing

@@ -6,6 +6,7 @@ import json { Json }
 import sql { Row }
 import ./analysis { State }
 import ./design { Design, Link, Name, Wheel }
+import ./gearbox { Gearbox, StageCount }
 import ./gearing { Coupling, Speed, Teeth }
 import ./ratio { Ratio }
 import ./report { report_on }
@@ -15,8 +16,8 @@ import ./stock { Bin, Pair }
 pub data Wish { from_shaft: Name, to_shaft: Name, target_rpm: Ratio }
 pub Wish is Json, Row
 
-// `speed` is what the pair gives the driven shaft.
-pub data Proposal { wish: Wish, pair: Pair, speed: Speed }
+// `speed` is what the gearbox gives the driven shaft.
+pub data Proposal { wish: Wish, gearbox: Gearbox, speed: Speed }
 pub Proposal is Row
 
 spec fn gives(pair: Pair, driving: Speed, driven: Speed) -> Bool {
@@ -25,7 +26,7 @@ spec fn gives(pair: Pair, driving: Speed, driven: Speed) -> Bool {
 
 // Whether the pair gives the promised speed, and no pair in stock gives one nearer to the target.
 spec fn Proposal.is_best(self, driving: Speed, bins: [Bin]) -> Bool {
-  gives(@pair, driving, @speed) and every other: Pair {
+  @gearbox.stages.size == 1 and gives(@gearbox.stages[0], driving, @speed) and every other: Pair {
     every other_speed: Speed {
       if other.is_in_stock(bins) and gives(other, driving, other_speed) {
         @speed.rpm.is_as_near(other_speed.rpm, @wish.target_rpm)
@@ -35,7 +36,10 @@ spec fn Proposal.is_best(self, driving: Speed, bins: [Bin]) -> Bool {
 }
 
 pub fn propose(plan: Design, wish: Wish, bins: [Bin]) -> Proposal {
-  claim if succeeds { result.pair.is_in_stock(bins) and result.wish == wish }
+  claim if succeeds {
+    result.gearbox.stages[0].is_in_stock(bins) and result.wish == wish
+  }
+
   claim if succeeds and report_on(plan) returns shown {
     shown.state_of(wish.from_shaft) is some(:turning(driving)) and result.is_best(driving, bins)
   }
@@ -56,35 +60,54 @@ pub fn propose(plan: Design, wish: Wish, bins: [Bin]) -> Proposal {
     fail error.conflict("to_shaft has to be a shaft that's idle", code: "not_idle")
   }
 
-  check_room(plan)
+  check_room(plan, 1)
   wanted = wish.target_rpm.over(driving.rpm)
   pair = stock.nearest_pair(bins, wanted)
     else fail error.conflict("the cupboard has no pair of gears", code: "out_of_stock")
   speed = driving.through(:external_mesh, pair.driver_teeth, pair.driven_teeth)
-  proof nearest_ratio_gives_nearest_speed(Proposal { wish, pair, speed }, driving, wanted, bins)
-  Proposal { wish, pair, speed }
+  proposed = Proposal { wish, gearbox: Gearbox { stages: [pair] }, speed }
+  proof nearest_ratio_gives_nearest_speed(proposed, driving, wanted, bins)
+  proposed
 }
 
-// Whether `fitted` is `plan` with the pair's two gears, meshing, and no other change.
+// Whether `fitted` is `plan` with the gearbox's shafts, gears and meshes, and no other change.
 spec fn Proposal.is_added(self, plan: Design, fitted: Design) -> Bool {
-  if fitted.wheels.size != plan.wheels.size + 2 { return false }
-  driver = fitted.wheels[plan.wheels.size]
-  driven = fitted.wheels[plan.wheels.size + 1]
-  driver == Wheel {
-    name: driver.name,
-    shaft: @wish.from_shaft,
-    kind: :gear,
-    teeth: @pair.driver_teeth,
-  }
-    and driven
-      == Wheel { name: driven.name, shaft: @wish.to_shaft, kind: :gear, teeth: @pair.driven_teeth }
-    and fitted.wheels == plan.wheels + [driver, driven]
-    and fitted.links == plan.links + [Link { kind: :mesh, a: driver.name, b: driven.name }]
-    and fitted == Design { ..plan, wheels: fitted.wheels, links: fitted.links }
+  count = @gearbox.stages.size
+  fitted.shafts.size == plan.shafts.size + count - 1
+    and fitted.wheels.size == plan.wheels.size + 2 * count
+    and fitted.links.size == plan.links.size + count
+    and plan.shafts.is_prefix_of(fitted.shafts)
+    and plan.wheels.is_prefix_of(fitted.wheels)
+    and plan.links.is_prefix_of(fitted.links)
+    and fitted.name == plan.name
+    and fitted.motors == plan.motors
+    and every at in 0..count { @has_stage(plan, fitted, at) }
 }
 
-// Returns the design with the pair in it. It may have been edited since the pair was proposed, so
-// this fails with 409 unless the pair is still needed, and still gives the speed that was promised.
+// Whether this stage's gears mesh, and sit on the shafts before and after it.
+spec fn Proposal.has_stage(self, plan: Design, fitted: Design, at: Int) -> Bool {
+  pair = @gearbox.stages.get(at) else return false
+  driver = fitted.wheels.get(plan.wheels.size + 2 * at) else return false
+  driven = fitted.wheels.get(plan.wheels.size + 2 * at + 1) else return false
+  from = fitted.shafts.get(plan.shafts.size + at - 1)
+  to = fitted.shafts.get(plan.shafts.size + at)
+  (if at == 0 { driver.shaft == @wish.from_shaft } else { from == driver.shaft })
+    and (if at == @gearbox.stages.size - 1 {
+      driven.shaft == @wish.to_shaft
+    } else {
+      to == driven.shaft
+    })
+    and driver.kind == :gear
+    and driven.kind == :gear
+    and driver.teeth == pair.driver_teeth
+    and driven.teeth == pair.driven_teeth
+    and fitted.links.get(plan.links.size + at)
+      == Link { kind: :mesh, a: driver.name, b: driven.name }
+}
+
+// Returns the design with the gearbox in it. It may have been edited since that was proposed, so
+// this fails with 409 unless the gearbox is still needed, and still gives the speed that was
+// promised.
 pub fn Proposal.fitted_to(self, plan: Design) -> Design {
   claim if succeeds { @is_added(plan, result) and result.makes_sense() }
   claim if succeeds and report_on(result) returns shown {
@@ -95,19 +118,23 @@ pub fn Proposal.fitted_to(self, plan: Design) -> Design {
     fail outdated()
   }
 
-  check_room(plan)
-  var fitted = plan
-  a = add_gear(edit fitted, @wish.from_shaft, @pair.driver_teeth)
-  b = add_gear(edit fitted, @wish.to_shaft, @pair.driven_teeth)
-  fitted.links.push(Link { kind: :mesh, a, b })
+  check_room(plan, @gearbox.stages.size)
+  var fitted = plan, from = @wish.from_shaft
+  for at, pair in @gearbox.stages {
+    to = if at == @gearbox.stages.size - 1 { @wish.to_shaft } else { add_shaft(edit fitted) }
+    a = add_gear(edit fitted, from, pair.driver_teeth)
+    b = add_gear(edit fitted, to, pair.driven_teeth)
+    fitted.links.push(Link { kind: :mesh, a, b })
+    from = to
+  }
 
   :turning(speed) = state_of(fitted, @wish.to_shaft) else fail outdated()
   if not speed.matches(@speed) { fail outdated() }
   fitted
 }
 
-fn check_room(plan: Design) {
-  if not plan.has_room_for_pair() {
+fn check_room(plan: Design, stages: StageCount) {
+  if not plan.has_room_for(stages) {
     fail error.conflict("the design has no room for another pair", code: "design_full")
   }
 }
@@ -124,15 +151,26 @@ fn state_of(plan: Design, shaft: Name) -> State? {
   analysis.analyze(plan.to_train()).states[at]
 }
 
-// Returns the new gear's name, which no other wheel has.
-fn add_gear(edit plan: Design, shaft: Name, teeth: Teeth) -> Name {
-  taken = Set.of(plan.wheels.map(wheel => wheel.name))
-  var number = 1
-  while taken.has(gear_name(number)) { number += 1 }
+// Returns the new shaft's name.
+fn add_shaft(edit plan: Design) -> Name {
+  name = free_name("shaft", plan.shafts)
+  plan.shafts.push(name)
+  name
+}
 
-  name = gear_name(number)
+// Returns the new gear's name.
+fn add_gear(edit plan: Design, shaft: Name, teeth: Teeth) -> Name {
+  name = free_name("gear", plan.wheels.map(wheel => wheel.name))
   plan.wheels.push(Wheel { name, shaft, kind: :gear, teeth })
   name
 }
 
-fn gear_name(number: Int) -> Name { "cupboard gear {number}" }
+// Returns a name such as "cupboard gear 1", with the lowest number that isn't taken.
+fn free_name(kind: Str, names: [Name]) -> Name {
+  taken = Set.of(names)
+  var number = 1
+  while taken.has(numbered(kind, number)) { number += 1 }
+  numbered(kind, number)
+}
+
+fn numbered(kind: Str, number: Int) -> Name { "cupboard {kind} {number}" }

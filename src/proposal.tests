@@ -1,7 +1,7 @@
 import random
 import ./design { Motor }
 import ./gearing { Direction }
-import ./parts { arm, clockwise, crowded_arm }
+import ./parts { arm, clockwise, crowded_arm, gearbox_of }
 
 const bins: List<Bin> = [Bin { teeth: 12, count: 1 }, Bin { teeth: 36, count: 1 }]
 
@@ -16,7 +16,7 @@ fn refusal(attempt: fn() fails error.Error) -> Text {
 
 test "a fitted pair turns its shaft at the speed that was proposed" {
   proposed = propose(arm(), wish_for("elbow", "claw"), bins)
-  expect proposed.pair == Pair { driver_teeth: 12, driven_teeth: 36 }
+  expect proposed.gearbox == gearbox_of([(12, 36)])
   expect proposed.speed == clockwise(100, 9)
 
   fitted = proposed.fitted_to(arm())
@@ -76,6 +76,44 @@ test "a pair can take a design's last places" {
   plan = crowded_arm(398, 399)
   fitted = propose(plan, wish_for("elbow", "claw"), bins).fitted_to(plan)
   expect fitted.wheels.size == 400 and fitted.links.size == 400
+}
+
+// The elbow turns counterclockwise at 100/3 rpm, and these slow it 100 times.
+fn three_stages() -> Proposal {
+  Proposal {
+    wish: wish_for("elbow", "claw"),
+    gearbox: gearbox_of([(12, 48), (12, 60), (12, 60)]),
+    speed: clockwise(1, 3),
+  }
+}
+
+test "a gearbox's shafts and gears take the lowest free numbers, in order" {
+  var plan = arm()
+  plan.shafts.push("cupboard shaft 2")
+  plan.wheels.push(Wheel { name: "cupboard gear 3", shaft: "roller", teeth: 9 })
+
+  fitted = three_stages().fitted_to(plan)
+  expect fitted.shafts == plan.shafts + ["cupboard shaft 1", "cupboard shaft 3"]
+  expect fitted.wheels[3..].map(wheel => "{wheel.name}: {wheel.teeth} on {wheel.shaft}") == [
+    "cupboard gear 1: 12 on elbow",
+    "cupboard gear 2: 48 on cupboard shaft 1",
+    "cupboard gear 4: 12 on cupboard shaft 1",
+    "cupboard gear 5: 60 on cupboard shaft 3",
+    "cupboard gear 6: 12 on cupboard shaft 3",
+    "cupboard gear 7: 60 on claw",
+  ]
+}
+
+test "a gearbox is fitted only if there's room for all of it" {
+  (shafts, wheels, links, expected) = each(
+    (198, 394, 397, "none"),
+    (199, 394, 397, "design_full"),
+    (198, 395, 397, "design_full"),
+    (198, 394, 398, "design_full"),
+  )
+  var plan = crowded_arm(wheels, links)
+  for at in plan.shafts.size..shafts { plan.shafts.push("spare {at}") }
+  expect refusal(() => { _ = three_stages().fitted_to(plan) }) == expected
 }
 
 // It has few shafts and sizes, so that it often has idle parts, loops and jams.

@@ -11,6 +11,7 @@ import server/verbs { Verbs }
 import ./access { Login, Member, Mentor, Suggestions }
 import ./cupboard
 import ./designs
+import ./gearbox { SavedGearbox }
 import ./gearing { Speed }
 import ./proposal { Proposal, Wish, propose }
 import ./report { ShownSpeed }
@@ -36,7 +37,8 @@ data View is Json {
   design_id: Int,
   status: Status,
   asked: Wish,
-  pair: Pair,
+  pair: Pair?,  // It's left out unless there's just one stage.
+  stages: List<Pair>,
   speed: ShownSpeed,
   exact: Bool,
 }
@@ -50,18 +52,20 @@ View is row_ids.Searchable {
 fn Suggestion.view(self) -> View {
   claim Speed { rpm: result.speed.rpm, direction: result.speed.direction } == @proposal.speed
   claim result.id == @id and result.design_id == @design_id and result.status == @status
-  claim result.pair == @proposal.pair and result.asked == @proposal.wish
+  claim result.stages == @proposal.gearbox.stages and result.asked == @proposal.wish
+  claim if result.stages.size == 1 { result.pair == result.stages[0] } else { result.pair is none }
   claim result.exact
     == result.speed.rpm.is_fraction(result.asked.target_rpm.top(), result.asked.target_rpm.bottom())
 
-  Proposal { wish, pair, speed } = @proposal
+  Proposal { wish, gearbox, speed } = @proposal
   exact = speed.rpm.compare(wish.target_rpm) == 0
   View {
     id: @id,
     design_id: @design_id,
     status: @status,
     asked: wish,
-    pair,
+    pair: if gearbox.stages is [pair] { pair } else { none },
+    stages: gearbox.stages,
     speed: report.show_speed(speed),
     exact,
   }
@@ -85,11 +89,13 @@ fn suggest(owner: Member, edit tx: Tx, id: Int, wish: Wish) -> Created<View> {
     fail error.conflict("this design already has {pending} pending", code: "too_many_suggestions")
   }
 
-  Proposal { pair, speed, .. } = propose(saved.design.value, wish, cupboard.load(edit tx))
+  Proposal { gearbox, speed, .. } = propose(saved.design.value, wish, cupboard.load(edit tx))
+  SavedGearbox { first, later_stages } = gearbox.stand_in()
   added = row.required(tx.execute_one<Suggestion>("""
-    insert into {rows} (from_shaft, to_shaft, target_rpm, driver_teeth, driven_teeth, rpm, direction)
+    insert into {rows}
+      (from_shaft, to_shaft, target_rpm, driver_teeth, driven_teeth, later_stages, rpm, direction)
     values ({wish.from_shaft}, {wish.to_shaft}, {wish.target_rpm},
-      {pair.driver_teeth}, {pair.driven_teeth}, {speed.rpm}, {speed.direction})
+      {first.driver_teeth}, {first.driven_teeth}, {later_stages}, {speed.rpm}, {speed.direction})
     returning *
     """))
   Created(added.view())
@@ -118,18 +124,18 @@ fn show_suggestion(member: Member, edit tx: Tx, id: Id<Suggestions>) -> View {
 fn approve(mentor: Mentor, edit tx: Tx, id: Id<Suggestions>) -> View {
   // Gears are taken once, and only those of the suggestion that this call has approved.
   claim cupboard.hand_out.calls.size <= 1
-  claim before cupboard.hand_out(_, _, pair) {
+  claim before cupboard.hand_out(_, _, gearbox) {
     any decide(_, _, decided_id, _) returned decided {
-      decided_id == id and decided.status == :approved and decided.proposal.pair == pair
+      decided_id == id and decided.status == :approved and decided.proposal.gearbox == gearbox
     }
   }
 
   claim if succeeds {
     result.status == :approved
-      and any cupboard.hand_out(_, _, pair) returned _ { pair == result.pair }
+      and any cupboard.hand_out(_, _, gearbox) returned _ { gearbox.stages == result.stages }
   }
 
-  // The design that's saved is the suggestion's own, with its pair fitted, and it's saved once.
+  // The design that's saved is the suggestion's own, with its gearbox fitted, and it's saved once.
   claim Tx.save<access.Designs, sql.Everyone, designs.Saved>.calls.size <= 1
   claim if succeeds {
     any decide(_, _, _, _) returned decided {
@@ -150,7 +156,7 @@ fn approve(mentor: Mentor, edit tx: Tx, id: Id<Suggestions>) -> View {
   saved = designs.find(edit tx, rows.read_only(), approved.design_id)
   tx.save(rows, saved, saved.revised(approved.proposal.fitted_to(saved.design.value)))
 
-  cupboard.hand_out(edit tx, mentor, approved.proposal.pair)
+  cupboard.hand_out(edit tx, mentor, approved.proposal.gearbox)
   approved.view()
 }
 

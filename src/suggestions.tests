@@ -2,8 +2,13 @@ import keys
 import random
 import tasks
 import server/scenarios { Reply, TestClient }
-import ./club { ask, enter, gears_left, join, mentor, revise, send_count, stock_up, with_server }
+import server/test_db
+import ./club {
+  ask, enter, gears_left, join, mentor, revise, send_count, shown_count, stock_up, with_server,
+}
+import ./database
 import ./design { Design }
+import ./main
 import ./parts { arm }
 import ./stock { Bin }
 
@@ -210,6 +215,33 @@ test "whatever fails, an approval that's retried takes one pair" {
     _ = simulate(() => approval(retrying, suggestion))
     expect approval(retrying, suggestion).status() == 200
     expect gears_left() == `[{"teeth":12,"count":3}]` and ann.get(path).int_at("revision") == 2
+  })
+}
+
+test "suggestions from before gearboxes show one stage, and a pending one can be approved" {
+  old_rows: [Sql; 3] = [
+    "insert into bin values (12, 3), (36, 1), (48, 1), (60, 2)",
+    """
+      insert into design (owner_id, design) values (1, '\{"name": "old", "shafts": ["a", "b"],
+        "motors": [\{"name": "m", "shaft": "a", "rpm": "600", "direction": "clockwise"}]}')
+      """,
+    """
+      insert into suggestion
+        (design_id, from_shaft, to_shaft, target_rpm, driver_teeth, driven_teeth, rpm, direction)
+      select 1, 'a', 'b', '120', 12, 60, '120', 'counterclockwise' from generate_series(1, 2)
+      """,
+  ]
+  rejection: Sql = "update suggestion set status = 'rejected' where id = 2"
+  test_db.run(main.main, database.Migrations.steps[..13], inserts: old_rows + [rejection], () => {
+    for id in [1, 2] {
+      shown = mentor().get("/suggestions/{id}")
+      expect shown.json_at("pair") == `{"driver_teeth":12,"driven_teeth":60}`
+      expect shown.json_at("stages") == `[{"driver_teeth":12,"driven_teeth":60}]`
+      expect shown.json_at("asked") == `{"from_shaft":"a","to_shaft":"b","target_rpm":"120"}`
+    }
+
+    expect mentor().post("/suggestions/1/approve", "").status() == 200
+    expect [12, 36, 48, 60].map(teeth => shown_count(teeth)) == [2, 1, 1, 1]
   })
 }
 

@@ -7,15 +7,18 @@ proof fn nearest_ratio_gives_nearest_speed(
   wanted: Ratio,
   bins: [Bin],
 ) {
+  require proposed.gearbox.stages.size == 1
+
+  spec pair = proposed.gearbox.stages[0]
   spec target = proposed.wish.target_rpm
 
   require wanted.is_fraction(
     target.top() * driving.rpm.bottom(),
     target.bottom() * driving.rpm.top(),
   )
-  require gives(proposed.pair, driving, proposed.speed)
+  require gives(pair, driving, proposed.speed)
   require every other: Pair {
-    if other.is_in_stock(bins) { proposed.pair.is_as_near(other, wanted) }
+    if other.is_in_stock(bins) { pair.is_as_near(other, wanted) }
   }
 
   claim proposed.is_best(driving, bins)
@@ -27,11 +30,11 @@ proof fn nearest_ratio_gives_nearest_speed(
       }
     }
   } by {
-    gap_scales(proposed.pair, driving.rpm, proposed.speed.rpm, wanted, target)
+    gap_scales(pair, driving.rpm, proposed.speed.rpm, wanted, target)
     gap_scales(other, driving.rpm, other_speed.rpm, wanted, target)
     scaling_keeps_order(
-      proposed.pair.excess(wanted).abs(),
-      proposed.pair.driven_teeth,
+      pair.excess(wanted).abs(),
+      pair.driven_teeth,
       other.excess(wanted).abs(),
       other.driven_teeth,
       proposed.speed.rpm.gap(target),
