@@ -2,8 +2,9 @@
 // next one's driver.
 import json
 import sql { Row }
-import ./gearing { Teeth }
-import ./stock { Pair }
+import ./gearing { Speed, Teeth }
+import ./ratio { Ratio }
+import ./stock { Bin, Pair }
 
 pub type StageCount = Int where 1 <= it <= 3
 
@@ -29,4 +30,72 @@ pub fn Gearbox.gears(self) -> List<Teeth> {
   var gears = List<Teeth>()
   for pair in @stages { gears.extend([pair.driver_teeth, pair.driven_teeth]) }
   gears
+}
+
+// Returns the speed of the last driven gear, when the first driver turns at this speed.
+pub fn Gearbox.output(self, driving: Speed) -> Speed {
+  claim @gives(driving, result)
+
+  var speed = driving
+  for pair in @stages {
+    speed = speed.through(:external_mesh, pair.driver_teeth, pair.driven_teeth)
+  }
+
+  speed
+}
+
+// ## For claims
+
+spec fn Gearbox.driver(self, stage: Int) -> Int { @stages.get(stage)?.driver_teeth else 1 }
+spec fn Gearbox.driven(self, stage: Int) -> Int { @stages.get(stage)?.driven_teeth else 1 }
+
+// Its ratio is top / bottom.
+pub spec fn Gearbox.top(self) -> Int { @driver(0) * @driver(1) * @driver(2) }
+pub spec fn Gearbox.bottom(self) -> Int { @driven(0) * @driven(1) * @driven(2) }
+
+// Each stage scales the speed by its teeth, and reverses it.
+pub spec fn Gearbox.gives(self, driving: Speed, driven: Speed) -> Bool {
+  driven.rpm.is_fraction(driving.rpm.top() * @top(), driving.rpm.bottom() * @bottom())
+    and (driven.direction == driving.direction) == (@stages.size == 2)
+}
+
+pub spec fn Gearbox.uses(self, teeth: Int) -> Int {
+  @stages.sum(pair => Int(pair.driver_teeth == teeth) + Int(pair.driven_teeth == teeth))
+}
+
+// Whether the bins hold all of its gears at once.
+pub spec fn Gearbox.is_in_stock(self, bins: [Bin]) -> Bool {
+  every teeth: Teeth { @uses(teeth) <= stock.gears_in(bins, teeth) }
+}
+
+// Of two gearboxes with as many stages, whether this has fewer teeth in all, or else the smaller
+// gear at the first difference.
+pub spec fn Gearbox.is_smaller(self, other: Gearbox) -> Bool {
+  if @all_teeth() != other.all_teeth() { return @all_teeth() < other.all_teeth() }
+  (@driver(0), @driven(0), @driver(1), @driven(1), @driver(2), @driven(2))
+    < (
+      other.driver(0),
+      other.driven(0),
+      other.driver(1),
+      other.driven(1),
+      other.driver(2),
+      other.driven(2),
+    )
+}
+
+spec fn Gearbox.all_teeth(self) -> Int {
+  @stages.sum(pair => pair.driver_teeth + pair.driven_teeth)
+}
+
+// Of two gearboxes with as many stages, whether this is nearer to the wanted ratio, or wins the
+// tie.
+pub spec fn Gearbox.beats(self, other: Gearbox, wanted: Ratio) -> Bool {
+  own_gap = (@top() * wanted.bottom() - wanted.top() * @bottom()).abs() * other.bottom()
+  other_gap = (other.top() * wanted.bottom() - wanted.top() * other.bottom()).abs() * @bottom()
+  if own_gap != other_gap { return own_gap < other_gap }
+  if @top() * other.bottom() != other.top() * @bottom() {
+    return @top() * other.bottom() < other.top() * @bottom()
+  }
+
+  @is_smaller(other)
 }

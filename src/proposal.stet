@@ -7,10 +7,11 @@ import sql { Row }
 import ./analysis { State }
 import ./design { Design, Link, Name, Wheel }
 import ./gearbox { Gearbox, StageCount }
-import ./gearing { Coupling, Speed, Teeth }
+import ./gearing { Speed, Teeth }
 import ./ratio { Ratio }
 import ./report { report_on }
-import ./stock { Bin, Pair }
+import ./search
+import ./stock { Bin }
 
 // The target has no direction, since one pair of external gears always reverses it.
 pub data Wish { from_shaft: Name, to_shaft: Name, target_rpm: Ratio }
@@ -20,15 +21,12 @@ pub Wish is Json, Row
 pub data Proposal { wish: Wish, gearbox: Gearbox, speed: Speed }
 pub Proposal is Row
 
-spec fn gives(pair: Pair, driving: Speed, driven: Speed) -> Bool {
-  Coupling.external_mesh.allows(driving, pair.driver_teeth, driven, pair.driven_teeth)
-}
-
-// Whether the pair gives the promised speed, and no pair in stock gives one nearer to the target.
+// Whether the gearbox gives the promised speed, and no pair in stock gives one nearer to the
+// target.
 spec fn Proposal.is_best(self, driving: Speed, bins: [Bin]) -> Bool {
-  @gearbox.stages.size == 1 and gives(@gearbox.stages[0], driving, @speed) and every other: Pair {
+  @gearbox.gives(driving, @speed) and every other: Gearbox {
     every other_speed: Speed {
-      if other.is_in_stock(bins) and gives(other, driving, other_speed) {
+      if other.stages.size == 1 and other.is_in_stock(bins) and other.gives(driving, other_speed) {
         @speed.rpm.is_as_near(other_speed.rpm, @wish.target_rpm)
       }
     }
@@ -36,9 +34,7 @@ spec fn Proposal.is_best(self, driving: Speed, bins: [Bin]) -> Bool {
 }
 
 pub fn propose(plan: Design, wish: Wish, bins: [Bin]) -> Proposal {
-  claim if succeeds {
-    result.gearbox.stages[0].is_in_stock(bins) and result.wish == wish
-  }
+  claim if succeeds { result.gearbox.is_in_stock(bins) and result.wish == wish }
 
   claim if succeeds and report_on(plan) returns shown {
     shown.state_of(wish.from_shaft) is some(:turning(driving)) and result.is_best(driving, bins)
@@ -51,7 +47,7 @@ pub fn propose(plan: Design, wish: Wish, bins: [Bin]) -> Proposal {
         and shown.state_of(wish.to_shaft) == :idle
         and plan.wheels.size <= 398
         and plan.links.size <= 399
-        and any pair: Pair { pair.is_in_stock(bins) })
+        and any pair: Gearbox { pair.stages.size == 1 and pair.is_in_stock(bins) })
   }
 
   :turning(driving) = state_of(plan, wish.from_shaft)
@@ -62,12 +58,9 @@ pub fn propose(plan: Design, wish: Wish, bins: [Bin]) -> Proposal {
 
   check_room(plan, 1)
   wanted = wish.target_rpm.over(driving.rpm)
-  pair = stock.nearest_pair(bins, wanted)
+  gearbox = search.nearest_gearbox(bins, 1, wanted)
     else fail error.conflict("the cupboard has no pair of gears", code: "out_of_stock")
-  speed = driving.through(:external_mesh, pair.driver_teeth, pair.driven_teeth)
-  proposed = Proposal { wish, gearbox: Gearbox { stages: [pair] }, speed }
-  proof nearest_ratio_gives_nearest_speed(proposed, driving, wanted, bins)
-  proposed
+  Proposal { wish, gearbox, speed: gearbox.output(driving) }
 }
 
 // Whether `fitted` is `plan` with the gearbox's shafts, gears and meshes, and no other change.

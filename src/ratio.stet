@@ -82,6 +82,20 @@ pub fn Ratio.compare(self, other: Ratio) -> Int {
   @numerator.mul(other.denominator).compare(other.numerator.mul(@denominator))
 }
 
+// Whether this is nearer to `target` than `other` is.
+pub fn Ratio.is_nearer(self, other: Ratio, target: Ratio) -> Bool {
+  claim result == not other.is_as_near(self, target)
+
+  @gap_to(target).mul(other.denominator).compare(other.gap_to(target).mul(@denominator)) < 0
+}
+
+fn Ratio.gap_to(self, target: Ratio) -> Nat {
+  claim result.value() == @gap(target)
+
+  (a, b) = (@numerator.mul(target.denominator), target.numerator.mul(@denominator))
+  a.checked_sub(b) else b.checked_sub(a) else panic("one of two numbers is at least the other")
+}
+
 // Returns the nearest float, or none if this is too large for one.
 pub fn Ratio.to_float(self) -> F64? {
   @numerator.to_integer().divide_to_float(@denominator.to_integer())

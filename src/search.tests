@@ -1,7 +1,13 @@
 import random
+import ./parts { gearbox_of }
+import ./stock { GearCount }
+
+fn nearest(counts: [(Teeth, GearCount)], stages: StageCount, wanted: Ratio) -> Gearbox? {
+  nearest_gearbox(counts.map(((teeth, count)) => Bin { teeth, count }), stages, wanted)
+}
 
 fn choice(counts: [(Teeth, GearCount)], wanted: Ratio) -> (Int, Int)? {
-  pair = try nearest_pair(counts.map(((teeth, count)) => Bin { teeth, count }), wanted)
+  pair = (try nearest(counts, 1, wanted)).stages[0]
   (pair.driver_teeth, pair.driven_teeth)
 }
 
@@ -49,4 +55,25 @@ test "no two gears from the cupboard come nearer than the pair that's chosen" (s
 // How far a pair is from top / bottom, scaled up to a whole number. 1 to 12 all divide 27,720.
 fn distance(pair: (Int, Int), top: Int, bottom: Int) -> Int {
   (27_720 * bottom * pair.0 / pair.1 - 27_720 * top).abs()
+}
+
+test "a gearbox needs all of its gears at once" {
+  expect nearest([(12, 3), (48, 1), (60, 2)], 3, Ratio(1, 125))
+    == gearbox_of([(12, 48), (12, 60), (12, 60)])
+  expect nearest([(12, 2), (60, 1)], 2, Ratio(1)) is none
+}
+
+test "a gear with one tooth isn't confused with a stage that's left out" {
+  expect nearest([(1, 1), (2, 3)], 2, Ratio(1, 4)) == gearbox_of([(1, 2), (2, 2)])
+  expect nearest([(1, 3)], 2, Ratio(1)) is none
+}
+
+test "of gearboxes with one ratio, fewer teeth come before a smaller first gear" {
+  // 2:3, 30:40 has the same ratio.
+  expect nearest([(2, 1), (3, 1), (30, 1), (40, 1), (11, 3), (22, 1)], 2, Ratio(1, 2))
+    == gearbox_of([(11, 11), (11, 22)])
+}
+
+test "the order of the bins doesn't matter" {
+  expect nearest([(60, 2), (48, 1), (12, 3)], 2, Ratio(1, 20)) == gearbox_of([(12, 48), (12, 60)])
 }

@@ -1,0 +1,150 @@
+// Finds the gearbox in stock whose ratio is nearest to the one that's wanted.
+//
+// Sixty sizes make 47 billion gearboxes of three stages. But the order of the drivers doesn't
+// change the ratio, and nor does that of the driven gears, so there are only 37,820 ways to pick
+// either side. With those in order, each set of drivers only has to be tried with a few sets of
+// driven gears.
+import ./gearbox { Gearbox, StageCount }
+import ./gearing { Teeth }
+import ./ratio { Ratio }
+import ./stock { Bin, Pair }
+
+// Returns the nearest gearbox that has just this many stages. Of two that are as near it takes the
+// slower, then that with fewer teeth, and then that with the smaller gear at the first difference.
+pub fn nearest_gearbox(bins: [Bin], stages: StageCount, wanted: Ratio) -> Gearbox? {
+  claim if result is some(found) { found.stages.size == stages and found.is_in_stock(bins) }
+  claim every other: Gearbox {
+    if other.stages.size == stages and other.is_in_stock(bins) {
+      result is some(found) and not other.beats(found, wanted)
+    }
+  }
+
+  supply = Supply(bins, stages)
+  sides = supply.sides()
+  var bracket = Bracket {}
+  for drivers in sides { bracket.try_drivers(drivers, sides, supply, wanted) }
+
+  (try bracket.nearer_side(wanted)).gearbox(stages)
+}
+
+// ## Choices
+// There may be millions to look at, so they have a fixed size. One with fewer than three stages
+// begins with stages of 1:1, which change nothing.
+
+// The drivers, or the driven gears. Their order is the one that wins a tie.
+type Side { small: Teeth, middle: Teeth, large: Teeth }
+
+fn Side.product(self) -> Int { @small * @middle * @large }
+
+fn Side.uses(self, teeth: Teeth) -> Int {
+  Int(@small == teeth) + Int(@middle == teeth) + Int(@large == teeth)
+}
+
+type Choice { drivers: Side, driven: Side }
+
+fn Choice.ratio(self) -> Ratio { Ratio(@drivers.product(), @driven.product()) }
+
+fn Choice.is_slower(self, other: Choice) -> Bool {
+  @drivers.product() * other.driven.product() < other.drivers.product() * @driven.product()
+}
+
+// Of two choices with one ratio, that with the lower rank wins.
+fn Choice.rank(self) -> (Int, Int, Int, Int, Int, Int, Int) {
+  (a, b) = (@drivers, @driven)
+  total = a.small + b.small + a.middle + b.middle + a.large + b.large
+  (total, a.small, b.small, a.middle, b.middle, a.large, b.large)
+}
+
+fn Choice.gearbox(self, stages: StageCount) -> Gearbox {
+  padded = [
+    Pair { driver_teeth: @drivers.small, driven_teeth: @driven.small },
+    Pair { driver_teeth: @drivers.middle, driven_teeth: @driven.middle },
+    Pair { driver_teeth: @drivers.large, driven_teeth: @driven.large },
+  ]
+  Gearbox { stages: copy padded[3 - stages..] }
+}
+
+// `counts` has the number of gears in stock for each number of teeth.
+type Supply { counts: List<Int>, stages: StageCount } where counts.size == 1_001
+
+fn Supply.new(bins: [Bin], stages: StageCount) -> Supply {
+  var counts = List.filled(1_001, 0)
+  for bin in bins { counts[bin.teeth] += bin.count }
+  Supply { counts, stages }
+}
+
+fn Supply.has_enough(self, choice: Choice, teeth: Teeth) -> Bool {
+  padding = if teeth == 1 { 2 * (3 - @stages) } else { 0 }
+  choice.drivers.uses(teeth) + choice.driven.uses(teeth) - padding <= @counts[teeth]
+}
+
+fn Supply.holds(self, choice: Choice) -> Bool {
+  (a, b) = (choice.drivers, choice.driven)
+  gears = [a.small, a.middle, a.large, b.small, b.middle, b.large]
+  gears.all(teeth => @has_enough(choice, teeth))
+}
+
+// Returns every side that's made of sizes in stock, from the lowest product to the highest.
+fn Supply.sides(self) -> List<Side> {
+  var sizes = List<Teeth>()
+  for teeth in 1..1_001 {
+    if @counts[teeth] > 0 { sizes.push(teeth) }
+  }
+
+  smalls: List<Teeth> = if @stages >= 3 { sizes } else { [1] }
+  middles: List<Teeth> = if @stages >= 2 { sizes } else { [1] }
+  var sides = List<Side>()
+  for small in smalls {
+    for middle in middles {
+      for large in sizes {
+        if small <= middle <= large { sides.push(Side { small, middle, large }) }
+      }
+    }
+  }
+
+  sides.sort_by_int(side => side.product())
+  sides
+}
+
+// ## The search
+
+// The best choices so far on each side of the wanted ratio. An exact one counts as below.
+type Bracket { below: Choice? = none, above: Choice? = none }
+
+fn Bracket.is_too_slow(self, choice: Choice) -> Bool {
+  @below is some(below) and choice.is_slower(below)
+}
+
+fn Bracket.is_too_fast(self, choice: Choice) -> Bool {
+  @above is some(above) and above.is_slower(choice)
+}
+
+// Whether the choice is beyond a side of the bracket, or is level with one and doesn't win the tie.
+fn Bracket.rules_out(self, choice: Choice) -> Bool {
+  @is_too_slow(choice)
+    or @is_too_fast(choice)
+    or (@below is some(below) and not below.is_slower(choice) and below.rank() <= choice.rank())
+    or (@above is some(above) and not choice.is_slower(above) and above.rank() <= choice.rank())
+}
+
+// Each of `sides` gives these drivers a lower ratio than the last, so those that could narrow the
+// bracket are all together.
+fn Bracket.try_drivers(edit self, drivers: Side, sides: [Side], supply: Supply, wanted: Ratio) {
+  first = sides.partition_point(driven => @is_too_fast(Choice { drivers, driven }))
+  for driven in sides[first..] {
+    choice = Choice { drivers, driven }
+    if @is_too_slow(choice) { break }
+    if not @rules_out(choice) and supply.holds(choice) { @narrow(choice, wanted) }
+  }
+}
+
+// `wanted` may have hundreds of digits, so this is only called for a choice that's sure to be kept.
+fn Bracket.narrow(edit self, choice: Choice, wanted: Ratio) {
+  if wanted.compare(choice.ratio()) < 0 { @above = choice } else { @below = choice }
+}
+
+fn Bracket.nearer_side(self, wanted: Ratio) -> Choice? {
+  below = @below else return @above
+  above = @above else return below
+  if above.ratio().is_nearer(below.ratio(), wanted) { above } else { below }
+}
