@@ -129,5 +129,23 @@ pub Migrations is db.Schema {
           having count(*) > coalesce((select bin.count from bin where bin.teeth = gear.teeth), 0))
         """,
     ),
+    db.step(
+      "add_wish_options",
+      """
+        alter table suggestion
+          add column max_stages bigint,
+          add column asked_direction text,
+          add column tolerance_percent text
+        """,
+    ),
+    db_rules.on_update(
+      "wish_options_never_change",
+      "suggestion",
+      """
+        new.max_stages is not distinct from old.max_stages
+        and new.asked_direction is not distinct from old.asked_direction
+        and new.tolerance_percent is not distinct from old.tolerance_percent
+        """,
+    ),
   ]
 }

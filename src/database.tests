@@ -71,6 +71,16 @@ test "what was asked for and promised can't be changed" {
 
     expect outcome("update suggestion set later_stages = {later([(1, 1)])} where id = 3")
       .contains("later_stages_never_change")
+
+    options: List<sql.Fragment<Change>> = [
+      "max_stages = 2",
+      "asked_direction = 'clockwise'",
+      "tolerance_percent = '0'",
+    ]
+    for change in options {
+      expect outcome("update suggestion set {change} where id = 3")
+        .contains("wish_options_never_change")
+    }
   })
 }
 

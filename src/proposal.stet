@@ -1,5 +1,5 @@
-// Proposes a gear pair that drives an idle shaft from a turning one, and fits it to the design.
-part proofs/proposal
+// Proposes a gearbox that drives an idle shaft from a turning one, and fits it to the design.
+part proposal_rules, proofs/proposal
 
 import error
 import json { Json }
@@ -13,41 +13,40 @@ import ./report { report_on }
 import ./search
 import ./stock { Bin }
 
-// The target has no direction, since one pair of external gears always reverses it.
-pub data Wish { from_shaft: Name, to_shaft: Name, target_rpm: Ratio }
+pub data Wish {
+  from_shaft: Name,
+  to_shaft: Name,
+  target_rpm: Ratio,
+  max_stages: StageCount? = none,  // This is kept as it was sent. None means 1.
+}
+
 pub Wish is Json, Row
 
 // `speed` is what the gearbox gives the driven shaft.
 pub data Proposal { wish: Wish, gearbox: Gearbox, speed: Speed }
 pub Proposal is Row
 
-// Whether the gearbox gives the promised speed, and no pair in stock gives one nearer to the
-// target.
-spec fn Proposal.is_best(self, driving: Speed, bins: [Bin]) -> Bool {
-  @gearbox.gives(driving, @speed) and every other: Gearbox {
-    every other_speed: Speed {
-      if other.stages.size == 1 and other.is_in_stock(bins) and other.gives(driving, other_speed) {
-        @speed.rpm.is_as_near(other_speed.rpm, @wish.target_rpm)
-      }
-    }
-  }
-}
+// The limit on sizes in stock, for a wish that allows more than one stage.
+const max_sizes = 60
 
 pub fn propose(plan: Design, wish: Wish, bins: [Bin]) -> Proposal {
   claim if succeeds { result.gearbox.is_in_stock(bins) and result.wish == wish }
 
+  // The gearbox is a candidate, it gives the promised speed, and no candidate suits the wish
+  // better.
   claim if succeeds and report_on(plan) returns shown {
-    shown.state_of(wish.from_shaft) is some(:turning(driving)) and result.is_best(driving, bins)
+    shown.state_of(wish.from_shaft) is some(:turning(driving))
+      and result.is_candidate(plan, driving, bins)
+      and result.is_best(plan, driving, bins)
   }
 
-  // A wish is refused only if it can't be met.
+  // A wish is refused only if it can't be met, or there are too many sizes to search.
   claim if report_on(plan) returns shown {
     succeeds
-      == (shown.state_of(wish.from_shaft) is some(:turning(_))
+      == (shown.state_of(wish.from_shaft) is some(:turning(driving))
         and shown.state_of(wish.to_shaft) == :idle
-        and plan.wheels.size <= 398
-        and plan.links.size <= 399
-        and any pair: Gearbox { pair.stages.size == 1 and pair.is_in_stock(bins) })
+        and ((wish.max_stages else 1) == 1 or bins.count(bin => bin.count > 0) <= 60)
+        and wish.can_be_met(plan, driving, bins))
   }
 
   :turning(driving) = state_of(plan, wish.from_shaft)
@@ -56,11 +55,34 @@ pub fn propose(plan: Design, wish: Wish, bins: [Bin]) -> Proposal {
     fail error.conflict("to_shaft has to be a shaft that's idle", code: "not_idle")
   }
 
-  check_room(plan, 1)
+  if (wish.max_stages else 1) > 1 and bins.count(bin => bin.count > 0) > max_sizes {
+    fail error.conflict(
+      "with over {max_sizes} sizes in stock, only one stage can be suggested",
+      code: "too_many_sizes",
+    )
+  }
+
   wanted = wish.target_rpm.over(driving.rpm)
-  gearbox = search.nearest_gearbox(bins, 1, wanted)
-    else fail error.conflict("the cupboard has no pair of gears", code: "out_of_stock")
-  Proposal { wish, gearbox, speed: gearbox.output(driving) }
+  var nearest: Proposal? = none
+  for stages in wish.stage_counts(plan) {
+    gearbox = search.nearest_gearbox(bins, stages, wanted) else continue
+    speed = gearbox.output(driving)
+    if nearest is some(shorter) and not speed.rpm.is_nearer(shorter.speed.rpm, wish.target_rpm) {
+      continue
+    }
+
+    nearest = Proposal { wish, gearbox, speed }
+  }
+
+  nearest else fail error.conflict("the cupboard has no pair of gears", code: "out_of_stock")
+}
+
+// Returns the numbers of stages that a gearbox may have, from the fewest, or fails if there's none.
+fn Wish.stage_counts(self, plan: Design) -> List<StageCount> {
+  all: List<StageCount> = [1, 2, 3]
+  fitting = all.filter(stages => stages <= (@max_stages else 1) and plan.has_room_for(stages))
+  if fitting.is_empty() { fail no_room() }
+  fitting
 }
 
 // Whether `fitted` is `plan` with the gearbox's shafts, gears and meshes, and no other change.
@@ -111,7 +133,8 @@ pub fn Proposal.fitted_to(self, plan: Design) -> Design {
     fail outdated()
   }
 
-  check_room(plan, @gearbox.stages.size)
+  if not plan.has_room_for(@gearbox.stages.size) { fail no_room() }
+
   var fitted = plan, from = @wish.from_shaft
   for at, pair in @gearbox.stages {
     to = if at == @gearbox.stages.size - 1 { @wish.to_shaft } else { add_shaft(edit fitted) }
@@ -126,10 +149,8 @@ pub fn Proposal.fitted_to(self, plan: Design) -> Design {
   fitted
 }
 
-fn check_room(plan: Design, stages: StageCount) {
-  if not plan.has_room_for(stages) {
-    fail error.conflict("the design has no room for another pair", code: "design_full")
-  }
+fn no_room() -> error.Error {
+  error.conflict("the design has no room for another pair", code: "design_full")
 }
 
 fn outdated() -> error.Error {

@@ -141,13 +141,83 @@ fn small_design(edit rng: random.Rng) -> Design {
 test "a new proposal always fits, and it neither jams a shaft nor changes a speed" (seed: u64) {
   var rng = random.new(seed)
   plan = small_design(edit rng)
+  max_stages = 1 + rng.below(3)
+  stocked = bins.map(bin => Bin { ..bin, count: 3 })
   before = report_on(plan).shafts
   for from in before.filter(shaft => shaft.state == :turning) {
     for to in before.filter(shaft => shaft.state == :idle) {
-      proposed = propose(plan, wish_for(from.name, to.name), bins)
-      for at, after in report_on(proposed.fitted_to(plan)).shafts {
+      proposed = propose(plan, Wish { ..wish_for(from.name, to.name), max_stages }, stocked)
+      for at, after in report_on(proposed.fitted_to(plan)).shafts[..before.size] {
         expect after == before[at] or (before[at].state == :idle and after.state == :turning)
       }
     }
+  }
+}
+
+// ## A model of choosing
+// It tries every way to draw gears from a heap, and follows the rules word for word. The motor
+// turns "a" at `motor_rpm`, and speeds are whole numbers, since every size divides 12.
+
+const motor_rpm = 12 * 12 * 12
+const model_sizes: List<Int> = [1, 2, 3, 4, 6, 12]
+
+data Drawn { gears: List<Int>, rpm: Int }
+
+// Adds every train that begins with `drawn`, and has at most `stages` more.
+fn draw_stages(edit trains: List<Drawn>, drawn: Drawn, heap: [Int], stages: Int) {
+  if stages == 0 { return }
+  for driver in Set.of(heap) {
+    var rest = copy heap
+    _ = rest.remove(rest.find(driver) else never)
+    for driven in Set.of(rest) {
+      var left = copy rest
+      _ = left.remove(left.find(driven) else never)
+      longer = Drawn { gears: drawn.gears + [driver, driven], rpm: drawn.rpm * driver / driven }
+      trains.push(longer)
+      draw_stages(edit trains, longer, left, stages - 1)
+    }
+  }
+}
+
+// Returns the gears and their rpm, or the refusal's code.
+fn model_answer(heap: [Int], room: Int, wish: Wish, target: Int) -> Text {
+  if room == 0 { return "design_full" }
+
+  var trains = List<Drawn>()
+  draw_stages(edit trains, Drawn { gears: [], rpm: motor_rpm }, heap, wish.max_stages else 1)
+  trains.retain(train => train.gears.size / 2 <= room)
+  best = trains.min_by(train => {
+    ((train.rpm - target).abs(), train.gears.size, train.rpm, train.gears.sum(), train.gears[..])
+  }) else return "out_of_stock"
+
+  "{best.gears} at {best.rpm}"
+}
+
+fn real_answer(heap: [Int], room: Int, wish: Wish) -> Text {
+  var plan = Design { name: "model", shafts: ["a", "b"] }
+  plan.motors.push(Motor { name: "m", shaft: "a", rpm: Ratio(motor_rpm), direction: :clockwise })
+  plan.wheels = List.filled_by(400 - 2 * room, at => Wheel { name: "{at}", shaft: "a", teeth: 1 })
+
+  stocked = model_sizes.map(teeth => Bin { teeth, count: heap.count(gear => gear == teeth) })
+  proposed = propose(plan, wish, stocked) catch e { return e.client_code() }
+  "{proposed.gearbox.gears()} at {proposed.speed.rpm}"
+}
+
+test "a proposal is the one that the rules pick from every possible train" (seed: u64) {
+  var rng = random.new(seed)
+  for _ in 0..10 {
+    heap = List.filled_by(rng.below(10), _ => model_sizes[rng.below(6)])
+    room = [0, 1, 2, 3, 3, 3, 3, 3][rng.below(8)]
+
+    // Round targets give the most ties.
+    target = (1 + rng.below(30)) * [1, 6, 36, 144, 864][rng.below(5)]
+    wish = Wish {
+      from_shaft: "a",
+      to_shaft: "b",
+      target_rpm: Ratio(target),
+      max_stages: [none, some(1), some(2), some(3), some(3)][rng.below(5)],
+    }
+
+    expect real_answer(heap, room, wish) == model_answer(heap, room, wish, target)
   }
 }

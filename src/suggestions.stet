@@ -1,4 +1,4 @@
-// The routes by which a student asks for a gear pair, and a mentor decides on it.
+// The routes by which a student asks for a gearbox, and a mentor decides on it.
 import error
 import json { Json }
 import sql { Row }
@@ -72,7 +72,7 @@ fn Suggestion.view(self) -> View {
 }
 
 fn suggest(owner: Member, edit tx: Tx, id: Int, wish: Wish) -> Created<View> {
-  // The pair is chosen for this wish and this design, from all of the stock that was read.
+  // The gearbox is chosen for this wish and this design, from all of the stock that was read.
   claim if succeeds { propose returned _ }
   claim before propose(plan, asked, bins) {
     asked == wish
@@ -93,8 +93,9 @@ fn suggest(owner: Member, edit tx: Tx, id: Int, wish: Wish) -> Created<View> {
   SavedGearbox { first, later_stages } = gearbox.stand_in()
   added = row.required(tx.execute_one<Suggestion>("""
     insert into {rows}
-      (from_shaft, to_shaft, target_rpm, driver_teeth, driven_teeth, later_stages, rpm, direction)
-    values ({wish.from_shaft}, {wish.to_shaft}, {wish.target_rpm},
+      (from_shaft, to_shaft, target_rpm, max_stages,
+        driver_teeth, driven_teeth, later_stages, rpm, direction)
+    values ({wish.from_shaft}, {wish.to_shaft}, {wish.target_rpm}, {wish.max_stages},
       {first.driver_teeth}, {first.driven_teeth}, {later_stages}, {speed.rpm}, {speed.direction})
     returning *
     """))

@@ -7,9 +7,11 @@ import ./club {
   ask, enter, gears_left, join, mentor, revise, send_count, shown_count, stock_up, with_server,
 }
 import ./database
-import ./design { Design }
+import ./design { Design, Motor, Name }
 import ./main
-import ./parts { arm }
+import ./parts { arm, clockwise, counterclockwise }
+import ./ratio { Ratio }
+import ./report { Report, show_speed }
 import ./stock { Bin }
 
 with scenarios
@@ -215,6 +217,156 @@ test "whatever fails, an approval that's retried takes one pair" {
     _ = simulate(() => approval(retrying, suggestion))
     expect approval(retrying, suggestion).status() == 200
     expect gears_left() == `[{"teeth":12,"count":3}]` and ann.get(path).int_at("revision") == 2
+  })
+}
+
+// ## Gearboxes
+
+const usual_stock: List<(Int, Int)> = [(12, 3), (36, 1), (48, 1), (60, 2)]
+
+// The motor turns "a" clockwise at 600 rpm. "b" is idle, and so are any spare shafts.
+fn bench(spare_shafts: [Name] = []) -> Design {
+  Design {
+    name: "bench",
+    shafts: ["a", "b"] + spare_shafts,
+    motors: [Motor { name: "motor", shaft: "a", rpm: Ratio(600), direction: :clockwise }],
+  }
+}
+
+// The scene gets a student, and the path of their bench.
+fn with_bench(stocked: [(Int, Int)], scene: fn(TestClient, Str)) {
+  with_server(() => {
+    stock_up(stocked)
+    ann = join("ann")
+    scene(ann, enter(ann, bench()))
+  })
+}
+
+// Asks to drive "b" from "a". `more` has any other fields, as JSON.
+fn wish(student: TestClient, path: Str, rpm: Str, more: Str = "") -> Reply {
+  fields = `"from_shaft":"a","to_shaft":"b","target_rpm":` + rpm
+  student.post("{path}/suggestions", "\{{fields}{if more.is_empty() { "" } else { "," }}{more}}")
+}
+
+// Returns the suggestion in a few words, or the code of a 409.
+fn offer(reply: Reply) -> Text {
+  if reply.status() == 409 { return reply.text_at("code") }
+
+  stages = json.decode<List<Pair>>(reply.json_at("stages"))
+  expect reply.contains(`"pair"`) == (stages.size == 1)
+  if stages is [pair] { expect reply.json_at("pair") == json.encode(pair) }
+
+  gears = stages.map(pair => "{pair.driver_teeth}:{pair.driven_teeth}").join(", ")
+  exact = if reply.json_at("exact") == "true" { ", exact" } else { "" }
+  "{gears} at {reply.text_at("speed.rpm")} {reply.text_at("speed.direction")}{exact}"
+}
+
+test "more stages are suggested if they're allowed, and come nearer" {
+  with_bench(usual_stock, (ann, path) => {
+    expect offer(wish(ann, path, "30")) == "12:60 at 120 counterclockwise"
+    expect offer(wish(ann, path, "30", `"max_stages":3`)) == "12:48, 12:60 at 30 clockwise, exact"
+    expect offer(wish(ann, path, "27", `"max_stages":2`)) == "12:60, 12:60 at 24 clockwise"
+    expect offer(wish(ann, path, "120", `"max_stages":3`)) == "12:60 at 120 counterclockwise, exact"
+  })
+}
+
+test "approval moves a whole gearbox from the cupboard to the design" {
+  with_bench(usual_stock, (ann, path) => {
+    suggestion = wish(ann, path, "4.8", `"max_stages":3`)
+    expect offer(suggestion) == "12:48, 12:60, 12:60 at 6 counterclockwise"
+    expect revise(ann, path, 1, bench(["cupboard shaft 1"])).int_at("revision") == 2
+
+    expect approval(mentor(), suggestion).status() == 200
+    expect ann.get(path).int_at("revision") == 3 and gears_left() == `[{"teeth":36,"count":1}]`
+
+    shafts = json.decode<Report>(ann.get("{path}/report").body).shafts
+    expect shafts.map(shaft => (shaft.name, shaft.state, shaft.speed)) == [
+      ("a", :turning, show_speed(clockwise(600))),
+      ("b", :turning, show_speed(counterclockwise(6))),
+      ("cupboard shaft 1", :idle, none),
+      ("cupboard shaft 2", :turning, show_speed(counterclockwise(150))),
+      ("cupboard shaft 3", :turning, show_speed(clockwise(30))),
+    ]
+
+    wheels = json.decode<Design>(ann.get(path).json_at("design")).wheels
+    expect wheels.map(wheel => wheel.teeth) == [12, 48, 12, 60, 12, 60]
+    for at, wheel in wheels { expect wheel.name == "cupboard gear {at + 1}" }
+  })
+}
+
+test "if a gear of any stage has gone, an approval changes nothing" {
+  loss = each((12, 2), (48, 0), (60, 1))
+  with_bench(usual_stock, (ann, path) => {
+    suggestion = wish(ann, path, "6", `"max_stages":3`)
+    stock_up([loss])
+    before = (gears_left(), ann.get(path).body)
+    expect offer(approval(mentor(), suggestion)) == "out_of_stock"
+    expect (gears_left(), ann.get(path).body) == before
+    expect ann.get("/suggestions/1").body == suggestion.body
+  })
+}
+
+test "when approvals race for a gearbox, one takes all of it and the other none" {
+  with_bench(usual_stock, (ann, first) => {
+    paths: List<Text> = [first, enter(ann, bench())]
+    asked = paths.map(path => wish(ann, path, "30", `"max_stages":2`))
+    expect asked.all(reply => offer(reply) == "12:48, 12:60 at 30 clockwise, exact")
+    before = paths.map(path => ann.get(path).body)
+
+    mentors = [mentor(), join("max", "mentor")]
+    replies = simulate(only: [], () => tasks.map_index(2, i => approval(mentors[i], asked[i])))
+    loser = if replies[0].status() == 200 { 1 } else { 0 }
+    expect replies[1 - loser].status() == 200 and offer(replies[loser]) == "out_of_stock"
+    expect [12, 36, 48, 60].map(teeth => shown_count(teeth)) == [1, 1, 0, 1]
+    expect ann.get("/suggestions/{loser + 1}").text_at("status") == "pending"
+    expect ann.get(paths[loser]).body == before[loser]
+  })
+}
+
+test "a gearbox needs room for its new shafts, when it's suggested and when it's approved" {
+  with_bench(usual_stock, (ann, path) => {
+    spares = List<Name>.filled_by(198, at => "spare {at}")
+    expect revise(ann, path, 1, bench(spares[..197])).status() == 200
+    suggestion = wish(ann, path, "6", `"max_stages":3`)
+    expect offer(suggestion) == "12:60, 12:60 at 24 clockwise"
+
+    expect revise(ann, path, 2, bench(spares)).status() == 200
+    before = gears_left()
+    expect offer(approval(mentor(), suggestion)) == "design_full" and gears_left() == before
+    expect offer(wish(ann, path, "6", `"max_stages":3`)) == "12:60 at 120 counterclockwise"
+  })
+}
+
+test "more than one stage can be suggested from 60 sizes, but not from 61" {
+  set_time_limit(120s)
+  with_bench(List.filled_by(60, at => (11 + at, 1)) + [(71, 0)], (ann, path) => {
+    expect offer(wish(ann, path, "23.9", `"max_stages":3`))
+      == "11:53, 22:59, 35:68 at 1270500/53159 counterclockwise"
+
+    stock_up([(71, 1)])
+    expect offer(wish(ann, path, "23.9", `"max_stages":3`)) == "too_many_sizes"
+    expect offer(wish(ann, path, "23.9", `"max_stages":2`)) == "too_many_sizes"
+    expect offer(wish(ann, path, "23.9", `"max_stages":1`)) == "11:71 at 6600/71 counterclockwise"
+    expect offer(wish(ann, path, "23.9")) == "11:71 at 6600/71 counterclockwise"
+  })
+}
+
+test "a suggestion shows each optional field that was sent, and no other" {
+  (sent, shown) = each(("", ""), (`"max_stages":null`, ""), (`"max_stages":1`, `,"max_stages":1`))
+  with_bench(usual_stock, (ann, path) => {
+    reply = wish(ann, path, "120", sent)
+    expect reply.json_at("asked")
+      == `{"from_shaft":"a","to_shaft":"b","target_rpm":"120"` + shown + "}"
+    expect ann.get("/suggestions/1").body == reply.body
+  })
+}
+
+test "a bad value in a wish gets 400, with its field" {
+  with_bench(usual_stock, (ann, path) => {
+    for (field, value) in [("max_stages", "0"), ("max_stages", "4"), ("max_stages", "1.5")] {
+      reply = wish(ann, path, "30", "\"{field}\":{value}")
+      expect reply.status() == 400 and reply.text_at("field") == field
+    }
   })
 }
 
