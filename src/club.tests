@@ -56,9 +56,14 @@ pub fn revise(student: TestClient, path: Str, revision: Int, new: Design) -> Rep
   student.put(path, json.object().put("revision", revision).put("design", new).finish())
 }
 
-// Asks for a pair that drives a shaft of the sample arm from its elbow.
-pub fn ask(student: TestClient, path: Str, to_shaft: Str, rpm: Str) -> Reply {
-  wish =
-    json.object().text("from_shaft", "elbow").text("to_shaft", to_shaft).text("target_rpm", rpm)
-  student.post("{path}/suggestions", wish.finish())
+// Asks to drive a shaft of the sample arm from its elbow. `more` has any other fields, as JSON.
+pub fn ask(student: TestClient, path: Str, to_shaft: Str, rpm: Str, more: Str = "") -> Reply {
+  send_wish(student, path, ("elbow", to_shaft), json.quote(rpm), more)
+}
+
+pub fn send_wish(student: TestClient, path: Str, shafts: (Str, Str), rpm: Str, more: Str) -> Reply {
+  var body = `{"from_shaft":` + json.quote(shafts.0) + `,"to_shaft":` + json.quote(shafts.1)
+  body += `,"target_rpm":` + rpm
+  if not more.is_empty() { body += "," + more }
+  student.post("{path}/suggestions", body + "}")
 }

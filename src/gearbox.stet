@@ -2,7 +2,7 @@
 // next one's driver.
 import json
 import sql { Row }
-import ./gearing { Speed, Teeth }
+import ./gearing { Direction, Speed, Teeth }
 import ./ratio { Ratio }
 import ./stock { Bin, Pair }
 
@@ -42,6 +42,11 @@ pub fn Gearbox.output(self, driving: Speed) -> Speed {
   }
 
   speed
+}
+
+// Whether a gearbox with this many stages turns its last gear `to`, when its first turns `from`.
+pub fn can_turn(stages: StageCount, from: Direction, to: Direction) -> Bool {
+  (stages % 2 == 0) == (from == to)
 }
 
 // ## For claims

@@ -140,6 +140,10 @@ fn set_up_student(name: Str) -> Customer {
   // The first recount changes no count, so the access test can send it again and again.
   stock_up([(60, 0), (12, 50), (36, 50)])
   for rpm in ["10", "100"] { _ = ask(student, path, wrist, rpm) }
+  for direction in ["clockwise", "counterclockwise"] {
+    _ = ask(student, path, wrist, "10", "\"max_stages\":3,\"direction\":\"{direction}\"")
+  }
+
   for decision in ["approve", "reject"] {
     id = ask(student, enter(student, own), wrist, "10").int_at("id")
     expect mentor().post("/suggestions/{id}/{decision}", "").status() == 200

@@ -6,8 +6,8 @@ import json { Json }
 import sql { Row }
 import ./analysis { State }
 import ./design { Design, Link, Name, Wheel }
-import ./gearbox { Gearbox, StageCount }
-import ./gearing { Speed, Teeth }
+import ./gearbox { Gearbox, StageCount, can_turn }
+import ./gearing { Direction, Speed, Teeth }
 import ./ratio { Ratio }
 import ./report { report_on }
 import ./search
@@ -18,9 +18,11 @@ pub data Wish {
   to_shaft: Name,
   target_rpm: Ratio,
   max_stages: StageCount? = none,  // This is kept as it was sent. None means 1.
+  direction: Direction? = none,    // The way that `to_shaft` must turn.
 }
 
-pub Wish is Json, Row
+pub Wish is Json
+pub Wish is Row { direction as "asked_direction" }
 
 // `speed` is what the gearbox gives the driven shaft.
 pub data Proposal { wish: Wish, gearbox: Gearbox, speed: Speed }
@@ -62,9 +64,10 @@ pub fn propose(plan: Design, wish: Wish, bins: [Bin]) -> Proposal {
     )
   }
 
+  counts = wish.stage_counts(plan, driving.direction)
   wanted = wish.target_rpm.over(driving.rpm)
   var nearest: Proposal? = none
-  for stages in wish.stage_counts(plan) {
+  for stages in counts {
     gearbox = search.nearest_gearbox(bins, stages, wanted) else continue
     speed = gearbox.output(driving)
     if nearest is some(shorter) and not speed.rpm.is_nearer(shorter.speed.rpm, wish.target_rpm) {
@@ -74,14 +77,23 @@ pub fn propose(plan: Design, wish: Wish, bins: [Bin]) -> Proposal {
     nearest = Proposal { wish, gearbox, speed }
   }
 
-  nearest else fail error.conflict("the cupboard has no pair of gears", code: "out_of_stock")
+  nearest else fail out_of_stock(counts[0])
 }
 
 // Returns the numbers of stages that a gearbox may have, from the fewest, or fails if there's none.
-fn Wish.stage_counts(self, plan: Design) -> List<StageCount> {
-  all: List<StageCount> = [1, 2, 3]
-  fitting = all.filter(stages => stages <= (@max_stages else 1) and plan.has_room_for(stages))
-  if fitting.is_empty() { fail no_room() }
+fn Wish.stage_counts(self, plan: Design, driving: Direction) -> List<StageCount> {
+  var counts: List<StageCount> = [1, 2, 3]
+  counts.retain(stages => stages <= (@max_stages else 1))
+  if @direction is some(direction) {
+    counts.retain(stages => can_turn(stages, driving, direction))
+  }
+
+  if counts.is_empty() {
+    fail error.conflict("no allowed number of stages gives that direction", code: "wrong_direction")
+  }
+
+  fitting = counts.filter(stages => plan.has_room_for(stages))
+  if fitting.is_empty() { fail no_room(counts[0]) }
   fitting
 }
 
@@ -133,7 +145,7 @@ pub fn Proposal.fitted_to(self, plan: Design) -> Design {
     fail outdated()
   }
 
-  if not plan.has_room_for(@gearbox.stages.size) { fail no_room() }
+  if not plan.has_room_for(@gearbox.stages.size) { fail no_room(@gearbox.stages.size) }
 
   var fitted = plan, from = @wish.from_shaft
   for at, pair in @gearbox.stages {
@@ -149,8 +161,19 @@ pub fn Proposal.fitted_to(self, plan: Design) -> Design {
   fitted
 }
 
-fn no_room() -> error.Error {
-  error.conflict("the design has no room for another pair", code: "design_full")
+fn no_room(stages: StageCount) -> error.Error {
+  parts: error.Sentence = if stages == 1 { "another pair" } else { "{stages} more stages" }
+  error.conflict("the design has no room for {parts}", code: "design_full")
+}
+
+fn out_of_stock(stages: StageCount) -> error.Error {
+  lack: error.Sentence = if stages == 1 {
+    "no pair of gears"
+  } else {
+    "too few gears for {stages} stages"
+  }
+
+  error.conflict("the cupboard has {lack}", code: "out_of_stock")
 }
 
 fn outdated() -> error.Error {

@@ -154,6 +154,35 @@ test "a new proposal always fits, and it neither jams a shaft nor changes a spee
   }
 }
 
+test "a direction is that of the driven shaft, whichever way the driving one turns" {
+  (from_shaft, direction, stages) = each(
+    ("input", Direction.clockwise, 2),
+    ("input", Direction.counterclockwise, 1),
+    ("elbow", Direction.clockwise, 1),
+    ("elbow", Direction.counterclockwise, 2),
+  )
+  wish = Wish { ..wish_for(from_shaft, "claw"), max_stages: 3, direction }
+  proposed = propose(arm(), wish, [Bin { teeth: 12, count: 6 }])
+  expect proposed.speed.direction == direction and proposed.gearbox.stages.size == stages
+}
+
+test "a wish gets the first refusal that applies" {
+  full = crowded_arm(400, 1)
+  empty = List<Bin>()
+  many = List.filled_by(61, at => Bin { teeth: at + 1, count: 1 })
+  wish = Wish { ..wish_for("elbow", "claw"), max_stages: 2, direction: :counterclockwise }
+  for (plan, asked, stocked, code) in [
+    (full, Wish { ..wish, from_shaft: "roller", to_shaft: "input" }, many, "not_turning"),
+    (full, Wish { ..wish, to_shaft: "input" }, many, "not_idle"),
+    (full, wish, many, "too_many_sizes"),
+    (full, Wish { ..wish, max_stages: 1 }, empty, "wrong_direction"),
+    (full, wish, empty, "design_full"),
+    (arm(), wish, bins, "out_of_stock"),
+  ] {
+    expect refusal(() => { _ = propose(plan, asked, stocked) }) == code
+  }
+}
+
 // ## A model of choosing
 // It tries every way to draw gears from a heap, and follows the rules word for word. The motor
 // turns "a" at `motor_rpm`, and speeds are whole numbers, since every size divides 12.
@@ -181,11 +210,17 @@ fn draw_stages(edit trains: List<Drawn>, drawn: Drawn, heap: [Int], stages: Int)
 
 // Returns the gears and their rpm, or the refusal's code.
 fn model_answer(heap: [Int], room: Int, wish: Wish, target: Int) -> Text {
-  if room == 0 { return "design_full" }
+  allowed = [1, 2, 3].filter(stages => stages <= (wish.max_stages else 1)).filter(stages => {
+    turns: Direction = if stages == 2 { :clockwise } else { :counterclockwise }
+    wish.direction is none or wish.direction == turns
+  })
+
+  if allowed.is_empty() { return "wrong_direction" }
+  if allowed.all(stages => stages > room) { return "design_full" }
 
   var trains = List<Drawn>()
   draw_stages(edit trains, Drawn { gears: [], rpm: motor_rpm }, heap, wish.max_stages else 1)
-  trains.retain(train => train.gears.size / 2 <= room)
+  trains.retain(train => allowed.has(train.gears.size / 2) and train.gears.size / 2 <= room)
   best = trains.min_by(train => {
     ((train.rpm - target).abs(), train.gears.size, train.rpm, train.gears.sum(), train.gears[..])
   }) else return "out_of_stock"
@@ -216,6 +251,7 @@ test "a proposal is the one that the rules pick from every possible train" (seed
       to_shaft: "b",
       target_rpm: Ratio(target),
       max_stages: [none, some(1), some(2), some(3), some(3)][rng.below(5)],
+      direction: Direction.all.get(rng.below(4)),
     }
 
     expect real_answer(heap, room, wish) == model_answer(heap, room, wish, target)

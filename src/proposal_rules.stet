@@ -13,6 +13,7 @@ spec fn Proposal.is_candidate(self, plan: Design, driving: Speed, bins: [Bin]) -
   @gearbox.gives(driving, @speed)
     and @gearbox.is_in_stock(bins)
     and @wish.allows(@gearbox.stages.size, plan)
+    and (@wish.direction is none or @wish.direction == @speed.direction)
 }
 
 spec fn Wish.can_be_met(self, plan: Design, driving: Speed, bins: [Bin]) -> Bool {

@@ -244,8 +244,7 @@ fn with_bench(stocked: [(Int, Int)], scene: fn(TestClient, Str)) {
 
 // Asks to drive "b" from "a". `more` has any other fields, as JSON.
 fn wish(student: TestClient, path: Str, rpm: Str, more: Str = "") -> Reply {
-  fields = `"from_shaft":"a","to_shaft":"b","target_rpm":` + rpm
-  student.post("{path}/suggestions", "\{{fields}{if more.is_empty() { "" } else { "," }}{more}}")
+  club.send_wish(student, path, ("a", "b"), rpm, more)
 }
 
 // Returns the suggestion in a few words, or the code of a 409.
@@ -267,6 +266,20 @@ test "more stages are suggested if they're allowed, and come nearer" {
     expect offer(wish(ann, path, "30", `"max_stages":3`)) == "12:48, 12:60 at 30 clockwise, exact"
     expect offer(wish(ann, path, "27", `"max_stages":2`)) == "12:60, 12:60 at 24 clockwise"
     expect offer(wish(ann, path, "120", `"max_stages":3`)) == "12:60 at 120 counterclockwise, exact"
+  })
+}
+
+test "a suggestion turns the shaft the way that was asked for" {
+  with_bench(usual_stock, (ann, path) => {
+    expect offer(wish(ann, path, "120", `"direction":"clockwise"`)) == "wrong_direction"
+    expect offer(wish(ann, path, "120", `"direction":"clockwise","max_stages":3`))
+      == "12:12, 12:60 at 120 clockwise, exact"
+    expect offer(wish(ann, path, "30", `"direction":"counterclockwise","max_stages":3`))
+      == "12:36, 12:60, 48:60 at 32 counterclockwise"
+
+    stock_up([(12, 2), (36, 0), (48, 0), (60, 1)])
+    expect offer(wish(ann, path, "30", `"max_stages":2`)) == "12:60 at 120 counterclockwise"
+    expect offer(wish(ann, path, "30", `"max_stages":2,"direction":"clockwise"`)) == "out_of_stock"
   })
 }
 
@@ -334,6 +347,7 @@ test "a gearbox needs room for its new shafts, when it's suggested and when it's
     before = gears_left()
     expect offer(approval(mentor(), suggestion)) == "design_full" and gears_left() == before
     expect offer(wish(ann, path, "6", `"max_stages":3`)) == "12:60 at 120 counterclockwise"
+    expect offer(wish(ann, path, "6", `"max_stages":3,"direction":"clockwise"`)) == "design_full"
   })
 }
 
@@ -352,7 +366,12 @@ test "more than one stage can be suggested from 60 sizes, but not from 61" {
 }
 
 test "a suggestion shows each optional field that was sent, and no other" {
-  (sent, shown) = each(("", ""), (`"max_stages":null`, ""), (`"max_stages":1`, `,"max_stages":1`))
+  (sent, shown) = each(
+    ("", ""),
+    (`"max_stages":null`, ""),
+    (`"max_stages":1`, `,"max_stages":1`),
+    (`"direction":"counterclockwise"`, `,"direction":"counterclockwise"`),
+  )
   with_bench(usual_stock, (ann, path) => {
     reply = wish(ann, path, "120", sent)
     expect reply.json_at("asked")
@@ -363,7 +382,12 @@ test "a suggestion shows each optional field that was sent, and no other" {
 
 test "a bad value in a wish gets 400, with its field" {
   with_bench(usual_stock, (ann, path) => {
-    for (field, value) in [("max_stages", "0"), ("max_stages", "4"), ("max_stages", "1.5")] {
+    for (field, value) in [
+      ("max_stages", "0"),
+      ("max_stages", "4"),
+      ("max_stages", "1.5"),
+      ("direction", `"left"`),
+    ] {
       reply = wish(ann, path, "30", "\"{field}\":{value}")
       expect reply.status() == 400 and reply.text_at("field") == field
     }
