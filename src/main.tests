@@ -144,6 +144,7 @@ fn set_up_student(name: Str) -> Customer {
     _ = ask(student, path, wrist, "10", "\"max_stages\":3,\"direction\":\"{direction}\"")
   }
 
+  _ = ask(student, path, wrist, "10", `"tolerance_percent":50`)
   for decision in ["approve", "reject"] {
     id = ask(student, enter(student, own), wrist, "10").int_at("id")
     expect mentor().post("/suggestions/{id}/{decision}", "").status() == 200

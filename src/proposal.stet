@@ -8,7 +8,7 @@ import ./analysis { State }
 import ./design { Design, Link, Name, Wheel }
 import ./gearbox { Gearbox, StageCount, can_turn }
 import ./gearing { Direction, Speed, Teeth }
-import ./ratio { Ratio }
+import ./ratio { Ratio, Tolerance }
 import ./report { report_on }
 import ./search
 import ./stock { Bin }
@@ -19,6 +19,7 @@ pub data Wish {
   target_rpm: Ratio,
   max_stages: StageCount? = none,  // This is kept as it was sent. None means 1.
   direction: Direction? = none,    // The way that `to_shaft` must turn.
+  tolerance_percent: Tolerance? = none,
 }
 
 pub Wish is Json
@@ -39,6 +40,7 @@ pub fn propose(plan: Design, wish: Wish, bins: [Bin]) -> Proposal {
   claim if succeeds and report_on(plan) returns shown {
     shown.state_of(wish.from_shaft) is some(:turning(driving))
       and result.is_candidate(plan, driving, bins)
+      and result.is_within()
       and result.is_best(plan, driving, bins)
   }
 
@@ -69,15 +71,23 @@ pub fn propose(plan: Design, wish: Wish, bins: [Bin]) -> Proposal {
   var nearest: Proposal? = none
   for stages in counts {
     gearbox = search.nearest_gearbox(bins, stages, wanted) else continue
-    speed = gearbox.output(driving)
-    if nearest is some(shorter) and not speed.rpm.is_nearer(shorter.speed.rpm, wish.target_rpm) {
+    next = Proposal { wish, gearbox, speed: gearbox.output(driving) }
+    if wish.tolerance_percent is some(tolerance)
+        and tolerance.admits(next.speed.rpm, wish.target_rpm) {
+      return next
+    }
+
+    if nearest is some(shorter)
+        and not next.speed.rpm.is_nearer(shorter.speed.rpm, wish.target_rpm) {
       continue
     }
 
-    nearest = Proposal { wish, gearbox, speed }
+    nearest = next
   }
 
-  nearest else fail out_of_stock(counts[0])
+  best = nearest else fail out_of_stock(counts[0])
+  if wish.tolerance_percent is not none { fail out_of_reach(best.speed.rpm) }
+  best
 }
 
 // Returns the numbers of stages that a gearbox may have, from the fewest, or fails if there's none.
@@ -174,6 +184,19 @@ fn out_of_stock(stages: StageCount) -> error.Error {
   }
 
   error.conflict("the cupboard has {lack}", code: "out_of_stock")
+}
+
+fn out_of_reach(nearest: Ratio) -> error.Error {
+  // An error's message can hold numbers but not text, and an rpm may be too long for one number.
+  var rpm: error.Sentence = ""
+  for c in nearest.text().bytes {
+    rpm = if c.to_digit(10) is some(digit) { "{rpm}{digit}" } else { "{rpm}/" }
+  }
+
+  error.conflict(
+    "nothing is within the tolerance, and the nearest is {rpm} rpm",
+    code: "out_of_reach",
+  )
 }
 
 fn outdated() -> error.Error {

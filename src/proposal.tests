@@ -208,8 +208,8 @@ fn draw_stages(edit trains: List<Drawn>, drawn: Drawn, heap: [Int], stages: Int)
   }
 }
 
-// Returns the gears and their rpm, or the refusal's code.
-fn model_answer(heap: [Int], room: Int, wish: Wish, target: Int) -> Text {
+// Returns the gears and their rpm, or the refusal's code, with any rpm that its message gives.
+fn model_answer(heap: [Int], room: Int, wish: Wish, target: Int, percent: Int?) -> Text {
   allowed = [1, 2, 3].filter(stages => stages <= (wish.max_stages else 1)).filter(stages => {
     turns: Direction = if stages == 2 { :clockwise } else { :counterclockwise }
     wish.direction is none or wish.direction == turns
@@ -221,11 +221,19 @@ fn model_answer(heap: [Int], room: Int, wish: Wish, target: Int) -> Text {
   var trains = List<Drawn>()
   draw_stages(edit trains, Drawn { gears: [], rpm: motor_rpm }, heap, wish.max_stages else 1)
   trains.retain(train => allowed.has(train.gears.size / 2) and train.gears.size / 2 <= room)
-  best = trains.min_by(train => {
-    ((train.rpm - target).abs(), train.gears.size, train.rpm, train.gears.sum(), train.gears[..])
-  }) else return "out_of_stock"
+  overall = nearest_of(trains, target) else return "out_of_stock"
+  limit = percent else return "{overall.gears} at {overall.rpm}"
 
+  trains.retain(train => (train.rpm - target).abs() * 100 <= limit * target)
+  fewest = trains.map(train => train.gears.size).min() else return "out_of_reach at {overall.rpm}"
+  best = nearest_of(trains.filter(train => train.gears.size == fewest), target) else never
   "{best.gears} at {best.rpm}"
+}
+
+fn nearest_of(trains: [Drawn], target: Int) -> Drawn? {
+  trains.min_by(train => {
+    ((train.rpm - target).abs(), train.gears.size, train.rpm, train.gears.sum(), train.gears[..])
+  })
 }
 
 fn real_answer(heap: [Int], room: Int, wish: Wish) -> Text {
@@ -234,7 +242,11 @@ fn real_answer(heap: [Int], room: Int, wish: Wish) -> Text {
   plan.wheels = List.filled_by(400 - 2 * room, at => Wheel { name: "{at}", shaft: "a", teeth: 1 })
 
   stocked = model_sizes.map(teeth => Bin { teeth, count: heap.count(gear => gear == teeth) })
-  proposed = propose(plan, wish, stocked) catch e { return e.client_code() }
+  proposed = propose(plan, wish, stocked) catch e {
+    (_, some(rpm)) = e.public_message().cut_text("the nearest is ") else return e.client_code()
+    return "{e.client_code()} at {rpm.trim_suffix(" rpm")}"
+  }
+
   "{proposed.gearbox.gears()} at {proposed.speed.rpm}"
 }
 
@@ -246,14 +258,16 @@ test "a proposal is the one that the rules pick from every possible train" (seed
 
     // Round targets give the most ties.
     target = (1 + rng.below(30)) * [1, 6, 36, 144, 864][rng.below(5)]
+    percent = [0, 5, 20, 25, 50, 100].get(rng.below(12))
     wish = Wish {
       from_shaft: "a",
       to_shaft: "b",
       target_rpm: Ratio(target),
       max_stages: [none, some(1), some(2), some(3), some(3)][rng.below(5)],
       direction: Direction.all.get(rng.below(4)),
+      tolerance_percent: if percent is some(n) { Tolerance.read("{n}") } else { none },
     }
 
-    expect real_answer(heap, room, wish) == model_answer(heap, room, wish, target)
+    expect real_answer(heap, room, wish) == model_answer(heap, room, wish, target, percent)
   }
 }

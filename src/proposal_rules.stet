@@ -16,9 +16,16 @@ spec fn Proposal.is_candidate(self, plan: Design, driving: Speed, bins: [Bin]) -
     and (@wish.direction is none or @wish.direction == @speed.direction)
 }
 
+// Whether it meets the tolerance, if there's one.
+spec fn Proposal.is_within(self) -> Bool {
+  tolerance = @wish.tolerance_percent else return true
+  @speed.rpm.gap(@wish.target_rpm) * 100 * tolerance.bottom()
+    <= tolerance.top() * @wish.target_rpm.top() * @speed.rpm.bottom()
+}
+
 spec fn Wish.can_be_met(self, plan: Design, driving: Speed, bins: [Bin]) -> Bool {
   any other: Proposal {
-    other.wish == self and other.is_candidate(plan, driving, bins)
+    other.wish == self and other.is_candidate(plan, driving, bins) and other.is_within()
   }
 }
 
@@ -31,6 +38,11 @@ spec fn Proposal.is_best(self, plan: Design, driving: Speed, bins: [Bin]) -> Boo
 }
 
 spec fn Proposal.suits_better(self, other: Proposal) -> Bool {
+  if not @is_within() { return false }
+  if @wish.tolerance_percent is not none and @gearbox.stages.size != other.gearbox.stages.size {
+    return @gearbox.stages.size < other.gearbox.stages.size
+  }
+
   (own, others) = (@speed.rpm, other.speed.rpm)
   if not own.is_as_near(others, @wish.target_rpm) { return false }
   if not others.is_as_near(own, @wish.target_rpm) { return true }

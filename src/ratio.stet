@@ -106,19 +106,21 @@ pub fn Ratio.to_float(self) -> F64? {
 // The limit for each side of a fraction that comes from outside. Results may be longer.
 const max_digits = 30
 
-// Whether the text is this number exactly, as in "100/3", "12.5" or "100".
-spec fn Ratio.is_written_as(self, text: [u8]) -> Bool {
-  if text.cut('/') is (top, some(bottom)) {
-    return is_number(top)
-      and is_number(bottom)
-      and @is_fraction(value_of_digits(top, 10), value_of_digits(bottom, 10))
+// Whether the text is the number top / bottom exactly, as in "100/3", "12.5" or "100".
+spec fn spells(text: [u8], top: Int, bottom: Int) -> Bool {
+  if text.cut('/') is (above, some(below)) {
+    return is_number(above)
+      and is_number(below)
+      and top * value_of_digits(below, 10) == value_of_digits(above, 10) * bottom
   }
 
   (whole, after_point) = text.cut('.')
-  places = after_point else return is_number(text) and @is_fraction(value_of_digits(text, 10), 1)
+  places = after_point else return is_number(text) and top == value_of_digits(text, 10) * bottom
   is_number(whole + places)
-    and @is_fraction(value_of_digits(whole + places, 10), Int(10).power(places.size))
+    and top * Int(10).power(places.size) == value_of_digits(whole + places, 10) * bottom
 }
+
+spec fn Ratio.is_written_as(self, text: [u8]) -> Bool { spells(text, @top(), @bottom()) }
 
 spec fn is_number(text: [u8]) -> Bool {
   text.size > 0 and every c in text { '0' <= c <= '9' }
@@ -152,11 +154,18 @@ pub Ratio is FromText {
 fn parse(text: Str, digits: Size) -> Ratio? {
   claim if result is some(ratio) { ratio.is_written_as(text) }
 
+  (numerator, denominator) = try parse_sides(text, digits)
+  if numerator.is_zero() { return none }
+  lowest_terms(numerator, denominator)
+}
+
+// Returns the numerator, which may be zero, and the denominator.
+fn parse_sides(text: Str, digits: Size) -> (Nat, Nat)? {
   (top, bottom) = try fraction_digits(text)
   numerator = try Nat.parse_decimal(top, digits)
   denominator = try Nat.parse_decimal(bottom, digits)
-  if numerator.is_zero() or denominator.is_zero() { return none }
-  lowest_terms(numerator, denominator)
+  if denominator.is_zero() { return none }
+  (numerator, denominator)
 }
 
 // Splits "100/3" into 100 and 3, and "12.5" into 125 and 10.
@@ -166,4 +175,51 @@ fn fraction_digits(text: Str) -> (Text, Text)? {
   if whole.is_empty() or places.is_empty() { return none }
   proof one_and_zeros(places.size)
   (whole + places, "1" + "0".repeat(places.size))
+}
+
+// ## Tolerances
+
+// A percentage from 0 to 100. Since a Ratio can't be zero, that's none.
+pub type Tolerance { percent: Ratio? }
+
+pub Tolerance is Equal
+
+pub spec fn Tolerance.top(self) -> Int { @percent?.top() else 0 }
+pub spec fn Tolerance.bottom(self) -> Int { @percent?.bottom() else 1 }
+
+// Whether the value is within this percentage of the target, on either side. The boundary is
+// within.
+pub fn Tolerance.admits(self, value: Ratio, target: Ratio) -> Bool {
+  claim result == (value.gap(target) * 100 * @bottom() <= @top() * target.top() * value.bottom())
+
+  gap = value.gap_to(target)
+  percent = @percent else return gap.is_zero()
+  allowed = percent.numerator.mul(target.numerator).mul(value.denominator)
+  gap.mul(Nat.from_u64(100)).mul(percent.denominator).compare(allowed) <= 0
+}
+
+pub Tolerance is Shown {
+  fn text(self) -> Text {
+    claim spells(result, @top(), @bottom())
+
+    if @percent is some(percent) { percent.text() } else { "0" }
+  }
+}
+
+pub Tolerance is FromText {
+  is_number = true
+  misfit = "must be 0 to 100, with at most 30 digits, as in 5, 0.5 or 1/3"
+
+  fn read(text: Str) -> Tolerance? {
+    claim if result is some(read) {
+      spells(text, read.top(), read.bottom()) and read.top() <= 100 * read.bottom()
+    }
+
+    (numerator, denominator) = try parse_sides(text, max_digits)
+    if numerator.is_zero() { return Tolerance { percent: none } }
+
+    percent = lowest_terms(numerator, denominator)
+    if percent.compare(Ratio(100)) > 0 { return none }
+    Tolerance { percent }
+  }
 }

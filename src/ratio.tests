@@ -36,3 +36,23 @@ test "a long product loses nothing, even when it's saved" {
   expect "{ratio}" == "7/1{"0".repeat(50)}"
   expect Ratio.read_saved("{ratio}") == ratio
 }
+
+fn tolerance(text: Str) -> Tolerance { Tolerance.read(text) else panic("it's a tolerance") }
+
+test "a tolerance is written like an rpm, from 0 to 100" {
+  expect "{tolerance(each("0", "0.00", "0/7"))}" == "0"
+  expect "{tolerance("0.1")}" == "1/10" and "{tolerance("300/3")}" == "100"
+  expect Tolerance.read(each("", "-1", "0/0", "1/0", "100.000000000000000000001", "1e1", "5%"))
+    is none
+}
+
+test "a tolerance reaches just to its boundary, on both sides of the target" {
+  (target, tiny) = (Ratio(200), 1_000_000_000_000)
+  for boundary in [199, 201] { expect tolerance("0.5").admits(Ratio(boundary), target) }
+  for beyond in [199 * tiny - 1, 201 * tiny + 1] {
+    expect not tolerance("0.5").admits(Ratio(beyond, tiny), target)
+  }
+
+  expect tolerance("0").admits(target, target)
+  expect not tolerance("0").admits(Ratio(200 * tiny + 1, tiny), target)
+}

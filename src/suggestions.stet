@@ -93,10 +93,10 @@ fn suggest(owner: Member, edit tx: Tx, id: Int, wish: Wish) -> Created<View> {
   SavedGearbox { first, later_stages } = gearbox.stand_in()
   added = row.required(tx.execute_one<Suggestion>("""
     insert into {rows}
-      (from_shaft, to_shaft, target_rpm, max_stages, asked_direction,
+      (from_shaft, to_shaft, target_rpm, max_stages, asked_direction, tolerance_percent,
         driver_teeth, driven_teeth, later_stages, rpm, direction)
     values ({wish.from_shaft}, {wish.to_shaft}, {wish.target_rpm}, {wish.max_stages},
-      {wish.direction},
+      {wish.direction}, {wish.tolerance_percent},
       {first.driver_teeth}, {first.driven_teeth}, {later_stages}, {speed.rpm}, {speed.direction})
     returning *
     """))

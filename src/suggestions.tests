@@ -283,6 +283,25 @@ test "a suggestion turns the shaft the way that was asked for" {
   })
 }
 
+test "with a tolerance, the fewest stages that come within it are suggested" {
+  with_bench(usual_stock, (ann, path) => {
+    for (rpm, percent, expected) in [
+      ("160", "10", "12:48 at 150 counterclockwise"),
+      ("160", "5", "12:36, 48:60 at 160 clockwise, exact"),
+      ("160", "0", "12:36, 48:60 at 160 clockwise, exact"),
+      ("100", "4", "12:60, 48:60 at 96 clockwise"),
+    ] {
+      expect offer(wish(ann, path, rpm, `"max_stages":3,"tolerance_percent":` + percent))
+        == expected
+    }
+
+    refused = wish(ann, path, "100", `"max_stages":3,"tolerance_percent":3.9`)
+    expect offer(refused) == "out_of_reach"
+    expect refused.text_at("error") == "nothing is within the tolerance, and the nearest is 96 rpm"
+    expect ann.get("/suggestions").int_at("items.size") == 4
+  })
+}
+
 test "approval moves a whole gearbox from the cupboard to the design" {
   with_bench(usual_stock, (ann, path) => {
     suggestion = wish(ann, path, "4.8", `"max_stages":3`)
@@ -357,7 +376,16 @@ test "more than one stage can be suggested from 60 sizes, but not from 61" {
     expect offer(wish(ann, path, "23.9", `"max_stages":3`))
       == "11:53, 22:59, 35:68 at 1270500/53159 counterclockwise"
 
+    tolerant = `"max_stages":3,"tolerance_percent":0.1`
+    near = wish(ann, path, "23.9", tolerant)
+    expect offer(near) == "11:57, 13:63 at 28600/1197 clockwise"
+    expect near.json_at("asked.tolerance_percent") == `"1/10"`
+    expect wish(ann, path, "23.9", `"max_stages":3,"tolerance_percent":0`)
+      .text_at("error")
+      .ends_with(" 1270500/53159 rpm")
+
     stock_up([(71, 1)])
+    expect offer(wish(ann, path, "23.9", tolerant)) == "too_many_sizes"
     expect offer(wish(ann, path, "23.9", `"max_stages":3`)) == "too_many_sizes"
     expect offer(wish(ann, path, "23.9", `"max_stages":2`)) == "too_many_sizes"
     expect offer(wish(ann, path, "23.9", `"max_stages":1`)) == "11:71 at 6600/71 counterclockwise"
@@ -371,6 +399,8 @@ test "a suggestion shows each optional field that was sent, and no other" {
     (`"max_stages":null`, ""),
     (`"max_stages":1`, `,"max_stages":1`),
     (`"direction":"counterclockwise"`, `,"direction":"counterclockwise"`),
+    (`"tolerance_percent":0`, `,"tolerance_percent":"0"`),
+    (`"tolerance_percent":"200/6"`, `,"tolerance_percent":"100/3"`),
   )
   with_bench(usual_stock, (ann, path) => {
     reply = wish(ann, path, "120", sent)
@@ -387,6 +417,8 @@ test "a bad value in a wish gets 400, with its field" {
       ("max_stages", "4"),
       ("max_stages", "1.5"),
       ("direction", `"left"`),
+      ("tolerance_percent", "-1"),
+      ("tolerance_percent", "100.5"),
     ] {
       reply = wish(ann, path, "30", "\"{field}\":{value}")
       expect reply.status() == 400 and reply.text_at("field") == field
