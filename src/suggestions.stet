@@ -18,7 +18,11 @@ import ./report { ShownSpeed }
 import ./stock { Pair }
 
 pub fn add_routes(edit router: http.Router<Login>) {
-  router.change("POST /designs/:id/suggestions", suggest)
+  // The hardest searches take about 0.3 s, which is over the usual limit.
+  router.with(http.Options { cpu: 2s }, group => {
+    group.change("POST /designs/:id/suggestions", suggest)
+  })
+
   router.query("GET /suggestions", list_suggestions)
   router.query("GET /suggestions/:id", show_suggestion)
   router.change("POST /suggestions/:id/approve", approve)

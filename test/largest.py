@@ -1,6 +1,8 @@
 #!/usr/bin/env python3
 """Sends the largest inputs to the built server, and checks its answers with Python's fractions."""
+import bisect
 import json
+import math
 import os
 import secrets
 import subprocess
@@ -9,6 +11,7 @@ import urllib.error
 import urllib.request
 from concurrent.futures import ThreadPoolExecutor
 from fractions import Fraction
+from itertools import combinations_with_replacement
 
 TOKEN = secrets.token_hex(16)
 MOTOR_RPM = Fraction(10**30 - 1, 10**30 - 3)
@@ -106,10 +109,86 @@ def check_most_jams():
     assert kinds == ["locked_loop"] * 10 + ["motor_fight"] * 49
 
 
+def restock(counts):
+    seen = {bin["teeth"]: bin["count"] for bin in call("GET", "/cupboard")["gears"]}
+    for teeth in seen.keys() | counts.keys():
+        recount = {"count": counts.get(teeth, 0), "last_seen": seen.get(teeth, 0)}
+        call("PUT", f"/cupboard/{teeth}", recount)
+
+
+def ask_for_gearbox(path, rpm, **more):
+    wish = {"from_shaft": name("shaft", 196), "to_shaft": name("shaft", 197), "max_stages": 3}
+    started = time.monotonic()
+    status, reply = send("POST", f"{path}/suggestions", {**wish, "target_rpm": str(rpm), **more})
+    seconds = time.monotonic() - started
+    assert status in (201, 409) and seconds < 2, (rpm, status, reply, seconds)
+    return json.loads(reply)
+
+
+def room_for_one_gearbox():
+    design = long_train(196)
+    design["shafts"] = design["shafts"][:198]
+    design["links"] += [mesh(195, 195)] * 201
+    return enter(design)
+
+
+def check_hardest_searches():
+    driving = Fraction(speed_of(196)["rpm"])
+    smooth = [teeth for teeth in range(1, 1001) if 30**10 % teeth == 0]
+    for sizes in [
+        smooth[10:70],  # Many gearboxes tie.
+        range(941, 1001),  # The products are as large as they get.
+        [1, *range(942, 1001)],  # Many gearboxes that would be nearer need one gear twice.
+        [1, 10, 100, *range(944, 1001)],
+        [*range(11, 69), 400, 1000],
+    ]:
+        for count in (1, 2, 6):
+            restock(dict.fromkeys(sizes, count))
+            path = room_for_one_gearbox()
+            for ratio in ["1e-12", "1e-7", "1e-4", "0.03", "0.7", "1", "30", "1e4", "1e7", "1e12"]:
+                target = (driving * Fraction(ratio)).limit_denominator(10**16)
+                assert "stages" in ask_for_gearbox(path, target)
+
+
+def check_largest_gearbox():
+    sizes = range(11, 1001, 16)[:60]
+    restock(dict.fromkeys(sizes, 6))
+    driving, target = Fraction(speed_of(196)["rpm"]), Fraction(22, 7)
+    wanted, ratios = target / driving, []
+    for stages in (1, 2, 3):
+        products = sorted(set(map(math.prod, combinations_with_replacement(sizes, stages))))
+        for top in products:
+            at = bisect.bisect(products, top * wanted.denominator // wanted.numerator)
+            ratios += [Fraction(top, bottom) for bottom in products[max(at - 1, 0):at + 1]]
+    near = wanted.limit_denominator(10**40)
+    best = driving * min(ratios, key=lambda ratio: abs(ratio - near))
+
+    # The refusal gives all of the rpm, which has over a thousand digits.
+    path = room_for_one_gearbox()
+    assert f" {best} rpm" in ask_for_gearbox(path, target, tolerance_percent=0)["error"]
+    suggestion = ask_for_gearbox(path, target)
+    assert suggestion["speed"]["rpm"] == str(best) and len(suggestion["stages"]) == 3
+
+    before = call("GET", f"{path}/report")["shafts"]
+    call("POST", f"/suggestions/{suggestion['id']}/approve")
+    after = call("GET", f"{path}/report")["shafts"]
+    assert len(after) == 200 and after[:197] == before[:197]
+    assert after[197]["speed"] == suggestion["speed"]
+
+
+def check_rush_for_three_gearboxes():
+    restock({12: 10, 60: 11})
+    asked = [ask_for_gearbox(room_for_one_gearbox(), "1/1000")["id"] for _ in range(12)]
+    with ThreadPoolExecutor(12) as pool:
+        replies = pool.map(lambda number: send("POST", f"/suggestions/{number}/approve"), asked)
+    statuses = sorted(status for status, _ in replies)
+    assert statuses == [200] * 3 + [409] * 9, statuses
+    assert [bin["count"] for bin in call("GET", "/cupboard")["gears"]] == [1, 2]
+
+
 def check_fullest_cupboard():
     sizes = range(1, 1001)
-    for teeth in sizes:
-        call("PUT", f"/cupboard/{teeth}", {"count": 1_000_000, "last_seen": 0})
+    restock(dict.fromkeys(sizes, 1_000_000))
     assert len(call("GET", "/cupboard")["gears"]) == 1000
 
     design = long_train(198)
@@ -141,6 +220,9 @@ try:
     wait_until_ready()
     check_longest_train()
     check_most_jams()
+    check_hardest_searches()
+    check_largest_gearbox()
+    check_rush_for_three_gearboxes()
     check_fullest_cupboard()
     check_rush_for_five_gears()
 finally:
