@@ -27,6 +27,8 @@ pub Gearbox is StandIn {
 
 // Returns the driver and then the driven gear, stage by stage.
 pub fn Gearbox.gears(self) -> List<Teeth> {
+  claim every teeth: Teeth { result.count(gear => gear == teeth) == @uses(teeth) }
+
   var gears = List<Teeth>()
   for pair in @stages { gears.extend([pair.driver_teeth, pair.driven_teeth]) }
   gears
@@ -36,12 +38,14 @@ pub fn Gearbox.gears(self) -> List<Teeth> {
 pub fn Gearbox.output(self, driving: Speed) -> Speed {
   claim @gives(driving, result)
 
-  var speed = driving
+  var top = 1, bottom = 1
   for pair in @stages {
-    speed = speed.through(:external_mesh, pair.driver_teeth, pair.driven_teeth)
+    top *= pair.driver_teeth
+    bottom *= pair.driven_teeth
   }
 
-  speed
+  direction = if @stages.size % 2 == 0 { driving.direction } else { driving.direction.opposite() }
+  Speed { rpm: driving.rpm.scaled(top, bottom), direction }
 }
 
 // Whether a gearbox with this many stages turns its last gear `to`, when its first turns `from`.
@@ -95,12 +99,6 @@ spec fn Gearbox.all_teeth(self) -> Int {
 // Of two gearboxes with as many stages, whether this is nearer to the wanted ratio, or wins the
 // tie.
 pub spec fn Gearbox.beats(self, other: Gearbox, wanted: Ratio) -> Bool {
-  own_gap = (@top() * wanted.bottom() - wanted.top() * @bottom()).abs() * other.bottom()
-  other_gap = (other.top() * wanted.bottom() - wanted.top() * other.bottom()).abs() * @bottom()
-  if own_gap != other_gap { return own_gap < other_gap }
-  if @top() * other.bottom() != other.top() * @bottom() {
-    return @top() * other.bottom() < other.top() * @bottom()
-  }
-
-  @is_smaller(other)
+  wanted.prefers(@top(), @bottom(), other.top(), other.bottom())
+    or (@top() * other.bottom() == other.top() * @bottom() and @is_smaller(other))
 }

@@ -9,7 +9,7 @@ pub type Teeth = Int where 1 <= it <= 1_000
 pub type Direction = clockwise | counterclockwise
 pub Direction is Json, Row
 
-fn Direction.opposite(self) -> Direction {
+pub fn Direction.opposite(self) -> Direction {
   match self {
     :clockwise => :counterclockwise
     :counterclockwise => :clockwise

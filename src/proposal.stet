@@ -34,6 +34,7 @@ const max_sizes = 60
 
 pub fn propose(plan: Design, wish: Wish, bins: [Bin]) -> Proposal {
   claim if succeeds { result.gearbox.is_in_stock(bins) and result.wish == wish }
+  claim if succeeds and wish.direction is some(direction) { result.speed.direction == direction }
 
   // The gearbox is a candidate, it gives the promised speed, and no candidate suits the wish
   // better.
@@ -66,32 +67,77 @@ pub fn propose(plan: Design, wish: Wish, bins: [Bin]) -> Proposal {
     )
   }
 
-  counts = wish.stage_counts(plan, driving.direction)
-  wanted = wish.target_rpm.over(driving.rpm)
+  wish.choose(plan, driving, bins)
+}
+
+// Tries the fewest stages first, so that they win a tie, or are the first to meet the tolerance.
+fn Wish.choose(self, plan: Design, driving: Speed, bins: [Bin]) -> Proposal {
+  claim succeeds == @can_be_met(plan, driving, bins)
+  claim if succeeds {
+    result.wish == self
+      and result.is_candidate(plan, driving, bins)
+      and result.is_within()
+      and result.is_best(plan, driving, bins)
+  }
+
+  counts = @stage_counts(plan, driving.direction)
   var nearest: Proposal? = none
-  for stages in counts {
-    gearbox = search.nearest_gearbox(bins, stages, wanted) else continue
-    next = Proposal { wish, gearbox, speed: gearbox.output(driving) }
-    if wish.tolerance_percent is some(tolerance)
-        and tolerance.admits(next.speed.rpm, wish.target_rpm) {
+  for at, stages in counts {
+    invariant @is_nearest_so_far(nearest, counts[..at], driving, bins)
+
+    next = @best_with(stages, driving, bins) else continue
+    if @tolerance_percent is some(tolerance) and tolerance.admits(next.speed.rpm, @target_rpm) {
       return next
     }
 
-    if nearest is some(shorter)
-        and not next.speed.rpm.is_nearer(shorter.speed.rpm, wish.target_rpm) {
-      continue
+    proof nearer_is_within(next)
+    if nearest is some(shorter) {
+      proof the_nearer_covers_both(shorter, next)
+      if not next.speed.rpm.is_nearer(shorter.speed.rpm, @target_rpm) { continue }
     }
 
     nearest = next
   }
 
   best = nearest else fail out_of_stock(counts[0])
-  if wish.tolerance_percent is not none { fail out_of_reach(best.speed.rpm) }
+  if @tolerance_percent is not none { fail out_of_reach(best.speed.rpm) }
   best
+}
+
+// Returns the best proposal that has just this many stages.
+fn Wish.best_with(self, stages: StageCount, driving: Speed, bins: [Bin]) -> Proposal? {
+  claim if result is some(best) {
+    @can_get(best, driving, bins) and best.gearbox.stages.size == stages
+  }
+
+  claim every other: Proposal {
+    if @can_get(other, driving, bins) and other.gearbox.stages.size == stages {
+      result is some(best) and best.covers(other)
+    }
+  } by {
+    if result is some(best) {
+      best_ratio_suits_best(best, other, driving, @target_rpm.over(driving.rpm))
+    }
+  }
+
+  gearbox = try search.nearest_gearbox(bins, stages, @target_rpm.over(driving.rpm))
+  Proposal { wish: self, gearbox, speed: gearbox.output(driving) }
 }
 
 // Returns the numbers of stages that a gearbox may have, from the fewest, or fails if there's none.
 fn Wish.stage_counts(self, plan: Design, driving: Direction) -> List<StageCount> {
+  claim every stages: StageCount {
+    (succeeds and result.has(stages))
+      == (@allows(stages, plan)
+        and (if @direction is some(direction) { (direction == driving) == (stages == 2) }))
+  }
+
+  claim if succeeds {
+    every j in 0..result.size {
+      every i in 0..j { result[i] < result[j] }
+    }
+  }
+
   var counts: List<StageCount> = [1, 2, 3]
   counts.retain(stages => stages <= (@max_stages else 1))
   if @direction is some(direction) {

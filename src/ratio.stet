@@ -37,6 +37,13 @@ pub spec fn Ratio.is_as_near(self, other: Ratio, target: Ratio) -> Bool {
   @gap(target) * other.bottom() <= other.gap(target) * @bottom()
 }
 
+// Whether a/x is nearer to this than b/y is, or else as near and lower.
+pub spec fn Ratio.prefers(self, a: Int, x: Int, b: Int, y: Int) -> Bool {
+  a_gap = (a * @bottom() - @top() * x).abs() * y
+  b_gap = (b * @bottom() - @top() * y).abs() * x
+  a_gap < b_gap or (a_gap == b_gap and a * y < b * x)
+}
+
 fn lowest_terms(numerator: Nat, denominator: Nat) -> Ratio {
   require not numerator.is_zero() and not denominator.is_zero()
   claim result.is_fraction(numerator.value(), denominator.value())
@@ -156,11 +163,18 @@ fn parse(text: Str, digits: Size) -> Ratio? {
 
   (numerator, denominator) = try parse_sides(text, digits)
   if numerator.is_zero() { return none }
-  lowest_terms(numerator, denominator)
+
+  ratio = lowest_terms(numerator, denominator)
+  proof equal_fractions_are_spelled_alike(text, numerator.value(), denominator.value(), ratio)
+  ratio
 }
 
 // Returns the numerator, which may be zero, and the denominator.
 fn parse_sides(text: Str, digits: Size) -> (Nat, Nat)? {
+  claim if result is some((top, bottom)) {
+    bottom.value() > 0 and spells(text, top.value(), bottom.value())
+  }
+
   (top, bottom) = try fraction_digits(text)
   numerator = try Nat.parse_decimal(top, digits)
   denominator = try Nat.parse_decimal(bottom, digits)
@@ -219,6 +233,7 @@ pub Tolerance is FromText {
     if numerator.is_zero() { return Tolerance { percent: none } }
 
     percent = lowest_terms(numerator, denominator)
+    proof equal_fractions_are_spelled_alike(text, numerator.value(), denominator.value(), percent)
     if percent.compare(Ratio(100)) > 0 { return none }
     Tolerance { percent }
   }

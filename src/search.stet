@@ -4,9 +4,11 @@
 // change the ratio, and nor does that of the driven gears, so there are only 37,820 ways to pick
 // either side. With those in order, each set of drivers only has to be tried with a few sets of
 // driven gears.
+part proofs/search
+
 import ./gearbox { Gearbox, StageCount }
 import ./gearing { Teeth }
-import ./ratio { Ratio }
+import ./ratio { Ratio, fractions_are_ordered }
 import ./stock { Bin, Pair }
 
 // Returns the nearest gearbox that has just this many stages. Of two that are as near it takes the
@@ -22,9 +24,30 @@ pub fn nearest_gearbox(bins: [Bin], stages: StageCount, wanted: Ratio) -> Gearbo
   supply = Supply(bins, stages)
   sides = supply.sides()
   var bracket = Bracket {}
-  for drivers in sides { bracket.try_drivers(drivers, sides, supply, wanted) }
+  for at, drivers in sides {
+    invariant bracket.is_sound(supply, wanted)
+    invariant every other: Choice {
+      if supply.can_make(other) and sides[..at].has(other.drivers) { bracket.rules_out(other) }
+    }
 
-  (try bracket.nearer_side(wanted)).gearbox(stages)
+    bracket.try_drivers(drivers, sides, supply, wanted)
+  }
+
+  prove every other: Gearbox {
+    if other.stages.size == stages and other.is_in_stock(bins) {
+      bracket.rules_out(padded(other).in_order()) and every found: Gearbox {
+        if found.stages.size == stages and other.beats(found, wanted) {
+          padded(other).in_order().beats(padded(found), wanted)
+        }
+      }
+    }
+  } by {
+    a_choice_stands_for(other, supply, bins, wanted)
+  }
+
+  found = (try bracket.nearer_side(wanted)).gearbox(stages)
+  proof padding_keeps_stock(found, supply, bins)
+  found
 }
 
 // ## Choices
@@ -56,20 +79,33 @@ fn Choice.rank(self) -> (Int, Int, Int, Int, Int, Int, Int) {
 }
 
 fn Choice.gearbox(self, stages: StageCount) -> Gearbox {
-  padded = [
+  claim result.stages.size == stages
+  claim if @drivers.is_padded(stages) and @driven.is_padded(stages) { padded(result) == self }
+
+  pairs = [
     Pair { driver_teeth: @drivers.small, driven_teeth: @driven.small },
     Pair { driver_teeth: @drivers.middle, driven_teeth: @driven.middle },
     Pair { driver_teeth: @drivers.large, driven_teeth: @driven.large },
   ]
-  Gearbox { stages: copy padded[3 - stages..] }
+  Gearbox { stages: copy pairs[3 - stages..] }
 }
 
 // `counts` has the number of gears in stock for each number of teeth.
 type Supply { counts: List<Int>, stages: StageCount } where counts.size == 1_001
 
 fn Supply.new(bins: [Bin], stages: StageCount) -> Supply {
+  claim result.is_from(bins) and result.stages == stages
+
   var counts = List.filled(1_001, 0)
-  for bin in bins { counts[bin.teeth] += bin.count }
+  for at, bin in bins {
+    invariant counts.size == 1_001
+    invariant every teeth: Teeth {
+      counts[teeth] == stock.gears_in(bins[..at], teeth) and counts[teeth] >= 0
+    }
+
+    counts[bin.teeth] += bin.count
+  }
+
   Supply { counts, stages }
 }
 
@@ -86,17 +122,48 @@ fn Supply.holds(self, choice: Choice) -> Bool {
 
 // Returns every side that's made of sizes in stock, from the lowest product to the highest.
 fn Supply.sides(self) -> List<Side> {
+  claim every side: Side { result.has(side) == @offers(side) }
+  claim is_rising(result)
+
   var sizes = List<Teeth>()
   for teeth in 1..1_001 {
+    invariant every size: Teeth { sizes.has(size) == (size < teeth and @counts[size] > 0) }
+
     if @counts[teeth] > 0 { sizes.push(teeth) }
   }
 
-  smalls: List<Teeth> = if @stages >= 3 { sizes } else { [1] }
-  middles: List<Teeth> = if @stages >= 2 { sizes } else { [1] }
+  padding: List<Teeth> = [1]
+  smalls = if @stages >= 3 { sizes[..] } else { padding[..] }
+  middles = if @stages >= 2 { sizes[..] } else { padding[..] }
   var sides = List<Side>()
-  for small in smalls {
-    for middle in middles {
-      for large in sizes {
+  for i, small in smalls {
+    invariant every side in sides { @offers(side) }
+    invariant every side: Side {
+      if @offers(side) and smalls[..i].has(side.small) { sides.has(side) }
+    }
+
+    for j, middle in middles {
+      invariant every side in sides { @offers(side) }
+      invariant every side: Side {
+        if @offers(side)
+            and (smalls[..i].has(side.small)
+              or (side.small == small and middles[..j].has(side.middle))) {
+          sides.has(side)
+        }
+      }
+
+      for k, large in sizes {
+        invariant every side in sides { @offers(side) }
+        invariant every side: Side {
+          if @offers(side)
+              and (smalls[..i].has(side.small)
+                or (side.small == small
+                  and (middles[..j].has(side.middle)
+                    or (side.middle == middle and sizes[..k].has(side.large))))) {
+            sides.has(side)
+          }
+        }
+
         if small <= middle <= large { sides.push(Side { small, middle, large }) }
       }
     }
@@ -130,21 +197,87 @@ fn Bracket.rules_out(self, choice: Choice) -> Bool {
 // Each of `sides` gives these drivers a lower ratio than the last, so those that could narrow the
 // bracket are all together.
 fn Bracket.try_drivers(edit self, drivers: Side, sides: [Side], supply: Supply, wanted: Ratio) {
+  proved require @is_sound(supply, wanted) and is_rising(sides) and supply.offers(drivers)
+  proved require every side in sides { supply.offers(side) }
+  claim @is_sound(supply, wanted)
+  claim every other: Choice {
+    if (old self).rules_out(other) { @rules_out(other) }
+  }
+
+  claim every driven in sides {
+    if supply.holds(Choice { drivers, driven }) { @rules_out(Choice { drivers, driven }) }
+  }
+
   first = sides.partition_point(driven => @is_too_fast(Choice { drivers, driven }))
-  for driven in sides[first..] {
-    choice = Choice { drivers, driven }
-    if @is_too_slow(choice) { break }
+  prove every i in 0..first { @is_too_fast(Choice { drivers, driven: sides[i] }) } by {
+    larger_gears_are_slower(self, drivers, sides[i], sides[first - 1])
+  }
+
+  for at in first..sides.size {
+    invariant @is_sound(supply, wanted)
+    invariant every other: Choice {
+      if (old self).rules_out(other) { @rules_out(other) }
+    }
+
+    invariant every driven in sides[..at] {
+      if supply.holds(Choice { drivers, driven }) { @rules_out(Choice { drivers, driven }) }
+    }
+
+    choice = Choice { drivers, driven: sides[at] }
+    if @is_too_slow(choice) {
+      prove every i in at..sides.size { @is_too_slow(Choice { drivers, driven: sides[i] }) } by {
+        larger_gears_are_slower(self, drivers, sides[at], sides[i])
+      }
+
+      break
+    }
+
     if not @rules_out(choice) and supply.holds(choice) { @narrow(choice, wanted) }
   }
 }
 
 // `wanted` may have hundreds of digits, so this is only called for a choice that's sure to be kept.
 fn Bracket.narrow(edit self, choice: Choice, wanted: Ratio) {
+  proved require not @rules_out(choice)
+  claim self
+    == if choice.is_above(wanted) {
+      Bracket { ..old self, above: choice }
+    } else {
+      Bracket { ..old self, below: choice }
+    }
+
+  claim @rules_out(choice)
+  claim every other: Choice {
+    if (old self).rules_out(other) { @rules_out(other) }
+  } by {
+    if (old @below) is some(below) {
+      slower_is_ordered(other, below, choice)
+      slower_is_ordered(below, other, choice)
+      slower_is_ordered(below, choice, other)
+    }
+
+    if (old @above) is some(above) {
+      slower_is_ordered(choice, above, other)
+      slower_is_ordered(choice, other, above)
+      slower_is_ordered(other, choice, above)
+    }
+  }
+
   if wanted.compare(choice.ratio()) < 0 { @above = choice } else { @below = choice }
 }
 
 fn Bracket.nearer_side(self, wanted: Ratio) -> Choice? {
+  proved require (if @below is some(below) { not below.is_above(wanted) })
+    and (if @above is some(above) { above.is_above(wanted) })
+  claim result == @below or result == @above
+  claim every other: Choice {
+    if @rules_out(other) { result is some(choice) and not other.beats(choice, wanted) }
+  }
+
+  proof a_side_is_best(self, wanted)
   below = @below else return @above
   above = @above else return below
-  if above.ratio().is_nearer(below.ratio(), wanted) { above } else { below }
+  (low, high) = (below.ratio(), above.ratio())
+  proof nearer_side_is_best(below, above, low, high, wanted)
+  if high.is_nearer(low, wanted) { above } else { below }
 }

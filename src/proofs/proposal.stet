@@ -1,39 +1,114 @@
-// Why the pair with the nearest ratio gives the nearest speed.
+// Why the gearbox with the best ratio suits a wish best.
 part of proposal
 
-// A speed misses the target by as much as its gearbox misses the ratio, times the driving speed.
-proof fn gap_scales(gearbox: Gearbox, driving: Ratio, driven: Ratio, wanted: Ratio, target: Ratio) {
-  require wanted.is_fraction(target.top() * driving.bottom(), target.bottom() * driving.top())
-  require driven.is_fraction(driving.top() * gearbox.top(), driving.bottom() * gearbox.bottom())
+proof fn best_ratio_suits_best(found: Proposal, other: Proposal, driving: Speed, wanted: Ratio) {
+  spec target = found.wish.target_rpm
 
-  spec excess = gearbox.top() * wanted.bottom() - wanted.top() * gearbox.bottom()
-  spec top = driving.top() * target.bottom()
-  spec bottom = driving.bottom() * wanted.bottom()
-  claim driven.gap(target) * gearbox.bottom() * bottom == excess.abs() * driven.bottom() * top
+  require wanted.is_fraction(
+    target.top() * driving.rpm.bottom(),
+    target.bottom() * driving.rpm.top(),
+  )
+  require other.wish == found.wish, other.gearbox.stages.size == found.gearbox.stages.size
+  require found.gearbox.gives(driving, found.speed), other.gearbox.gives(driving, other.speed)
+  require not other.gearbox.beats(found.gearbox, wanted)
 
-  prove (driven.top() * target.bottom() - target.top() * driven.bottom()) * gearbox.bottom()
-      * bottom
-    == excess * driven.bottom() * top
+  claim found.speed.rpm.is_as_near(other.speed.rpm, target) and not other.suits_better(found)
+
+  ratio.scaling_keeps_preference(
+    other.gearbox.top(),
+    other.gearbox.bottom(),
+    found.gearbox.top(),
+    found.gearbox.bottom(),
+    wanted,
+    driving.rpm.top(),
+    driving.rpm.bottom(),
+    other.speed.rpm,
+    found.speed.rpm,
+    target,
+  )
 }
 
-// If a/w <= b/x, then that's still so once both are multiplied by top/bottom, to give c/y and d/z.
-proof fn scaling_keeps_order(
-  a: Int,
-  w: Int,
-  b: Int,
-  x: Int,
-  c: Int,
-  y: Int,
-  d: Int,
-  z: Int,
-  top: Int,
-  bottom: Int,
-) {
-  require w > 0, x > 0, y > 0, z > 0, top > 0, bottom > 0, a * x <= b * w
-  require c * w * bottom == a * y * top, d * x * bottom == b * z * top
-  claim c * z <= d * y
+spec fn Wish.can_get(self, proposed: Proposal, driving: Speed, bins: [Bin]) -> Bool {
+  proposed.wish == self
+    and proposed.gearbox.gives(driving, proposed.speed)
+    and proposed.gearbox.is_in_stock(bins)
+}
 
-  // Multiply both sides of what's known, and then put c and d in place of a and b.
-  prove (a * x) * (y * z * top) <= (b * w) * (y * z * top)
-  prove (c * z) * (w * x * bottom) <= (d * y) * (w * x * bottom)
+// Whether `other` is no nearer to the target, and doesn't suit the wish better.
+spec fn Proposal.covers(self, other: Proposal) -> Bool {
+  @speed.rpm.is_as_near(other.speed.rpm, @wish.target_rpm) and not other.suits_better(self)
+}
+
+// Whether `nearest` is the best that has one of the `tried` numbers of stages, and any tolerance is
+// still unmet.
+spec fn Wish.is_nearest_so_far(
+  self,
+  nearest: Proposal?,
+  tried: [StageCount],
+  driving: Speed,
+  bins: [Bin],
+) -> Bool {
+  (if nearest is some(best) {
+    @can_get(best, driving, bins) and tried.has(best.gearbox.stages.size)
+  })
+    and every other: Proposal {
+      if @can_get(other, driving, bins) and tried.has(other.gearbox.stages.size) {
+        nearest is some(best)
+          and best.covers(other)
+          and (@tolerance_percent is none or not other.is_within())
+      }
+    }
+}
+
+proof fn nearer_is_within(near: Proposal) {
+  spec target = near.wish.target_rpm
+
+  claim every far: Proposal {
+    if far.wish == near.wish and near.covers(far) and far.is_within() { near.is_within() }
+  } by {
+    if near.wish.tolerance_percent is some(tolerance) {
+      ratio.fractions_are_ordered(
+        near.speed.rpm.gap(target),
+        near.speed.rpm.bottom(),
+        far.speed.rpm.gap(target),
+        far.speed.rpm.bottom(),
+        tolerance.top() * target.top(),
+        100 * tolerance.bottom(),
+      )
+    }
+  }
+}
+
+// Whichever of the two is nearer is also nearer than all that the other covers.
+proof fn the_nearer_covers_both(shorter: Proposal, longer: Proposal) {
+  spec target = shorter.wish.target_rpm
+  spec short_rpm = shorter.speed.rpm
+  spec long_rpm = longer.speed.rpm
+
+  require shorter.wish == longer.wish
+
+  claim every other: Proposal {
+    if short_rpm.is_as_near(long_rpm, target) {
+      if longer.covers(other) { short_rpm.is_as_near(other.speed.rpm, target) }
+    } else {
+      if shorter.covers(other) { not other.speed.rpm.is_as_near(long_rpm, target) }
+    }
+  } by {
+    nearness_is_ordered(long_rpm, short_rpm, other.speed.rpm, target)
+    nearness_is_ordered(short_rpm, long_rpm, other.speed.rpm, target)
+  }
+}
+
+proof fn nearness_is_ordered(a: Ratio, b: Ratio, c: Ratio, target: Ratio) {
+  claim if a.is_as_near(b, target) and b.is_as_near(c, target) { a.is_as_near(c, target) }
+  claim if not b.is_as_near(a, target) and b.is_as_near(c, target) { not c.is_as_near(a, target) }
+
+  ratio.fractions_are_ordered(
+    a.gap(target),
+    a.bottom(),
+    b.gap(target),
+    b.bottom(),
+    c.gap(target),
+    c.bottom(),
+  )
 }
