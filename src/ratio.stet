@@ -163,10 +163,7 @@ fn parse(text: Str, digits: Size) -> Ratio? {
 
   (numerator, denominator) = try parse_sides(text, digits)
   if numerator.is_zero() { return none }
-
-  ratio = lowest_terms(numerator, denominator)
-  proof equal_fractions_are_spelled_alike(text, numerator.value(), denominator.value(), ratio)
-  ratio
+  lowest_terms(numerator, denominator)
 }
 
 // Returns the numerator, which may be zero, and the denominator.

@@ -97,14 +97,7 @@ fn Supply.new(bins: [Bin], stages: StageCount) -> Supply {
   claim result.is_from(bins) and result.stages == stages
 
   var counts = List.filled(1_001, 0)
-  for at, bin in bins {
-    invariant counts.size == 1_001
-    invariant every teeth: Teeth {
-      counts[teeth] == stock.gears_in(bins[..at], teeth) and counts[teeth] >= 0
-    }
-
-    counts[bin.teeth] += bin.count
-  }
+  for bin in bins { counts[bin.teeth] += bin.count }
 
   Supply { counts, stages }
 }
@@ -138,22 +131,9 @@ fn Supply.sides(self) -> List<Side> {
   var sides = List<Side>()
   for i, small in smalls {
     invariant every side in sides { @offers(side) }
-    invariant every side: Side {
-      if @offers(side) and smalls[..i].has(side.small) { sides.has(side) }
-    }
 
     for j, middle in middles {
-      invariant every side in sides { @offers(side) }
-      invariant every side: Side {
-        if @offers(side)
-            and (smalls[..i].has(side.small)
-              or (side.small == small and middles[..j].has(side.middle))) {
-          sides.has(side)
-        }
-      }
-
       for k, large in sizes {
-        invariant every side in sides { @offers(side) }
         invariant every side: Side {
           if @offers(side)
               and (smalls[..i].has(side.small)
@@ -209,25 +189,16 @@ fn Bracket.try_drivers(edit self, drivers: Side, sides: [Side], supply: Supply, 
   }
 
   first = sides.partition_point(driven => @is_too_fast(Choice { drivers, driven }))
-  prove every i in 0..first { @is_too_fast(Choice { drivers, driven: sides[i] }) } by {
-    larger_gears_are_slower(self, drivers, sides[i], sides[first - 1])
-  }
+  prove every i in 0..first { @is_too_fast(Choice { drivers, driven: sides[i] }) }
 
   for at in first..sides.size {
-    invariant @is_sound(supply, wanted)
-    invariant every other: Choice {
-      if (old self).rules_out(other) { @rules_out(other) }
-    }
-
     invariant every driven in sides[..at] {
       if supply.holds(Choice { drivers, driven }) { @rules_out(Choice { drivers, driven }) }
     }
 
     choice = Choice { drivers, driven: sides[at] }
     if @is_too_slow(choice) {
-      prove every i in at..sides.size { @is_too_slow(Choice { drivers, driven: sides[i] }) } by {
-        larger_gears_are_slower(self, drivers, sides[at], sides[i])
-      }
+      prove every i in at..sides.size { @is_too_slow(Choice { drivers, driven: sides[i] }) }
 
       break
     }
@@ -250,17 +221,8 @@ fn Bracket.narrow(edit self, choice: Choice, wanted: Ratio) {
   claim every other: Choice {
     if (old self).rules_out(other) { @rules_out(other) }
   } by {
-    if (old @below) is some(below) {
-      slower_is_ordered(other, below, choice)
-      slower_is_ordered(below, other, choice)
-      slower_is_ordered(below, choice, other)
-    }
-
-    if (old @above) is some(above) {
-      slower_is_ordered(choice, above, other)
-      slower_is_ordered(choice, other, above)
-      slower_is_ordered(other, choice, above)
-    }
+    if (old @below) is some(below) { slower_is_ordered(other, below, choice) }
+    if (old @above) is some(above) { slower_is_ordered(choice, above, other) }
   }
 
   if wanted.compare(choice.ratio()) < 0 { @above = choice } else { @below = choice }

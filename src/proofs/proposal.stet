@@ -61,21 +61,8 @@ spec fn Wish.is_nearest_so_far(
 }
 
 proof fn nearer_is_within(near: Proposal) {
-  spec target = near.wish.target_rpm
-
   claim every far: Proposal {
     if far.wish == near.wish and near.covers(far) and far.is_within() { near.is_within() }
-  } by {
-    if near.wish.tolerance_percent is some(tolerance) {
-      ratio.fractions_are_ordered(
-        near.speed.rpm.gap(target),
-        near.speed.rpm.bottom(),
-        far.speed.rpm.gap(target),
-        far.speed.rpm.bottom(),
-        tolerance.top() * target.top(),
-        100 * tolerance.bottom(),
-      )
-    }
   }
 }
 
@@ -93,22 +80,5 @@ proof fn the_nearer_covers_both(shorter: Proposal, longer: Proposal) {
     } else {
       if shorter.covers(other) { not other.speed.rpm.is_as_near(long_rpm, target) }
     }
-  } by {
-    nearness_is_ordered(long_rpm, short_rpm, other.speed.rpm, target)
-    nearness_is_ordered(short_rpm, long_rpm, other.speed.rpm, target)
   }
-}
-
-proof fn nearness_is_ordered(a: Ratio, b: Ratio, c: Ratio, target: Ratio) {
-  claim if a.is_as_near(b, target) and b.is_as_near(c, target) { a.is_as_near(c, target) }
-  claim if not b.is_as_near(a, target) and b.is_as_near(c, target) { not c.is_as_near(a, target) }
-
-  ratio.fractions_are_ordered(
-    a.gap(target),
-    a.bottom(),
-    b.gap(target),
-    b.bottom(),
-    c.gap(target),
-    c.bottom(),
-  )
 }

@@ -92,10 +92,6 @@ proof fn gap_scales(
 
   claim scaled.gap(target) * x * (bottom * wanted.bottom())
     == excess.abs() * scaled.bottom() * (top * target.bottom())
-
-  prove (scaled.top() * target.bottom() - target.top() * scaled.bottom()) * x
-      * (bottom * wanted.bottom())
-    == excess * scaled.bottom() * (top * target.bottom())
 }
 
 // Multiplying a/w and b/x by top/bottom gives c/y and d/z, which are in the same order.

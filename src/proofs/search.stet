@@ -104,11 +104,9 @@ proof fn a_choice_stands_for(other: Gearbox, supply: Supply, bins: [Bin], wanted
     padding_keeps_ratio(found)
     padding_keeps_ties(other, found)
     order_keeps_product(padded(other).drivers)
-    order_keeps_product(padded(other).driven)
     order_wins_ties(padded(other))
   }
 
-  padding_keeps_stock(other, supply, bins)
   order_keeps_stock(padded(other), supply)
 }
 
@@ -129,20 +127,6 @@ proof fn slower_is_ordered(a: Choice, b: Choice, c: Choice) {
   claim if not b.is_slower(a) and b.is_slower(c) { a.is_slower(c) }
 
   fractions_are_ordered(a.top(), a.bottom(), b.top(), b.bottom(), c.top(), c.bottom())
-}
-
-proof fn larger_gears_are_slower(bracket: Bracket, drivers: Side, a: Side, b: Side) {
-  spec faster = Choice { drivers, driven: a }
-  spec slower = Choice { drivers, driven: b }
-
-  require a.product() <= b.product()
-
-  claim if bracket.is_too_fast(slower) { bracket.is_too_fast(faster) }
-  claim if bracket.is_too_slow(faster) { bracket.is_too_slow(slower) }
-
-  prove not faster.is_slower(slower)
-  if bracket.above is some(above) { slower_is_ordered(above, slower, faster) }
-  if bracket.below is some(below) { slower_is_ordered(slower, faster, below) }
 }
 
 proof fn a_side_is_best(bracket: Bracket, wanted: Ratio) {
@@ -197,14 +181,6 @@ proof fn nearer_side_is_best(below: Choice, above: Choice, low: Ratio, high: Rat
     )
   }
 
-  fractions_are_ordered(
-    below.top(),
-    below.bottom(),
-    wanted.top(),
-    wanted.bottom(),
-    above.top(),
-    above.bottom(),
-  )
   ratio.scaling_keeps_preference(
     below.top(),
     below.bottom(),
@@ -217,17 +193,9 @@ proof fn nearer_side_is_best(below: Choice, above: Choice, low: Ratio, high: Rat
     high,
     wanted,
   )
-  prove wanted.prefers(nearer.top(), nearer.bottom(), further.top(), further.bottom())
 }
 
 proof fn preference_is_ordered(a: Int, x: Int, b: Int, y: Int, c: Int, z: Int, wanted: Ratio) {
   require x > 0, y > 0, z > 0, wanted.prefers(b, y, c, z)
   claim if wanted.prefers(a, x, b, y) or a * y == b * x { wanted.prefers(a, x, c, z) }
-
-  spec a_gap = (a * wanted.bottom() - wanted.top() * x).abs()
-  spec b_gap = (b * wanted.bottom() - wanted.top() * y).abs()
-  spec c_gap = (c * wanted.bottom() - wanted.top() * z).abs()
-  prove if a * y == b * x { a_gap * y == b_gap * x }
-  fractions_are_ordered(a, x, b, y, c, z)
-  fractions_are_ordered(a_gap, x, b_gap, y, c_gap, z)
 }
