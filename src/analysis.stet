@@ -57,6 +57,9 @@ pub fn analyze(train: Train) -> Analysis {
       and every shaft, state in result.states { (speeds[shaft] is none) == (state is :jammed) }
   }
 
+  // This has those claims together, for lemmas.
+  claim describes(result.states, train)
+
   motions = train.follow()
   loops = locked_loops(train, motions)
   fights = motor_fights(train, motions)

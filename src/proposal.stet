@@ -12,6 +12,7 @@ import ./ratio { Ratio, Tolerance }
 import ./report { report_on }
 import ./search
 import ./stock { Bin }
+import ./train { Train }
 
 pub data Wish {
   from_shaft: Name,
@@ -195,6 +196,27 @@ pub fn Proposal.fitted_to(self, plan: Design) -> Design {
   claim if succeeds { @is_added(plan, result) and result.makes_sense() }
   claim if succeeds and report_on(result) returns shown {
     shown.state_of(@wish.to_shaft) is some(:turning(speed)) and speed.is_same(@speed)
+  }
+
+  // Every shaft that was turning turns as before.
+  claim if succeeds and report_on(plan) returns before and report_on(result) returns after {
+    every at, shaft in before.shafts {
+      if shaft.read() is some(:turning(speed)) {
+        after.shafts[at].read() is some(:turning(now)) and now.is_same(speed)
+      }
+    }
+  } by {
+    spec numbered = plan.to_train()
+    spec renumbered = result.to_train()
+    fitting_keeps_speeds(
+      self,
+      plan,
+      result,
+      numbered,
+      renumbered,
+      analysis.analyze(numbered).states,
+      analysis.analyze(renumbered).states,
+    )
   }
 
   if not plan.shafts.has(@wish.from_shaft) or state_of(plan, @wish.to_shaft) != :idle {

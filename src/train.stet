@@ -14,6 +14,14 @@ pub spec fn Link.allows(self, a: Speed, b: Speed) -> Bool {
   @coupling.allows(a, @a.teeth, b, @b.teeth)
 }
 
+// Whether the two links make the same demands of the same shafts.
+pub spec fn Link.is_like(self, other: Link) -> Bool {
+  @a == other.a
+    and @b == other.b
+    and (@coupling is :external_mesh | :crossed_belt)
+      == (other.coupling is :external_mesh | :crossed_belt)
+}
+
 // Either both ends turn, at speeds that it allows, or neither is meant to.
 pub spec fn Link.can_turn_at(self, a: Speed?, b: Speed?) -> Bool {
   match (a, b) {

@@ -51,3 +51,27 @@ pub proof fn numbering_keeps_motors(plan: Design, numbered: Train) {
     }
   }
 }
+
+// Adding parts at the ends of a design's lists doesn't renumber the others.
+pub proof fn numbering_keeps_old_parts(
+  plan: Design,
+  grown: Design,
+  numbered: Train,
+  renumbered: Train,
+) {
+  require plan.is_numbered_as(numbered), grown.is_numbered_as(renumbered)
+  require plan.shafts.is_prefix_of(grown.shafts), plan.wheels.is_prefix_of(grown.wheels)
+  require plan.links.is_prefix_of(grown.links), plan.motors == grown.motors
+  claim numbered.links.size <= renumbered.links.size
+  claim every at, link in numbered.links { link.is_like(renumbered.links[at]) }
+  claim numbered.motors == renumbered.motors
+}
+
+// A link's ends are numbered by the shafts of the wheels that it names.
+pub proof fn numbering_finds_ends(plan: Design, numbered: Train, link: Size, a: Size, b: Size) {
+  require plan.is_numbered_as(numbered), plan.makes_sense()
+  require link < plan.links.size, a < plan.wheels.size, b < plan.wheels.size
+  require plan.links[link].a == plan.wheels[a].name, plan.links[link].b == plan.wheels[b].name
+  claim plan.shafts.find(plan.wheels[a].shaft) == numbered.links[link].a.shaft
+  claim plan.shafts.find(plan.wheels[b].shaft) == numbered.links[link].b.shaft
+}
