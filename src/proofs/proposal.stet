@@ -105,20 +105,16 @@ proof fn fitting_keeps_speeds(
   spec links = plan.links.size
   spec wheels = plan.wheels.size
   design.numbering_keeps_old_parts(plan, fitted, numbered, renumbered)
-  prove proposed.has_stage(plan, fitted, 0)
   design.numbering_finds_ends(fitted, renumbered, links, wheels, wheels + 1)
   if count > 1 {
     prove proposed.has_stage(plan, fitted, 1)
     design.numbering_finds_ends(fitted, renumbered, links + 1, wheels + 2, wheels + 3)
-    prove renumbered.links[links].b.shaft == renumbered.links[links + 1].a.shaft
   }
 
   if count > 2 {
     prove proposed.has_stage(plan, fitted, 2)
     design.numbering_finds_ends(fitted, renumbered, links + 2, wheels + 4, wheels + 5)
-    prove renumbered.links[links + 1].b.shaft == renumbered.links[links + 2].a.shaft
   }
 
-  prove after[renumbered.links[links + count - 1].b.shaft] is :turning(_)
   analysis.new_links_keep_speeds(numbered, renumbered, before, after)
 }
