@@ -1,6 +1,6 @@
 # Gear Train Checker
 
-An HTTP service for a robotics club, which keeps its data in Postgres. Students enter their shafts, wheels, links and motors. It reports the exact speed and direction of every shaft and wheel, and finds loops that jam and motors that fight. Given a target speed, it suggests a gear pair from the cupboard, for a mentor to approve.
+An HTTP service for a robotics club, which keeps its data in Postgres. Students enter their shafts, wheels, links and motors. It reports the exact speed and direction of every shaft and wheel, and finds loops that jam and motors that fight. Given a target speed, it suggests a gearbox of up to three stages from the cupboard, for a mentor to approve.
 
 ## Running it
 
@@ -9,6 +9,8 @@ Set `DATABASE_URL` to an empty database on Postgres 14 or later. The server make
     stet build
     export ADMIN_TOKEN=$(openssl rand -hex 16)
     tmp/main &
+
+When you upgrade from a build that only suggested pairs, stop its copies first, since they'd take a gearbox for its first pair. That build won't start on the upgraded database.
 
 `ADMIN_TOKEN` signs in the admin, who is account 1 and the first mentor. The admin adds a student and stocks the cupboard:
 
@@ -49,7 +51,7 @@ She wants the claw at 10 rpm, and is offered 12 teeth driving 40. Approval moves
 | `PUT /designs/:id` | owner | Takes the new `design`, and the `revision` that the edit began from |
 | `DELETE /designs/:id` | owner | Deletes a design and its suggestions |
 | `GET /designs/:id/report` | owner, mentor | Gives `jammed`, `jams`, `shafts` and `wheels` |
-| `POST /designs/:id/suggestions` | owner | Suggests the nearest pair in stock, from a turning shaft to an idle one |
+| `POST /designs/:id/suggestions` | owner | Suggests a gearbox in stock, from a turning shaft to an idle one (see below) |
 | `GET /suggestions`, `GET /suggestions/:id` | owner, mentor | Lists or shows suggestions. Filter by `?status=pending` or `?design_id=1` |
 | `POST /suggestions/:id/approve`, `…/reject` | mentor | Decides on one |
 | `GET /healthz` | anyone | Says that the server is up |
@@ -59,6 +61,21 @@ A list has `items`, and a `next` to pass as `?after=` if there are more. A refus
 Account 1 signs in by `ADMIN_TOKEN` alone, and nobody can issue a token for it. The admin can issue one for any other account. Any other mentor can issue one for a student or for their own account, so a new mentor's first token has to come from the admin. A request that breaks these rules gets 403, and ends no token. **A mentor who issues a student's token can act as that student.** That's intended.
 
 To recount a size, look at `GET /cupboard` before you begin, and send the count that it shows as `last_seen`, or 0 if the size isn't listed. If that count has changed since, nothing is saved, and you get 409 with the `code` `count_changed` and the present count. Then count again. **Leave out any approved gears that are still lying on the shelf.** The service has already taken them off its count, and can't know that they're there.
+
+A wish has `from_shaft`, `to_shaft` and `target_rpm`, and may have these:
+
+| Field | Value | If it's left out |
+|-|-|-|
+| `max_stages` | 1, 2 or 3. Each stage is a pair of external gears | 1 |
+| `direction` | `clockwise` or `counterclockwise`, the way that `to_shaft` must turn | Either way will do |
+| `tolerance_percent` | 0 to 100, written like an rpm. You get the fewest stages that come this near to the target | You get the nearest gearbox, however far off |
+
+A suggestion lists its `stages` in order from `from_shaft`, and also has `pair` if there's just one. `speed` and `exact` describe `to_shaft`, and `asked` shows the wish. Approval adds the gears and their meshes to the design, with a new shaft between each two stages. If the two shafts will do but the wish can't be met, it gets 409 with the first of these codes that applies:
+- `too_many_sizes`: `max_stages` is above 1, and over 60 sizes are in stock.
+- `wrong_direction`: no allowed number of stages gives that direction.
+- `design_full`: the design has no room for any number that does.
+- `out_of_stock`: the cupboard has too few gears for any of those.
+- `out_of_reach`: nothing is within the tolerance. The `error` gives the nearest rpm.
 
 | A link's `kind` | Joins wheels whose `kind` is | They turn |
 |-|-|-|
@@ -86,12 +103,13 @@ NOTES.md has the limits and the smaller rules.
 - An rpm that's accepted has exactly the value that was typed, and an rpm is printed exactly.
 
 **Proved,** of suggestions:
-- For a design that makes sense, a pair is found just if the report shows one shaft turning and the other idle, the design has room, and the stock that was read has a pair.
-- That pair is in that stock, with two gears there if both are one size. It gives the speed that's promised, and no pair in that stock gives a speed nearer to the target. It's called `exact` just if that's the target.
-- The route chooses that pair for the wish that was sent, on the design that it looked up, from all of the stock that it read.
+- For a design that makes sense, a gearbox is found just if the report shows one shaft turning and the other idle, there aren't too many sizes, and a candidate is within any tolerance. A candidate has at most `max_stages` stages, gives any direction that was asked for, fits in the design, and uses no more gears of any size than the stock that was read has.
+- That gearbox is such a candidate, and gives the speed that's promised. No candidate suits the wish better, by the rules in NOTES.md, including those for ties. It's called `exact` just if its speed is the target.
+- A tolerance that's accepted has exactly the value that was typed, is at most 100, and is printed exactly.
+- The route chooses that gearbox for the wish that was sent, on the design that it looked up, from all of the stock that it read.
 - A decision is only made on the suggestion that was looked up by its id, and read as pending. A suggestion is shown with the status that it has.
-- An approval that succeeds asks the cupboard for that suggestion's pair, once. No other route asks it for gears.
-- It saves the suggestion's design once, with those two gears meshing, and no other change to it. That design still makes sense.
+- An approval that succeeds asks the cupboard for that suggestion's gearbox, once. No other route asks it for gears.
+- It saves the suggestion's design once, with each stage's gears meshing, a new shaft between each two stages, and no other change to it. That design still makes sense, and every shaft that was turning turns as before.
 
 **Proved,** of recounts and tokens:
 - A recount asks the database to overwrite a count just if the count that it read for that size is `last_seen`, and it passes on the `count` that was sent. No other route uses that statement.
@@ -105,20 +123,22 @@ NOTES.md has the limits and the smaller rules.
 - Apart from the server library, only the functions that `main` lists write to the database.
 
 **Checked at run time:**
-- Each approval analyzes the design with the pair in it, and is refused unless that gives the promised speed.
+- Each approval analyzes the design with the gearbox in it, and is refused unless that gives the promised speed.
 - Each fraction's common factor is checked to divide it.
 - At each commit, whichever route made the change, the database checks that:
   - no count of gears is below zero
   - account 1 has no stored token
-  - a new suggestion is pending, and its gears are in stock
+  - a new suggestion is pending, and all of its gears are in stock at once
   - a decision is final, and what a suggestion asked for and promised never changes
   - a design keeps its owner, and each edit raises its revision
 
 **Only tested:**
 - That each jammed part has a jam that names one of its shafts, and that a report is under 2 MB.
-- Which links and motors a jam blames, `about_rpm`, lowest terms, which spellings of an rpm are accepted, and which pair wins a tie.
-- That a suggestion is saved as it was proposed, that it can be approved if nothing has changed, and that its pair neither jams a shaft nor changes another's speed.
-- That asking the cupboard for a pair lowers its counts by just those gears, and that a refused approval changes nothing. So "no gear is handed out twice" rests on tests for those two steps: against a model, in races, and with crashes and retries.
+- Which links and motors a jam blames, `about_rpm`, lowest terms, and which spellings of an rpm or a tolerance are accepted.
+- Which code a refused wish gets, and the rpm that `out_of_reach` gives.
+- That a wish is answered within two seconds. It's tried with 60 sizes, in cupboards that are chosen to be hard. The slowest search that was found took 0.3 s.
+- That a suggestion is saved as it was proposed, that it can be approved if nothing has changed, that its gearbox jams no idle shaft, and the names of new shafts and gears.
+- That asking the cupboard for a gearbox lowers its counts by just those gears, and that a refused approval changes nothing. So "no gear is handed out twice" and "every gear or none" rest on tests for those two steps: with a gear missing, in races, and for single pairs also against a model and with crashes and retries.
 - That no approval or other recount comes between a recount's reading and its writing, and that a repeat gets its first reply.
 - That mentors can issue the tokens that they're allowed to, that no route ends any other token, and that an upgrade ends only account 1's.
 - Signing in, and that each route uses the real caller's rows. Every route is tried as another student, and in two worlds that differ only in one student's work. The other's replies are the same in both, except that a new id counts the club's earlier ones (NOTES.md). Timing isn't compared.
@@ -127,4 +147,4 @@ NOTES.md has the limits and the smaller rules.
 
 ## The code
 
-In src/, `ratio`, `gearing`, `train` and `analysis` work out the motion, `design` and `report` go from and to a student's names, and `stock` and `proposal` choose a pair. None of those touches the database. `accounts`, `cupboard`, `designs` and `suggestions` have the routes, `access` says who reaches which rows, and `database` has the tables and their rules. `design_rules` says what a design means, for the claims, and src/proofs has the lemmas.
+In src/, `ratio`, `gearing`, `train` and `analysis` work out the motion, `design` and `report` go from and to a student's names, and `stock`, `gearbox`, `search` and `proposal` choose a gearbox. None of those touches the database. `accounts`, `cupboard`, `designs` and `suggestions` have the routes, `access` says who reaches which rows, and `database` has the tables and their rules. For the claims, `design_rules` says what a design means and `proposal_rules` which gearbox suits a wish best, and src/proofs has the lemmas.
