@@ -1,7 +1,7 @@
 # Notes
 
 ## Open questions
-None.
+- Should a cupboard gear go back if the student has changed its teeth or its kind? The ticket only names renaming. For now it's left for a mentor to recount too, since counting a gear that isn't there would break rule 5.
 
 ## Rules that must always hold
 1. A speed is exactly what the tooth counts give. Nothing is rounded on the way.
@@ -17,6 +17,8 @@ None.
 11. Only the admin, or that mentor, can replace a mentor's token.
 12. No candidate suits my wish better than the gearbox that's suggested. A candidate has at most `max_stages` stages, gives any direction that I asked for, fits in my design, and has all of its gears in stock at once.
 13. An approval takes every gear of the gearbox or none, even when approvals race. My shaft then turns exactly as promised, and every shaft that was turning turns as before.
+14. My design is deleted and its cupboard gears go back together, or neither happens.
+15. Deleting a design lowers no count, and changes no other design.
 
 ## Other rules
 - Directions are as seen from one side of the robot, and a wheel is fixed to its shaft.
@@ -37,10 +39,13 @@ None.
 - A suggestion reserves nothing. Approval gets 409, and leaves it pending, if a gear has gone, the shaft is no longer idle, the design has no room for the whole gearbox, or that would now give another speed.
 - A mentor may decide on a suggestion for their own design.
 - Approved gears are named "cupboard gear 1" and so on, and new shafts "cupboard shaft 1". They take the lowest numbers that are free at approval, in order from `from_shaft`. Approval raises the design's revision once, so an edit that began before it gets 409.
-- Gears that a student enters aren't taken from the cupboard. Deleting a design or a gear puts nothing back, so a mentor recounts.
+- Gears that a student enters aren't taken from the cupboard, and never go into it, even if they're named like cupboard gears or copied from another design.
+- Deleting a design raises a size's count by one for each cupboard gear of that size in it, and stops at 1,000,000. A cupboard gear is one that an approval added to that design.
+- An edit changes no count. One that removes or renames a cupboard gear, or changes its teeth or kind, leaves it for a mentor to recount, even if a later edit undoes that. One that only moves it to another shaft keeps it a cupboard gear.
+- Earlier builds didn't record which wheels an approval added. So at the upgrade, a design's gears that are named like "cupboard gear 1" become its cupboard gears, up to as many of each size as its approvals took. If there are more, the last ones listed count.
 - A recount compares only its own size's count, so it's accepted if that has changed and changed back. One with a stale `last_seen` is refused even if its `count` is the present one.
 - A wheel has 1 to 1,000 teeth, a design or a part has a name of up to 60 characters, and the cupboard has up to 1,000,000 gears of a size.
 - A design has up to 200 shafts, 400 wheels, 400 links, 50 motors and 100 pending suggestions. An account has up to 100 designs.
-- Ids count up across the club, so a student's new id shows how many designs or suggestions came before it, but not whose or what they are. The shared cupboard also shows when gears have gone.
+- Ids count up across the club, so a student's new id shows how many designs or suggestions came before it, but not whose or what they are. The shared cupboard also shows when gears have gone or come back.
 - An account's open requests aren't capped.
 - An account may send 2,000 writes with an `Idempotency-Key` in an hour, counting repeats and refusals, and then gets 429. Each copy of the server counts by itself, and forgets at a restart. A key lasts a day.
