@@ -191,3 +191,19 @@ pub fn visible_suggestions(member: Member) -> sql.Rows<Suggestions> {
   if member.as_mentor() is some(mentor) { return suggestions_for_mentor(mentor).read_only() }
   Suggestions.under(own_designs(member).as_parents()).readable()
 }
+
+pub type CupboardGears {}
+
+CupboardGears is tables.OfParent {
+  Parent = Designs
+  name = "cupboard_gear"
+  parent_column = "design_id"
+}
+
+pub fn own_cupboard_gears(owner: Member, design_id: Int) -> sql.Writable<CupboardGears> {
+  CupboardGears.under(own_designs(owner).as_parents()).writable().under_parent(design_id)
+}
+
+pub fn cupboard_gears_for_mentor(mentor: Mentor, design_id: Int) -> sql.Writable<CupboardGears> {
+  CupboardGears.under(designs_for_mentor(mentor).as_parents()).writable().under_parent(design_id)
+}

@@ -7,6 +7,7 @@ import server/test_db
 import ./database
 import ./design { Design }
 import ./main
+import ./parts { bench }
 import ./stock { Bin }
 
 const admin_token: Str = "the admin's token for tests"
@@ -66,4 +67,24 @@ pub fn send_wish(student: TestClient, path: Str, shafts: (Str, Str), rpm: Str, m
   body += `,"target_rpm":` + rpm
   if not more.is_empty() { body += "," + more }
   student.post("{path}/suggestions", body + "}")
+}
+
+pub fn approval(client: TestClient, suggestion: Reply) -> Reply {
+  client.post("/suggestions/{suggestion.int_at("id")}/approve", "")
+}
+
+pub const usual_stock: List<(Int, Int)> = [(12, 3), (36, 1), (48, 1), (60, 2)]
+
+// The scene gets a student, and the path of their bench.
+pub fn with_bench(stocked: [(Int, Int)], scene: fn(TestClient, Str)) {
+  with_server(() => {
+    stock_up(stocked)
+    ann = join("ann")
+    scene(ann, enter(ann, bench()))
+  })
+}
+
+// Asks to drive "b" from "a". `more` has any other fields, as JSON.
+pub fn wish(student: TestClient, path: Str, rpm: Str, more: Str = "") -> Reply {
+  send_wish(student, path, ("a", "b"), rpm, more)
 }

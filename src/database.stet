@@ -147,5 +147,17 @@ pub Migrations is db.Schema {
         and new.tolerance_percent is not distinct from old.tolerance_percent
         """,
     ),
+
+    // An earlier build would approve and edit without keeping this table, so it must not start.
+    db.step(
+      "create_cupboard_gear",
+      """
+        create table cupboard_gear (
+          design_id bigint not null references design on delete cascade,
+          name text not null,
+          teeth bigint not null,
+          primary key (design_id, name))
+        """,
+    ).block_rollback(),
   ]
 }

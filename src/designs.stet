@@ -8,6 +8,7 @@ import server/owned
 import server/row
 import server/verbs { Verbs }
 import ./access { Designs, Login, Member }
+import ./cupboard_gears
 import ./design { Design }
 import ./report { Report }
 
@@ -96,6 +97,7 @@ fn replace_design(owner: Member, edit tx: Tx, id: Int, change: Edit) -> Receipt 
   _ = change.design.to_train()
   revised = saved.revised(change.design)
   tx.save(rows, saved, revised)
+  cupboard_gears.forget_missing(edit tx, owner, id, change.design)
   Receipt { id, revision: revised.revision }
 }
 

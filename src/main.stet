@@ -11,6 +11,7 @@ import server/http
 import ./access { Login, Role }
 import ./accounts
 import ./cupboard
+import ./cupboard_gears
 import ./database
 import ./designs
 import ./suggestions
@@ -20,7 +21,8 @@ import ./suggestions
 claim never uses cupboard.hand_out except [suggestions.approve]
 claim never uses suggestions.decide except [suggestions.approve, suggestions.reject]
 
-// The same goes for overwriting a count, and for issuing a token.
+// The same goes for recording a cupboard gear, for overwriting a count, and for issuing a token.
+claim never uses cupboard_gears.record except [suggestions.approve]
 claim never uses cupboard.overwrite except [cupboard.set_count]
 claim never uses accounts.issue_token except [accounts.replace_token]
 
@@ -30,6 +32,8 @@ claim never uses Db.write except [
   accounts.issue_token,
   cupboard.hand_out,
   cupboard.overwrite,
+  cupboard_gears.forget_missing,
+  cupboard_gears.record,
   designs.add_design,
   designs.delete_design,
   designs.replace_design,

@@ -1,5 +1,5 @@
 // Short ways to write speeds, trains and designs in tests.
-import ./design { Design }
+import ./design { Design, Name }
 import ./gearbox { Gearbox }
 import ./gearing { Coupling, Speed, Teeth }
 import ./ratio { Positive, Ratio }
@@ -56,4 +56,13 @@ pub fn crowded_arm(wheels: Size, links: Size) -> Design {
 
   plan.links = List.filled(links, plan.links[0])
   plan
+}
+
+// The motor turns "a" clockwise at 600 rpm. "b" is idle, and so are any spare shafts.
+pub fn bench(spare_shafts: [Name] = []) -> Design {
+  Design {
+    name: "bench",
+    shafts: ["a", "b"] + spare_shafts,
+    motors: [design.Motor { name: "motor", shaft: "a", rpm: Ratio(600), direction: :clockwise }],
+  }
 }

@@ -10,6 +10,7 @@ import server/row_ids { Id }
 import server/verbs { Verbs }
 import ./access { Login, Member, Mentor, Suggestions }
 import ./cupboard
+import ./cupboard_gears
 import ./designs
 import ./gearbox { SavedGearbox }
 import ./gearing { Speed }
@@ -160,7 +161,9 @@ fn approve(mentor: Mentor, edit tx: Tx, id: Id<Suggestions>) -> View {
 
   rows = access.designs_for_mentor(mentor)
   saved = designs.find(edit tx, rows.read_only(), approved.design_id)
-  tx.save(rows, saved, saved.revised(approved.proposal.fitted_to(saved.design.value)))
+  fitted = approved.proposal.fitted_to(saved.design.value)
+  tx.save(rows, saved, saved.revised(fitted))
+  cupboard_gears.record(edit tx, mentor, saved.id, fitted.wheels[saved.design.value.wheels.size..])
 
   cupboard.hand_out(edit tx, mentor, approved.proposal.gearbox)
   approved.view()

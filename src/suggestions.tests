@@ -4,13 +4,13 @@ import tasks
 import server/scenarios { Reply, TestClient }
 import server/test_db
 import ./club {
-  ask, enter, gears_left, join, mentor, revise, send_count, shown_count, stock_up, with_server,
+  approval, ask, enter, gears_left, join, mentor, revise, send_count, shown_count, stock_up,
+  usual_stock, wish, with_bench, with_server,
 }
 import ./database
-import ./design { Design, Motor, Name }
+import ./design { Design, Name }
 import ./main
-import ./parts { arm, clockwise, counterclockwise }
-import ./ratio { Ratio }
+import ./parts { arm, bench, clockwise, counterclockwise }
 import ./report { Report, show_speed }
 import ./stock { Bin }
 
@@ -68,10 +68,6 @@ test "a design has room for 100 pending suggestions" {
     expect mentor().post("/suggestions/1/reject", "").status() == 200
     expect ask(ann, path, "claw", "10").status() == 201
   })
-}
-
-fn approval(client: TestClient, suggestion: Reply) -> Reply {
-  client.post("/suggestions/{suggestion.int_at("id")}/approve", "")
 }
 
 test "a mentor's approval moves the pair from the cupboard to the design, once" {
@@ -221,31 +217,6 @@ test "whatever fails, an approval that's retried takes one pair" {
 }
 
 // ## Gearboxes
-
-const usual_stock: List<(Int, Int)> = [(12, 3), (36, 1), (48, 1), (60, 2)]
-
-// The motor turns "a" clockwise at 600 rpm. "b" is idle, and so are any spare shafts.
-fn bench(spare_shafts: [Name] = []) -> Design {
-  Design {
-    name: "bench",
-    shafts: ["a", "b"] + spare_shafts,
-    motors: [Motor { name: "motor", shaft: "a", rpm: Ratio(600), direction: :clockwise }],
-  }
-}
-
-// The scene gets a student, and the path of their bench.
-fn with_bench(stocked: [(Int, Int)], scene: fn(TestClient, Str)) {
-  with_server(() => {
-    stock_up(stocked)
-    ann = join("ann")
-    scene(ann, enter(ann, bench()))
-  })
-}
-
-// Asks to drive "b" from "a". `more` has any other fields, as JSON.
-fn wish(student: TestClient, path: Str, rpm: Str, more: Str = "") -> Reply {
-  club.send_wish(student, path, ("a", "b"), rpm, more)
-}
 
 // Returns the suggestion in a few words, or the code of a 409.
 fn offer(reply: Reply) -> Text {
