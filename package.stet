@@ -7,6 +7,8 @@ limits src/main.stet
 
   // One file says which rows a statement can reach. Plain SQL can reach any.
   only src/access may use server/tables
+  only src/access may use owned.Whole.shared
+  only src/cupboard may use src/access.bins_for_returns
   nobody may use db.unchecked
   nobody may use other opt-outs
 

@@ -140,6 +140,9 @@ pub fn bins_for_mentor(mentor: Mentor) -> sql.Writable<Bins, sql.Everyone> {
   Bins.whole().for_staff(mentor.staff)
 }
 
+// A student's request changes these too, so package.stet and main's claims limit who calls this.
+pub fn bins_for_returns() -> sql.Writable<Bins, sql.Everyone> { Bins.whole().shared() }
+
 pub type Designs {}
 
 Designs is tables.OfMember {

@@ -4,6 +4,7 @@ import json { Json }
 import sql
 import server/db { Tx }
 import server/http
+import server/row
 import server/verbs { Verbs }
 import ./access { Login, Member, Mentor }
 import ./gearbox { Gearbox }
@@ -28,6 +29,13 @@ pub fn hand_out(edit tx: Tx, mentor: Mentor, gearbox: Gearbox) {
       "update {bins} set count = count - 1 where teeth = {teeth} and count > 0 returning *"
     ) else fail error.conflict("too few {teeth}-tooth gears are left", code: "out_of_stock")
   }
+}
+
+// The gear was handed out from its size's bin, and a bin is kept even when it's empty.
+pub fn put_back(edit tx: Tx, teeth: Teeth) {
+  bins = access.bins_for_returns()
+  bin = row.required(tx.find_for_update<Bin>(bins, teeth))
+  tx.save(bins, bin, Bin { ..bin, count: min(bin.count + 1, stock.max_count) })
 }
 
 data Contents is Json { gears: List<Bin> }

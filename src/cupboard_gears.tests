@@ -2,8 +2,13 @@ import json
 import keys
 import server/scenarios { TestClient }
 import server/test_db
-import ./club { approval, gears_left, mentor, revise, usual_stock, wish, with_bench }
+import ./club {
+  approval, enter, gears_left, join, mentor, revise, stock_up, usual_stock, wish, with_bench,
+}
 import ./parts { bench }
+import ./ratio { Ratio }
+import ./stock { Bin }
+import ./report
 
 with scenarios
 with Keys, keys.KeyChecks = club.secrets()
@@ -49,5 +54,153 @@ test "an edit forgets the gears that it takes out, and a later approval can use 
 
     fit(ann, path, "150")
     expect recorded() == ["cupboard gear 1: 12", "cupboard gear 2: 12", "cupboard gear 3: 48"]
+  })
+}
+
+// ## Deleting a design
+
+// Returns each size that's listed, with its count.
+fn stocked() -> List<(Int, Int)> {
+  json.decode<List<Bin>>(gears_left()).map(bin => (Int(bin.teeth), Int(bin.count)))
+}
+
+fn scrap(student: TestClient, path: Str) {
+  reply = student.delete(path)
+  expect reply.status() == 204 and reply.body.is_empty()
+}
+
+const stock_without_pair: List<(Int, Int)> = [(12, 2), (36, 1), (48, 1), (60, 1)]
+
+// The bench has "cupboard gear 1", with 12 teeth, driving "cupboard gear 2", with 60.
+fn with_approved_pair(scene: fn(TestClient, Str)) {
+  with_bench(usual_stock, (ann, path) => {
+    fit(ann, path, "120")
+    expect stocked() == stock_without_pair
+    scene(ann, path)
+  })
+}
+
+test "a deleted design's gears go back, once" {
+  with_approved_pair((ann, path) => {
+    scrap(ann, path)
+    expect stocked() == usual_stock
+    expect ann.get(path).status() == 404 and ann.get("/suggestions/1").status() == 404
+    expect ann.delete(path).status() == 404 and stocked() == usual_stock
+  })
+}
+
+test "a size that had run out can be suggested and approved as soon as it's back" {
+  with_bench(usual_stock, (ann, path) => {
+    fit(ann, path, "4.8", `"max_stages":3`)
+    expect stocked() == [(36, 1)]
+
+    bo = join("bo")
+    other = enter(bo, bench())
+    refusal = wish(bo, other, "120")
+    expect refusal.status() == 409 and refusal.text_at("code") == "out_of_stock"
+
+    scrap(ann, path)
+    expect stocked() == usual_stock
+    suggestion = wish(bo, other, "120")
+    expect suggestion.json_at("pair") == `{"driver_teeth":12,"driven_teeth":60}`
+    expect approval(mentor(), suggestion).status() == 200
+  })
+}
+
+test "deleting a design leaves another's gears where they are" {
+  with_approved_pair((ann, first) => {
+    second = enter(ann, bench())
+    fit(ann, second, "150")
+    before = ann.get(second).body
+
+    scrap(ann, first)
+    expect stocked() == [(12, 2), (36, 1), (60, 2)]
+    expect ann.get(second).body == before and ann.get(second).int_at("revision") == 2
+    expect ann.get("{second}/report").json_at("shafts.1.speed")
+      == json.encode(report.show_speed(parts.counterclockwise(150)))
+
+    scrap(ann, second)
+    expect stocked() == usual_stock
+  })
+}
+
+test "nothing goes back for a student's own wheel, or a pending or rejected suggestion" {
+  with_bench(usual_stock, (ann, path) => {
+    edit_design(ann, path, plan => plan.wheels = [Wheel { name: "pinion", shaft: "a", teeth: 24 }])
+    for rpm in ["120", "150"] { expect wish(ann, path, rpm).status() == 201 }
+    expect mentor().post("/suggestions/1/reject", "").status() == 200
+
+    scrap(ann, path)
+    expect stocked() == usual_stock
+  })
+}
+
+test "a gear that's been renamed or changed is left for a mentor to recount" {
+  sixty = Wheel { name: "cupboard gear 2", shaft: "b", teeth: 60 }
+  changed = each(
+    Wheel { ..sixty, name: "bull" },
+    Wheel { ..sixty, name: "cupboard gear 3" },
+    Wheel { ..sixty, teeth: 48 },
+    Wheel { ..sixty, kind: :ring_gear },
+  )
+  with_approved_pair((ann, path) => {
+    edit_design(ann, path, plan => {
+      plan.motors[0].rpm = Ratio(300)
+      plan.wheels[1] = changed
+      plan.links[0].b = changed.name
+    })
+
+    scrap(ann, path)
+    expect stocked() == [(12, 3), (36, 1), (48, 1), (60, 1)]
+  })
+}
+
+test "a gear that's only been moved still goes back" {
+  with_approved_pair((ann, path) => {
+    edit_design(ann, path, plan => {
+      plan.shafts.push("c")
+      plan.wheels[1].shaft = "c"
+      plan.wheels.reverse()
+    })
+
+    scrap(ann, path)
+    expect stocked() == usual_stock
+  })
+}
+
+test "deleting a copy of a design puts nothing back" {
+  with_approved_pair((ann, path) => {
+    scrap(ann, enter(ann, saved_design(ann, path)))
+    expect stocked() == stock_without_pair
+  })
+}
+
+test "gears that were taken out and recounted don't go back again, even if the edit is undone" {
+  with_approved_pair((ann, path) => {
+    fitted = saved_design(ann, path)
+    edit_design(ann, path, plan => plan = bench())
+    stock_up(usual_stock)
+    edit_design(ann, path, plan => plan = fitted)
+
+    scrap(ann, path)
+    expect stocked() == usual_stock
+  })
+}
+
+test "a count stops at 1,000,000, and the other gears still go back" {
+  (rpm, stages, twelves) = each(("120", 1, 1_000_000), ("4.8", 3, 999_998))
+  with_bench(usual_stock, (ann, path) => {
+    fit(ann, path, rpm, "\"max_stages\":{stages}")
+    stock_up([(12, twelves)])
+    scrap(ann, path)
+    expect stocked() == [(12, 1_000_000), (36, 1), (48, 1), (60, 2)]
+    expect ann.get(path).status() == 404
+  })
+}
+
+test "nobody but its owner can put a design's gears back" {
+  with_approved_pair((ann, path) => {
+    for other in [join("bo"), mentor()] { expect other.delete(path).status() == 404 }
+    expect ann.get(path).status() == 200 and stocked() == stock_without_pair
   })
 }

@@ -8,6 +8,7 @@ import server/owned
 import server/row
 import server/verbs { Verbs }
 import ./access { Designs, Login, Member }
+import ./cupboard
 import ./cupboard_gears
 import ./design { Design }
 import ./report { Report }
@@ -105,6 +106,9 @@ pub fn Saved.revised(self, new: Design) -> Saved {
   Saved { ..self, revision: @revision + 1, design: json.AsText(new) }
 }
 
+// The design goes and its gears come back in one transaction, or not at all.
 fn delete_design(owner: Member, edit tx: Tx, id: Int) {
+  gears = cupboard_gears.load(edit tx, owner, id)
   tx.must_change("delete from {access.own_designs(owner)} where id = {id}")
+  for gear in gears { cupboard.put_back(edit tx, gear.teeth) }  // in order, to avoid deadlocks
 }

@@ -26,12 +26,17 @@ claim never uses cupboard_gears.record except [suggestions.approve]
 claim never uses cupboard.overwrite except [cupboard.set_count]
 claim never uses accounts.issue_token except [accounts.replace_token]
 
+// Deleting a design is the only way in which a student changes the cupboard.
+claim never uses access.bins_for_returns except [cupboard.put_back]
+claim never uses cupboard.put_back except [designs.delete_design]
+
 // Only these functions write to the database.
 claim never uses Db.write except [
   accounts.add_account,
   accounts.issue_token,
   cupboard.hand_out,
   cupboard.overwrite,
+  cupboard.put_back,
   cupboard_gears.forget_missing,
   cupboard_gears.record,
   designs.add_design,

@@ -3,7 +3,9 @@ import json { Json }
 import sql { Row }
 import ./gearing { Teeth }
 
-pub type GearCount = Int where 0 <= it <= 1_000_000
+pub const max_count = 1_000_000
+
+pub type GearCount = Int where 0 <= it <= max_count
 
 // All of the cupboard's gears of one size.
 pub data Bin { teeth: Teeth, count: GearCount }
