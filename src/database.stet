@@ -159,5 +159,33 @@ pub Migrations is db.Schema {
           primary key (design_id, name))
         """,
     ).block_rollback(),
+
+    // Earlier approvals left only their sizes, and names that a student could copy. So no more
+    // gears of a size count than were taken. The last ones do, since an approval adds to the end.
+    db.step(
+      "record_earlier_cupboard_gears",
+      """
+        with taken as (
+          select design_id, gear.teeth, count(*) as count
+          from suggestion, unnest(array[
+            driver_teeth, driven_teeth,
+            (later_stages -> 0 ->> 'driver_teeth')::bigint,
+            (later_stages -> 0 ->> 'driven_teeth')::bigint,
+            (later_stages -> 1 ->> 'driver_teeth')::bigint,
+            (later_stages -> 1 ->> 'driven_teeth')::bigint]) as gear (teeth)
+          where status = 'approved'
+          group by design_id, gear.teeth
+        ), named as (
+          select id as design_id, wheel ->> 'name' as name, (wheel ->> 'teeth')::bigint as teeth,
+            row_number() over (partition by id, wheel ->> 'teeth' order by place desc) as from_end
+          from design,
+            jsonb_array_elements(design -> 'wheels') with ordinality as listed (wheel, place)
+          where wheel ->> 'kind' = 'gear' and wheel ->> 'name' ~ '^cupboard gear [1-9][0-9]*$'
+        )
+        insert into cupboard_gear (design_id, name, teeth)
+        select design_id, name, teeth from named join taken using (design_id, teeth)
+        where from_end <= count
+        """,
+    ),
   ]
 }
