@@ -1,9 +1,11 @@
 import json
 import keys
+import tasks
 import server/scenarios { TestClient }
 import server/test_db
 import ./club {
-  approval, enter, gears_left, join, mentor, revise, stock_up, usual_stock, wish, with_bench,
+  approval, enter, gears_left, join, mentor, revise, send_count, shown_count, stock_up, usual_stock,
+  wish, with_bench,
 }
 import ./database
 import ./main
@@ -204,6 +206,71 @@ test "nobody but its owner can put a design's gears back" {
   with_approved_pair((ann, path) => {
     for other in [join("bo"), mentor()] { expect other.delete(path).status() == 404 }
     expect ann.get(path).status() == 200 and stocked() == stock_without_pair
+  })
+}
+
+// ## Races and failures
+
+test "when deletions race, each design's gears go back once" {
+  with_approved_pair((ann, first) => {
+    paths: List<Text> = [first, first, enter(ann, bench())]
+    fit(ann, paths[2], "150")
+    statuses = simulate(only: [], () => tasks.map_index(3, i => ann.delete(paths[i]).status()))
+    expect statuses.sorted() == [204, 204, 404] and stocked() == usual_stock
+  })
+}
+
+test "when a deletion races the design's approval, no gear is lost" {
+  with_bench(usual_stock, (ann, path) => {
+    suggestion = wish(ann, path, "120")
+    (approved, _) = simulate(
+      only: [],
+      () => tasks.all(() => approval(mentor(), suggestion), () => scrap(ann, path)),
+    )
+    expect approved.status() is 200 | 404 and stocked() == usual_stock
+  })
+}
+
+test "when a deletion races another design's approval, both change the counts" {
+  with_approved_pair((ann, path) => {
+    bo = join("bo")
+    other = enter(bo, bench())
+    _ = simulate(only: [], () => tasks.all(() => fit(bo, other, "150"), () => scrap(ann, path)))
+    expect stocked() == [(12, 2), (36, 1), (60, 2)]
+  })
+}
+
+test "when a deletion races an edit, the gears go back only if they were still in the design" {
+  with_approved_pair((ann, path) => {
+    (edited, _) = simulate(
+      only: [],
+      () => tasks.all(() => revise(ann, path, 2, bench()), () => scrap(ann, path)),
+    )
+    expect (edited.status(), stocked()) == (200, stock_without_pair)
+      or (edited.status(), stocked()) == (404, usual_stock)
+  })
+}
+
+test "when a deletion races a recount, the gear that went back isn't overwritten" {
+  with_approved_pair((ann, path) => {
+    (recount, _) = simulate(
+      only: [],
+      () => tasks.all(() => send_count(mentor(), 12, 7, last_seen: 2), () => scrap(ann, path)),
+    )
+    expect (recount.status(), shown_count(12)) is (200, 8) | (409, 3)
+  })
+}
+
+test "whatever fails, a design goes with all of its gears or none, and a retry adds no more" {
+  set_time_limit(5m)
+  with_approved_pair((ann, path) => {
+    retrying = ann.with_header("idempotency-key", "k")
+    _ = simulate(() => retrying.delete(path))
+    outcome = (ann.get(path).status(), stocked())
+    expect outcome == (404, usual_stock) or outcome == (200, stock_without_pair)
+
+    scrap(retrying, path)
+    expect stocked() == usual_stock
   })
 }
 

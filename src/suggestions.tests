@@ -433,6 +433,7 @@ type Model {
   heap: List<Int> = [],
   asked: List<Asked> = [],
   driven: List<Text> = [],  // The shafts that an approved pair turns.
+  fitted: List<Int> = [],   // Those pairs' gears.
   revision: Int = 1,
 }
 
@@ -470,6 +471,7 @@ fn Model.approve(edit self, at: Size) {
     expect reply.status() == 200
     @heap = left
     @driven.push(shaft)
+    @fitted.extend(gears)
     @revision += 1
     @asked[at].status = "approved"
   } else {
@@ -490,6 +492,14 @@ fn Model.start_again(edit self, student: TestClient, path: Str) {
   expect revise(student, path, @revision, arm()).status() == 200
   @revision += 1
   @driven.clear()
+  @fitted.clear()
+}
+
+// The student deletes the design, whose gears go back, and enters a new one. Returns its path.
+fn Model.scrap(edit self, student: TestClient, path: Str) -> Text {
+  expect student.delete(path).status() == 204
+  self = Model { heap: @heap + @fitted }
+  enter(student, arm())
 }
 
 fn Model.expect_same(self, student: TestClient, path: Str) {
@@ -506,19 +516,20 @@ test "the cupboard and the decisions agree with a model" (seed: u64) {
   set_time_limit(5m)
   with_server(() => {
     ann = join("ann")
-    path = enter(ann, arm())
+    var path = enter(ann, arm())
     var rng = random.new(seed), model = Model {}
     for teeth in [12, 36] { model.recount(teeth, 3, seen_heap: []) }
 
     var heaps: List<List<Int>> = [[]]  // A mentor may have begun counting at any of these.
-    for _ in 0..20 {
+    for _ in 0..24 {
       heaps.push(model.heap)
-      match rng.below(10) {
+      match rng.below(11) {
         0 => model.recount([12, 36][rng.below(2)], rng.below(4), model.heap)
         1 => model.start_again(ann, path)
         2 if not model.asked.is_empty() => model.reject(rng.below(model.asked.size))
         3..=5 if not model.asked.is_empty() => model.approve(rng.below(model.asked.size))
         8 | 9 => model.recount([12, 36][rng.below(2)], rng.below(4), heaps[rng.below(heaps.size)])
+        10 => path = model.scrap(ann, path)
         else => model.suggest(
           ann,
           path,
@@ -529,5 +540,8 @@ test "the cupboard and the decisions agree with a model" (seed: u64) {
 
       model.expect_same(ann, path)
     }
+
+    path = model.scrap(ann, path)
+    model.expect_same(ann, path)
   })
 }

@@ -109,8 +109,12 @@ def check_most_jams():
     assert kinds == ["locked_loop"] * 10 + ["motor_fight"] * 49
 
 
+def shown_counts():
+    return {bin["teeth"]: bin["count"] for bin in call("GET", "/cupboard")["gears"]}
+
+
 def restock(counts):
-    seen = {bin["teeth"]: bin["count"] for bin in call("GET", "/cupboard")["gears"]}
+    seen = shown_counts()
     for teeth in seen.keys() | counts.keys():
         recount = {"count": counts.get(teeth, 0), "last_seen": seen.get(teeth, 0)}
         call("PUT", f"/cupboard/{teeth}", recount)
@@ -215,6 +219,39 @@ def check_rush_for_five_gears():
     assert statuses == [200] * 5 + [409] * 7, statuses
 
 
+def filled_from_cupboard(pairs):
+    """Enters a design, and has a pair approved for each of that many idle shafts."""
+    path = enter(long_train(0))
+    for shaft in range(1, pairs + 1):
+        wish = {"from_shaft": name("shaft", 0), "to_shaft": name("shaft", shaft)}
+        suggestion = call("POST", f"{path}/suggestions", {**wish, "target_rpm": f"{shaft}/211"})
+        call("POST", f"/suggestions/{suggestion['id']}/approve")
+    return path
+
+
+def check_most_gears_going_back():
+    stock = dict.fromkeys(range(1, 399), 1)
+    restock(stock)
+    path = filled_from_cupboard(199)
+    assert shown_counts() == {}
+
+    saved = call("GET", path)
+    saved["design"]["wheels"].reverse()
+    call("PUT", path, {"revision": saved["revision"], "design": saved["design"]})
+    assert send("DELETE", path) == (204, b"") and shown_counts() == stock
+
+
+def check_rush_of_deletions():
+    stock = {12: 100, 60: 100}
+    restock(stock)
+    paths = [filled_from_cupboard(5) for _ in range(12)]
+    assert shown_counts() == {12: 40, 60: 40}
+    with ThreadPoolExecutor(24) as pool:
+        replies = pool.map(lambda path: send("DELETE", path), paths * 2)
+    statuses = sorted(status for status, _ in replies)
+    assert statuses == [204] * 12 + [404] * 12 and shown_counts() == stock, statuses
+
+
 server = subprocess.Popen([os.environ["PROGRAM"]], env={**os.environ, "ADMIN_TOKEN": TOKEN})
 try:
     wait_until_ready()
@@ -223,6 +260,8 @@ try:
     check_hardest_searches()
     check_largest_gearbox()
     check_rush_for_three_gearboxes()
+    check_rush_of_deletions()
+    check_most_gears_going_back()
     check_fullest_cupboard()
     check_rush_for_five_gears()
 finally:
