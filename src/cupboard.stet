@@ -6,7 +6,7 @@ import server/db { Tx }
 import server/http
 import server/row
 import server/verbs { Verbs }
-import ./access { Login, Member, Mentor }
+import ./access { Bins, Login, Member, Mentor }
 import ./gearbox { Gearbox }
 import ./gearing { Teeth }
 import ./stock { Bin, GearCount }
@@ -33,6 +33,22 @@ pub fn hand_out(edit tx: Tx, mentor: Mentor, gearbox: Gearbox) {
 
 // The gear was handed out from its size's bin, and a bin is kept even when it's empty.
 pub fn put_back(edit tx: Tx, teeth: Teeth) {
+  // It saves that size's count once, one higher than it was read, unless that's at the limit.
+  claim Tx.save<Bins, sql.Everyone, Bin>.calls.size <= 1
+  claim if succeeds {
+    any Tx.find_for_update<Bin, Bins, sql.Everyone, Teeth>(_, _, found_teeth) returned some(found) {
+      found_teeth == teeth
+        and any Tx.save<Bins, sql.Everyone, Bin>(_, _, before, after) returned _ {
+          before == found
+            and after.teeth == found.teeth
+            and after.count == if found.count == 1_000_000 { found.count } else { found.count + 1 }
+        }
+    }
+  }
+
+  // No count is ever lowered.
+  claim before Tx.save<Bins, sql.Everyone, Bin>(_, _, before, after) { after.count >= before.count }
+
   bins = access.bins_for_returns()
   bin = row.required(tx.find_for_update<Bin>(bins, teeth))
   tx.save(bins, bin, Bin { ..bin, count: min(bin.count + 1, stock.max_count) })

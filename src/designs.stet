@@ -88,6 +88,9 @@ data Edit is Json { revision: Int, design: Design }
 
 fn replace_design(owner: Member, edit tx: Tx, id: Int, change: Edit) -> Receipt {
   claim if succeeds { change.design.makes_sense() }
+  claim if succeeds {
+    cupboard_gears.forget_missing(_, _, id, change.design) returned _
+  }
 
   rows = access.own_designs(owner)
   saved = find(edit tx, rows.read_only(), id)
@@ -108,6 +111,17 @@ pub fn Saved.revised(self, new: Design) -> Saved {
 
 // The design goes and its gears come back in one transaction, or not at all.
 fn delete_design(owner: Member, edit tx: Tx, id: Int) {
+  // Each gear that's recorded for this design goes back once, and no other does.
+  claim before cupboard.put_back(_, teeth) {
+    last cupboard_gears.load(_, _, id) returned recorded
+      and recorded.get(cupboard.put_back.calls.size)?.teeth == teeth
+  }
+
+  claim if succeeds {
+    last cupboard_gears.load(_, _, id) returned recorded
+      and cupboard.put_back.calls.size == recorded.size
+  }
+
   gears = cupboard_gears.load(edit tx, owner, id)
   tx.must_change("delete from {access.own_designs(owner)} where id = {id}")
   for gear in gears { cupboard.put_back(edit tx, gear.teeth) }  // in order, to avoid deadlocks

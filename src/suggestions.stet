@@ -157,6 +157,20 @@ fn approve(mentor: Mentor, edit tx: Tx, id: Id<Suggestions>) -> View {
     }
   }
 
+  // The wheels that are recorded as that design's cupboard gears are the gearbox's.
+  claim if succeeds { cupboard_gears.record returned _ }
+  claim before cupboard_gears.record(_, _, design_id, added) {
+    any decide(_, _, _, _) returned decided {
+      stages = decided.proposal.gearbox.stages
+      any designs.find(_, _, found_id) returned found {
+        found_id == decided.design_id and design_id == found.id and added.size == 2 * stages.size
+      }
+        and every at, pair in stages {
+          added[2 * at].teeth == pair.driver_teeth and added[2 * at + 1].teeth == pair.driven_teeth
+        }
+    }
+  }
+
   approved = decide(edit tx, mentor, id, :approved)
 
   rows = access.designs_for_mentor(mentor)
