@@ -10,7 +10,7 @@ Set `DATABASE_URL` to an empty database on Postgres 14 or later. The server make
     export ADMIN_TOKEN=$(openssl rand -hex 16)
     tmp/main &
 
-When you upgrade from a build that only suggested pairs, stop its copies first, since they'd take a gearbox for its first pair. That build won't start on the upgraded database.
+When you upgrade from a build that didn't put a deleted design's gears back, stop its copies first, since they wouldn't record which gears they hand out, and the oldest would take a gearbox for its first pair. Those builds won't start on the upgraded database.
 
 `ADMIN_TOKEN` signs in the admin, who is account 1 and the first mentor. The admin adds a student and stocks the cupboard:
 
@@ -49,7 +49,7 @@ She wants the claw at 10 rpm, and is offered 12 teeth driving 40. Approval moves
 | `POST /designs` | anyone signed in | Saves a design, even one that jams |
 | `GET /designs`, `GET /designs/:id` | owner, mentor | Lists or shows designs |
 | `PUT /designs/:id` | owner | Takes the new `design`, and the `revision` that the edit began from |
-| `DELETE /designs/:id` | owner | Deletes a design and its suggestions |
+| `DELETE /designs/:id` | owner | Deletes a design and its suggestions, and puts its cupboard gears back (see below) |
 | `GET /designs/:id/report` | owner, mentor | Gives `jammed`, `jams`, `shafts` and `wheels` |
 | `POST /designs/:id/suggestions` | owner | Suggests a gearbox in stock, from a turning shaft to an idle one (see below) |
 | `GET /suggestions`, `GET /suggestions/:id` | owner, mentor | Lists or shows suggestions. Filter by `?status=pending` or `?design_id=1` |
@@ -60,7 +60,9 @@ A list has `items`, and a `next` to pass as `?after=` if there are more. A refus
 
 Account 1 signs in by `ADMIN_TOKEN` alone, and nobody can issue a token for it. The admin can issue one for any other account. Any other mentor can issue one for a student or for their own account, so a new mentor's first token has to come from the admin. A request that breaks these rules gets 403, and ends no token. **A mentor who issues a student's token can act as that student.** That's intended.
 
-To recount a size, look at `GET /cupboard` before you begin, and send the count that it shows as `last_seen`, or 0 if the size isn't listed. If that count has changed since, nothing is saved, and you get 409 with the `code` `count_changed` and the present count. Then count again. **Leave out any approved gears that are still lying on the shelf.** The service has already taken them off its count, and can't know that they're there.
+To recount a size, look at `GET /cupboard` before you begin, and send the count that it shows as `last_seen`, or 0 if the size isn't listed. If that count has changed since, nothing is saved, and you get 409 with the `code` `count_changed` and the present count. Then count again. **Leave out any approved gears that are still lying on the shelf.** The service has already taken them off its count, and can't know that they're there. The same goes for the cupboard gears of a design that's been taken apart but not yet deleted.
+
+Deleting a design puts back each of its cupboard gears, which are the ones that an approval added to it. That size's count rises by one, and stops at 1,000,000. The student's own wheels stay out, whatever they're called. **A cupboard gear that the student has renamed is left for a mentor to recount.** So is one that they've removed from the design, or whose teeth or kind they've changed, since an edit changes no count. Designs that were saved before the upgrade put their gears back too, and NOTES.md says how those are found.
 
 A wish has `from_shaft`, `to_shaft` and `target_rpm`, and may have these:
 
@@ -111,6 +113,11 @@ NOTES.md has the limits and the smaller rules.
 - An approval that succeeds asks the cupboard for that suggestion's gearbox, once. No other route asks it for gears.
 - It saves the suggestion's design once, with each stage's gears meshing, a new shaft between each two stages, and no other change to it. That design still makes sense, and every shaft that was turning turns as before.
 
+**Proved,** of putting gears back:
+- An approval that succeeds asks for its gearbox's sizes to be recorded as that design's cupboard gears. No other route records any.
+- A deletion that succeeds puts back each gear that it read as recorded for that design, once, and no other. No other route puts gears back.
+- Putting a gear back saves its size's count as one more than was read, or leaves it at 1,000,000. It never saves a lower one.
+
 **Proved,** of recounts and tokens:
 - A recount asks the database to overwrite a count just if the count that it read for that size is `last_seen`, and it passes on the `count` that was sent. No other route uses that statement.
 - No token is issued for account 1. For an account that was read as a mentor's, one is only issued if the caller is signed in as account 1, or as that account. No other route uses the statement that stores a token.
@@ -118,7 +125,7 @@ NOTES.md has the limits and the smaller rules.
 **Where the proofs stop.** They begin with the records that are read from a request or the database, and end with those that are handed back, so JSON and what a SQL statement does are only tested. They say nothing of a request that panics or runs out of time.
 
 **Checked by the compiler:**
-- Only `access` makes the rows that a statement may reach. Reaching every student's designs or suggestions, or changing the cupboard, takes the proof that the caller is a mentor.
+- Only `access` makes the rows that a statement may reach. Reaching every student's designs or suggestions takes the proof that the caller is a mentor. So does changing the cupboard, except to put back a deleted design's gears.
 - No route takes one of the library's signed-in callers. Those in `access` look the token up again, in the request's transaction.
 - Apart from the server library, only the functions that `main` lists write to the database.
 
@@ -139,7 +146,9 @@ NOTES.md has the limits and the smaller rules.
 - That a wish is answered within two seconds. It's tried with 60 sizes, in cupboards that are chosen to be hard. The slowest search that was found took 0.3 s.
 - That a suggestion is saved as it was proposed, that it can be approved if nothing has changed, that its gearbox jams no idle shaft, and the names of new shafts and gears.
 - That asking the cupboard for a gearbox lowers its counts by just those gears, and that a refused approval changes nothing. So "no gear is handed out twice" and "every gear or none" rest on tests for those two steps: with a gear missing, in races, and for single pairs also against a model and with crashes and retries.
-- That no approval or other recount comes between a recount's reading and its writing, and that a repeat gets its first reply.
+- Which wheels count as cupboard gears after an edit or the upgrade, and that an edit changes no count.
+- That a design goes together with its gears or not at all, and that no other design changes. It's tried in races, against a model, and with crashes and retries.
+- That no approval, deletion or other recount comes between a recount's reading and its writing, and that a repeat gets its first reply.
 - That mentors can issue the tokens that they're allowed to, that no route ends any other token, and that an upgrade ends only account 1's.
 - Signing in, and that each route uses the real caller's rows. Every route is tried as another student, and in two worlds that differ only in one student's work. The other's replies are the same in both, except that a new id counts the club's earlier ones (NOTES.md). Timing isn't compared.
 - That a replaced token is refused, on every route, even if the request was already open.
@@ -147,4 +156,4 @@ NOTES.md has the limits and the smaller rules.
 
 ## The code
 
-In src/, `ratio`, `gearing`, `train` and `analysis` work out the motion, `design` and `report` go from and to a student's names, and `stock`, `gearbox`, `search` and `proposal` choose a gearbox. None of those touches the database. `accounts`, `cupboard`, `designs` and `suggestions` have the routes, `access` says who reaches which rows, and `database` has the tables and their rules. For the claims, `design_rules` says what a design means and `proposal_rules` which gearbox suits a wish best, and src/proofs has the lemmas.
+In src/, `ratio`, `gearing`, `train` and `analysis` work out the motion, `design` and `report` go from and to a student's names, and `stock`, `gearbox`, `search` and `proposal` choose a gearbox. None of those touches the database. `accounts`, `cupboard`, `designs` and `suggestions` have the routes, `cupboard_gears` records which wheels an approval added, `access` says who reaches which rows, and `database` has the tables and their rules. For the claims, `design_rules` says what a design means and `proposal_rules` which gearbox suits a wish best, and src/proofs has the lemmas.

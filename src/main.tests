@@ -165,6 +165,8 @@ fn set_up_student(name: Str) -> Customer {
     ],
     never_changes: [
       ([student], "select id, name, role, token_hash::text from account order by id"),
+      // These two hold so long as the designs that this test deletes have no decided suggestion.
+      // cupboard_gears.tests deletes those that have.
       ([student], "select * from bin order by teeth"),
       ([student], "select * from suggestion where status <> 'pending' order by id"),
     ],
