@@ -96,36 +96,40 @@ NOTES.md has the limits and the smaller rules.
 ## What's checked
 
 **Proved,** of the report on any design, by the names and kinds that the student entered:
-- A design gets a report just if it makes sense: its names are distinct and name something, its links could be built, and it's within the limits on its parts. Entering or editing one that doesn't is refused.
+- A design gets a report if, and only if, it makes sense: its names are distinct and name something, its links could be built, and it's within the limits on its parts. Entering or editing one that doesn't is refused.
 - Every shaft and wheel is listed, and a wheel does what its shaft does.
 - The speeds that are shown meet the demand of every motor and link, exactly. Two meshing external gears are never shown turning the same way.
 - Whatever isn't shown as jammed can turn, even if it's idle. So two paths that disagree always give a jam.
-- A separate part that can turn is never shown as jammed, whatever the rest does. It's idle just if it has no motor.
-- `jammed` is true, and `jams` has something in it, just if a shaft is jammed.
+- A separate part that can turn is never shown as jammed, whatever the rest does. It's idle if it has no motor, and otherwise it turns.
+- If any shaft is jammed, `jammed` is true and `jams` has something in it. Otherwise they're false and empty.
 - An rpm that's accepted has exactly the value that was typed, and an rpm is printed exactly.
 
 **Proved,** of suggestions:
-- For a design that makes sense, a gearbox is found just if the report shows one shaft turning and the other idle, there aren't too many sizes, and a candidate is within any tolerance. A candidate has at most `max_stages` stages, gives any direction that was asked for, fits in the design, and uses no more gears of any size than the stock that was read has.
-- That gearbox is such a candidate, and gives the speed that's promised. No candidate suits the wish better, by the rules in NOTES.md, including those for ties. It's called `exact` just if its speed is the target.
+- The gearbox that's chosen has at most `max_stages` stages, meets any direction and tolerance that were asked for, fits in the design, and uses no more gears of any size than are in stock.
+- No other such gearbox suits the wish better, by the rules in NOTES.md, including those for ties.
+- If there's such a gearbox, the search finds one, provided that `from_shaft` is turning, `to_shaft` is idle, and there aren't too many sizes. Otherwise the wish is refused.
+- The gearbox gives the speed that's promised. It's called `exact` if, and only if, that speed is the target.
 - A tolerance that's accepted has exactly the value that was typed, is at most 100, and is printed exactly.
-- The route chooses that gearbox for the wish that was sent, on the design that it looked up, from all of the stock that it read.
-- A decision is only made on the suggestion that was looked up by its id, and read as pending. A suggestion is shown with the status that it has.
+- The gearbox is chosen for the wish that was sent and the design that was named, from all of the stock that was read.
+- Approving or rejecting decides only the suggestion that was named, and only if it was pending. A suggestion is shown with the status that it has.
 - An approval that succeeds asks the cupboard for that suggestion's gearbox, once. No other route asks it for gears.
-- It saves the suggestion's design once, with each stage's gears meshing, a new shaft between each two stages, and no other change to it. That design still makes sense, and every shaft that was turning turns as before.
+- An approval adds the gearbox to the suggestion's design, with each stage's gears meshing and a new shaft between each two stages, and changes nothing else in it. That design still makes sense, and every shaft that was turning turns as before.
 
 **Proved,** of putting gears back:
-- An approval that succeeds asks for its gearbox's sizes to be recorded as that design's cupboard gears. No other route records any.
-- A deletion that succeeds puts back each gear that it read as recorded for that design, once, and no other. No other route puts gears back.
-- Putting a gear back saves its size's count as one more than was read, or leaves it at 1,000,000. It never saves a lower one.
+- An approval asks for its gearbox's sizes to be recorded as that design's cupboard gears.
+- Deleting a design puts back each recorded gear that it finds, once, and no other. No other route puts gears back.
+- Putting a gear back raises its size's count by one, or leaves it at 1,000,000. It never lowers a count.
+
+Keeping that record and finding the gears in it are only tested. So it isn't proved that the gears which go back are the ones that were taken.
 
 **Proved,** of recounts and tokens:
-- A recount asks the database to overwrite a count just if the count that it read for that size is `last_seen`, and it passes on the `count` that was sent. No other route uses that statement.
-- No token is issued for account 1. For an account that was read as a mentor's, one is only issued if the caller is signed in as account 1, or as that account. No other route uses the statement that stores a token.
+- A recount saves the `count` that was sent if, and only if, the count that it reads for that size is `last_seen`. No other route makes a recount.
+- No token is issued for account 1. Only the admin or that mentor can issue a mentor's token, and only one route issues tokens. Working out who is calling is only tested.
 
-**Where the proofs stop.** They begin with the records that are read from a request or the database, and end with those that are handed back, so JSON and what a SQL statement does are only tested. They say nothing of a request that panics or runs out of time.
+**Where the proofs stop.** They begin with the records that are read from a request or the database, and end with those that are handed back, so JSON and what a SQL statement does are only tested. "No other route" means that no other calls the function which does that job, and doesn't rule out a route doing the same with SQL of its own. The proofs say nothing of a request that panics or runs out of time.
 
 **Checked by the compiler:**
-- Only `access` makes the rows that a statement may reach. Reaching every student's designs or suggestions takes the proof that the caller is a mentor. So does changing the cupboard, except to put back a deleted design's gears.
+- A statement can only reach the rows that `access` gives it. That module gives every student's designs and suggestions only to a mentor, and lets only a mentor change the cupboard, except to put back a deleted design's gears. The compiler holds other code to those choices, but the choices themselves are only tested.
 - No route takes one of the library's signed-in callers. Those in `access` look the token up again, in the request's transaction.
 - Apart from the server library, only the functions that `main` lists write to the database.
 
@@ -140,13 +144,14 @@ NOTES.md has the limits and the smaller rules.
   - a design keeps its owner, and each edit raises its revision
 
 **Only tested:**
+- That a design or an edit is saved as it was entered.
 - That each jammed part has a jam that names one of its shafts, and that a report is under 2 MB.
 - Which links and motors a jam blames, `about_rpm`, lowest terms, and which spellings of an rpm or a tolerance are accepted.
 - Which code a refused wish gets, and the rpm that `out_of_reach` gives.
 - That a wish is answered within two seconds. It's tried with 60 sizes, in cupboards that are chosen to be hard. The slowest search that was found took 0.3 s.
 - That a suggestion is saved as it was proposed, that it can be approved if nothing has changed, that its gearbox jams no idle shaft, and the names of new shafts and gears.
 - That asking the cupboard for a gearbox lowers its counts by just those gears, and that a refused approval changes nothing. So "no gear is handed out twice" and "every gear or none" rest on tests for those two steps: with a gear missing, in races, and for single pairs also against a model and with crashes and retries.
-- Which wheels count as cupboard gears after an edit or the upgrade, and that an edit changes no count.
+- Which wheels count as cupboard gears after an approval, an edit or the upgrade, and that an edit changes no count.
 - That a design goes together with its gears or not at all, and that no other design changes. It's tried in races, against a model, and with crashes and retries.
 - That no approval, deletion or other recount comes between a recount's reading and its writing, and that a repeat gets its first reply.
 - That mentors can issue the tokens that they're allowed to, that no route ends any other token, and that an upgrade ends only account 1's.
