@@ -1,7 +1,7 @@
 import keys
 import tasks
 import server/scenarios { kill, start }
-import ./club { enter, join, mentor, revise, with_server }
+import ./club { approval, enter, join, mentor, revise, shown_count, wish, with_bench, with_server }
 import ./parts { arm, crowded_arm }
 
 with scenarios
@@ -35,6 +35,24 @@ test "a design that makes no sense isn't saved" {
     }
 
     expect ann.get("/designs").int_at("items.size") == 1 and ann.get(path).int_at("revision") == 1
+  })
+}
+
+test "an edit that leaves out a list is refused, though a new design may leave them all out" {
+  with_bench([(12, 3), (60, 2)], (ann, path) => {
+    expect approval(mentor(), wish(ann, path, "120")).status() == 200
+    before = ann.get(path)
+    for (sent, field) in [
+      (`{"name":"new name"}`, "design.shafts"),
+      (`{"name":"new name","shafts":["a","b"],"wheels":[],"links":[]}`, "design.motors"),
+    ] {
+      refusal = ann.put(path, `{"revision":2,"design":` + sent + "}")
+      expect refusal.status() == 400 and refusal.text_at("field") == field
+    }
+
+    expect ann.get(path).body == before.body and before.int_at("revision") == 2
+    expect ann.delete(path).status() == 204 and (shown_count(12), shown_count(60)) == (3, 2)
+    expect ann.post("/designs", `{"name":"new name"}`).status() == 201
   })
 }
 
