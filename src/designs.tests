@@ -56,6 +56,35 @@ test "an edit that leaves out a list is refused, though a new design may leave t
   })
 }
 
+// It takes the fields from a saved design, so it also covers any that are added later.
+test "whichever fields an edit leaves out or nulls, it names the first and changes nothing" {
+  is_null = each(false, true)
+  with_server(() => {
+    ann = join("ann")
+    path = enter(ann, arm())
+    before = ann.get(path)
+    whole = json.decode<Map<Text, json.RawJson>>(json.encode(arm()))
+    fields = whole.keys()
+    for subset in 1..(1 << fields.size) {
+      var sent = copy whole, missing = List<Text>()
+      for at, field in fields {
+        if (subset >> at) & 1 == 0 { continue }
+        missing.push(field)
+        if is_null { sent[field] = json.decode("null") } else { _ = sent.swap_remove(field) }
+      }
+
+      refusal = ann.put(path, `{"revision":1,"design":` + json.encode(sent) + "}")
+      expect refusal.status() == 400 and refusal.text_at("field") == "design.{missing[0]}"
+      expect ann.get(path).body == before.body
+    }
+
+    // A list that's sent empty is emptied.
+    expect revise(ann, path, 1, Design { name: "arm" }).status() == 200
+    expect ann.get(path).json_at("design")
+      == `{"name":"arm","shafts":[],"wheels":[],"links":[],"motors":[]}`
+  })
+}
+
 test "a wheel has 1 to 1,000 teeth" {
   with_server(() => {
     ann = join("ann")
