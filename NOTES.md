@@ -19,6 +19,7 @@
 13. An approval takes every gear of the gearbox or none, even when approvals race. My shaft then turns exactly as promised, and every shaft that was turning turns as before.
 14. My design is deleted and its cupboard gears go back together, or neither happens.
 15. Deleting a design lowers no count, and changes no other design.
+16. My edit never empties a list that I didn't send.
 
 ## Other rules
 - Directions are as seen from one side of the robot, and a wheel is fixed to its shaft.

@@ -48,7 +48,7 @@ She wants the claw at 10 rpm, and is offered 12 teeth driving 40. Approval moves
 | `PUT /cupboard/:teeth` | mentor | Sets the `count` of one size, if its present count is `last_seen` |
 | `POST /designs` | anyone signed in | Saves a design, even one that jams |
 | `GET /designs`, `GET /designs/:id` | owner, mentor | Lists or shows designs |
-| `PUT /designs/:id` | owner | Takes the new `design`, and the `revision` that the edit began from |
+| `PUT /designs/:id` | owner | Takes the whole new `design`, and the `revision` that the edit began from (see below) |
 | `DELETE /designs/:id` | owner | Deletes a design and its suggestions, and puts its cupboard gears back (see below) |
 | `GET /designs/:id/report` | owner, mentor | Gives `jammed`, `jams`, `shafts` and `wheels` |
 | `POST /designs/:id/suggestions` | owner | Suggests a gearbox in stock, from a turning shaft to an idle one (see below) |
@@ -61,6 +61,8 @@ A list has `items`, and a `next` to pass as `?after=` if there are more. A refus
 Account 1 signs in by `ADMIN_TOKEN` alone, and nobody can issue a token for it. The admin can issue one for any other account. Any other mentor can issue one for a student or for their own account, so a new mentor's first token has to come from the admin. A request that breaks these rules gets 403, and ends no token. **A mentor who issues a student's token can act as that student.** That's intended.
 
 To recount a size, look at `GET /cupboard` before you begin, and send the count that it shows as `last_seen`, or 0 if the size isn't listed. If that count has changed since, nothing is saved, and you get 409 with the `code` `count_changed` and the present count. Then count again. **Leave out any approved gears that are still lying on the shelf.** The service has already taken them off its count, and can't know that they're there. The same goes for the cupboard gears of a design that's been taken apart but not yet deleted.
+
+An edit replaces the whole design, so it has to send `shafts`, `wheels`, `links` and `motors`, even if they're empty. Otherwise it gets 400 and changes nothing, and its `field` names the first that's missing, such as `design.shafts`. A new design may leave lists out.
 
 Deleting a design puts back each of its cupboard gears, which are the ones that an approval added to it. That size's count rises by one, and stops at 1,000,000. The student's own wheels stay out, whatever they're called. **A cupboard gear that the student has renamed is left for a mentor to recount.** So is one that they've removed from the design, or whose teeth or kind they've changed, since an edit changes no count. Designs that were saved before the upgrade put their gears back too, and NOTES.md says how those are found.
 
@@ -144,7 +146,7 @@ Keeping that record and finding the gears in it are only tested. So it isn't pro
   - a design keeps its owner, and each edit raises its revision
 
 **Only tested:**
-- That a design or an edit is saved as it was entered.
+- That a design or an edit is saved as it was entered, and that an edit is refused whichever lists it leaves out.
 - That each jammed part has a jam that names one of its shafts, and that a report is under 2 MB.
 - Which links and motors a jam blames, `about_rpm`, lowest terms, and which spellings of an rpm or a tolerance are accepted.
 - Which code a refused wish gets, and the rpm that `out_of_reach` gives.

@@ -10,7 +10,7 @@ import server/verbs { Verbs }
 import ./access { Designs, Login, Member }
 import ./cupboard
 import ./cupboard_gears
-import ./design { Design }
+import ./design { Design, Link, Motor, Name, Wheel }
 import ./report { Report }
 
 pub fn add_routes(edit router: http.Router<Login>) {
@@ -83,13 +83,26 @@ fn add_design(owner: Member, edit tx: Tx, new: Design) -> Created<Receipt> {
   )
 }
 
+// An edit replaces all of a design, so unlike a new one, it has to send every list.
+data WholeDesign {
+  name: Name,
+  shafts: List<Name>,
+  wheels: List<Wheel>,
+  links: List<Link>,
+  motors: List<Motor>,
+}
+
+fn WholeDesign.to_design(self) -> Design {
+  Design { name: @name, shafts: @shafts, wheels: @wheels, links: @links, motors: @motors }
+}
+
 // `revision` is the one that the edit began from, so that it can't undo a change made since.
-data Edit is Json { revision: Int, design: Design }
+data Edit is Json { revision: Int, design: WholeDesign }
 
 fn replace_design(owner: Member, edit tx: Tx, id: Int, change: Edit) -> Receipt {
-  claim if succeeds { change.design.makes_sense() }
+  claim if succeeds { change.design.to_design().makes_sense() }
   claim if succeeds {
-    cupboard_gears.forget_missing(_, _, id, change.design) returned _
+    cupboard_gears.forget_missing(_, _, id, change.design.to_design()) returned _
   }
 
   rows = access.own_designs(owner)
@@ -98,10 +111,11 @@ fn replace_design(owner: Member, edit tx: Tx, id: Int, change: Edit) -> Receipt 
     fail error.conflict("the design is now at revision {saved.revision}", code: "design_changed")
   }
 
-  _ = change.design.to_train()
-  revised = saved.revised(change.design)
+  edited = change.design.to_design()
+  _ = edited.to_train()
+  revised = saved.revised(edited)
   tx.save(rows, saved, revised)
-  cupboard_gears.forget_missing(edit tx, owner, id, change.design)
+  cupboard_gears.forget_missing(edit tx, owner, id, edited)
   Receipt { id, revision: revised.revision }
 }
 

@@ -123,6 +123,7 @@ fn set_up_student(name: Str) -> Customer {
   wrist = "a wrist by {name}"
   own = Design { ..arm(), name: "an arm by {name}", shafts: arm().shafts + [wrist] }
   _ = enter(student, own)
+  var variants = List<Design>()
   for kind in [LinkKind.chain, LinkKind.belt, LinkKind.crossed_belt] {
     var variant = copy own
     variant.links[0].kind = kind
@@ -132,10 +133,12 @@ fn set_up_student(name: Str) -> Customer {
     }
 
     _ = enter(student, variant)
+    variants.push(variant)
   }
 
   path = enter(student, own)
   _ = revise(student, path, 1, own)
+  for at, variant in variants { _ = revise(student, path, 2 + at, variant) }
 
   // The first recount changes no count, so the access test can send it again and again.
   stock_up([(60, 0), (12, 50), (36, 50)])
