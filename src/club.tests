@@ -42,6 +42,14 @@ pub fn send_count(client: TestClient, teeth: Int, count: Int, last_seen: Int) ->
   client.put("/cupboard/{teeth}", body)
 }
 
+// Returns the mark of a mentor's look at the cupboard.
+pub fn look() -> Text { mentor().get("/cupboard").text_at("as_of") }
+
+pub fn send_count_as_of(teeth: Int, count: Int, last_seen: Int, as_of: Str) -> Reply {
+  body = json.object().int("count", count).int("last_seen", last_seen).text("as_of", as_of)
+  mentor().put("/cupboard/{teeth}", body.finish())
+}
+
 pub fn stock_up(bins: [(Int, Int)]) {
   for (teeth, count) in bins {
     expect send_count(mentor(), teeth, count, last_seen: shown_count(teeth)).status() == 200

@@ -1,7 +1,11 @@
 import keys
 import tasks
-import server/scenarios { Reply, TestClient }
-import ./club { gears_left, join, mentor, send_count, shown_count, stock_up, with_server }
+import server/scenarios { Reply, TestClient, kill, start }
+import ./club {
+  approval, enter, gears_left, join, look, mentor, send_count, send_count_as_of, shown_count,
+  stock_up, wish, with_bench, with_server,
+}
+import ./parts { bench }
 
 with scenarios
 with Keys, keys.KeyChecks = club.secrets()
@@ -144,5 +148,43 @@ test "when two recounts race from the same count, only one is saved" {
       () => tasks.map_index(2, i => send_count(mentor(), 12, counts[i], last_seen).status()),
     )
     expect (statuses[0], statuses[1], shown_count(12)) is (200, 409, 7) | (409, 200, 9)
+  })
+}
+
+// ## Recounts that give `as_of`
+
+fn expect_changed(reply: Reply) {
+  expect reply.status() == 409 and reply.text_at("code") == "count_changed"
+}
+
+test "a recount is refused if the only 60 has come back and gone out again since the look" {
+  with_bench([(12, 3), (60, 1)], (ann, path) => {
+    expect approval(mentor(), wish(ann, path, "120")).status() == 200
+    as_of = look()
+    expect gears_left() == `[{"teeth":12,"count":2}]`
+
+    expect ann.delete(path).status() == 204
+    bo = join("bo")
+    expect approval(mentor(), wish(bo, enter(bo, bench()), "120")).status() == 200
+
+    expect_changed(send_count_as_of(60, count: 1, last_seen: 0, as_of))
+    expect gears_left() == `[{"teeth":12,"count":2}]`
+    expect send_count_as_of(60, count: 1, last_seen: 0, look()).status() == 200
+  })
+}
+
+test "one look serves for a recount of each size, even after a restart" {
+  with_server(() => {
+    stock_up([(12, 3), (60, 2)])
+    as_of = look()
+    kill()
+    start([])
+    for (teeth, last_seen, count) in [(12, 3, 5), (60, 2, 4), (36, 0, 1)] {
+      expect send_count_as_of(teeth, count, last_seen, as_of).status() == 200
+    }
+
+    expect_changed(send_count_as_of(12, count: 6, last_seen: 5, as_of))
+    expect send_count(mentor(), 12, count: 6, last_seen: 5).status() == 200
+    expect send_count_as_of(12, count: 7, last_seen: 6, as_of: "").status() == 400
   })
 }
