@@ -1,4 +1,5 @@
 import keys
+import random
 import tasks
 import server/scenarios { Reply, TestClient, kill, start }
 import ./club {
@@ -186,5 +187,79 @@ test "one look serves for a recount of each size, even after a restart" {
     expect_changed(send_count_as_of(12, count: 6, last_seen: 5, as_of))
     expect send_count(mentor(), 12, count: 6, last_seen: 5).status() == 200
     expect send_count_as_of(12, count: 7, last_seen: 6, as_of: "").status() == 400
+  })
+}
+
+test "when a recount races a change and its undoing, it's saved only if it comes before both" {
+  seen = each(0, 4)
+  with_server(() => {
+    if seen > 0 { stock_up([(12, seen)]) }  // Otherwise there's no row to lock.
+    as_of = look()
+    (recount, (change, undoing)) = simulate(
+      only: [],
+      () => tasks.all(
+        () => send_count_as_of(12, count: 9, last_seen: seen, as_of).status(),
+        () => {
+          change = send_count(mentor(), 12, count: 7, last_seen: seen).status()
+          (change, send_count(mentor(), 12, count: seen, last_seen: 7).status())
+        },
+      ),
+    )
+
+    outcome = (recount, change, undoing, shown_count(12))
+    expect outcome == (200, 409, 409, 9) or outcome == (409, 200, 200, seen)
+  })
+}
+
+test "when a look races changes, its mark covers just those that it shows" {
+  with_server(() => {
+    stock_up([(12, 4), (60, 4)])
+    (shown, _, _) = simulate(
+      only: [],
+      () => tasks.all(
+        () => mentor().get("/cupboard"),
+        () => send_count(mentor(), 12, count: 5, last_seen: 4),
+        () => send_count(mentor(), 60, count: 5, last_seen: 4),
+      ),
+    )
+
+    for at, teeth in [12, 60] {
+      expect send_count_as_of(teeth, count: 9, last_seen: 5, shown.text_at("as_of")).status()
+        == if shown.int_at("gears.{at}.count") == 5 { 200 } else { 409 }
+    }
+  })
+}
+
+data Look { as_of: Text, counts: List<Int> }
+
+// A mentor looks after every request, so the looks show each change, whichever route made it.
+test "a recount is saved if and only if its size's count has stood since its look" (seed: u64) {
+  set_time_limit(5m)
+  with_server(() => {
+    ann = join("ann")
+    sizes = [12, 36, 60]
+    stock_up([(12, 3), (60, 1)])
+    var rng = random.new(seed), looks = List<Look>(), paths = List<Text>()
+    for _ in 0..24 {
+      looks.push(Look { as_of: look(), counts: sizes.map(teeth => shown_count(teeth)) })
+      at = rng.below(sizes.size)
+      match rng.below(8) {
+        0 => stock_up([(sizes[at], rng.below(3))])
+        1 | 2 => {
+          paths.push(enter(ann, bench()))
+          suggestion = wish(ann, paths[paths.size - 1], "120")
+          if suggestion.status() == 201 { expect approval(mentor(), suggestion).status() == 200 }
+        }
+        3 | 4 => if paths.pop() is some(path) { expect ann.delete(path).status() == 204 }
+        else => {
+          since = looks[rng.below(looks.size)..]
+          (seen, present, count) = (since[0].counts[at], shown_count(sizes[at]), rng.below(3))
+          reply = send_count_as_of(sizes[at], count, last_seen: seen, since[0].as_of)
+          has_stood = since.all(later => later.counts[at] == seen)
+          if has_stood { expect reply.status() == 200 } else { expect_changed(reply) }
+          expect shown_count(sizes[at]) == if has_stood { count } else { present }
+        }
+      }
+    }
   })
 }
