@@ -20,6 +20,7 @@
 14. My design is deleted and its cupboard gears go back together, or neither happens.
 15. Deleting a design lowers no count, and changes no other design.
 16. My edit never empties a list that I didn't send.
+17. A recount with `as_of` is saved only if nothing has changed that size's count since my look, even in a race.
 
 ## Other rules
 - Directions are as seen from one side of the robot, and a wheel is fixed to its shaft.
@@ -44,7 +45,9 @@
 - Deleting a design raises a size's count by one for each cupboard gear of that size in it, and stops at 1,000,000. A cupboard gear is one that an approval added to that design.
 - An edit changes no count. One that removes or renames a cupboard gear, or changes its teeth or kind, leaves it for a mentor to recount, even if a later edit undoes that. One that only moves it to another shaft keeps it a cupboard gear.
 - Earlier builds didn't record which wheels an approval added. So at the upgrade, a design's gears that are named like "cupboard gear 1" become its cupboard gears, up to as many of each size as its approvals took. If there are more, the last ones listed count.
-- A recount compares only its own size's count, so it's accepted if that has changed and changed back. One with a stale `last_seen` is refused even if its `count` is the present one.
+- A recount with a stale `last_seen` or `as_of` is refused even if its `count` is the present one.
+- Saving the count that a size already has isn't a change to it, and nor is putting a gear back at 1,000,000.
+- An `as_of` never expires, and any mentor may send it. A null one is malformed. It grows with the number of sizes that have ever been stocked, to several kilobytes for all 1,000.
 - A wheel has 1 to 1,000 teeth, a design or a part has a name of up to 60 characters, and the cupboard has up to 1,000,000 gears of a size.
 - A design has up to 200 shafts, 400 wheels, 400 links, 50 motors and 100 pending suggestions. An account has up to 100 designs.
 - Ids count up across the club, so a student's new id shows how many designs or suggestions came before it, but not whose or what they are. The shared cupboard also shows when gears have gone or come back.

@@ -19,8 +19,9 @@ When you upgrade from a build that didn't put a deleted design's gears back, sto
 
     api $ADMIN_TOKEN POST /accounts '{"name": "ann", "role": "student"}'
     ANN=$(api $ADMIN_TOKEN POST /accounts/2/token | cut -d'"' -f4)
-    api $ADMIN_TOKEN PUT /cupboard/12 '{"count": 4, "last_seen": 0}'
-    api $ADMIN_TOKEN PUT /cupboard/40 '{"count": 1, "last_seen": 0}'
+    AS_OF=$(api $ADMIN_TOKEN GET /cupboard | grep -o '"as_of":"[^"]*"')
+    api $ADMIN_TOKEN PUT /cupboard/12 '{"count": 4, "last_seen": 0, '"$AS_OF"'}'
+    api $ADMIN_TOKEN PUT /cupboard/40 '{"count": 1, "last_seen": 0, '"$AS_OF"'}'
 
 Ann enters a design. Its report has the elbow turning counterclockwise at `"100/3"` rpm, and the claw idle:
 
@@ -44,8 +45,8 @@ She wants the claw at 10 rpm, and is offered 12 teeth driving 40. Approval moves
 |-|-|-|
 | `GET /accounts`, `POST /accounts` | mentor | Lists accounts, or adds a `student` or a `mentor` |
 | `POST /accounts/:id/token` | mentor (see below) | Issues a token, and ends the last one that was issued |
-| `GET /cupboard` | anyone signed in | Lists the gears in stock |
-| `PUT /cupboard/:teeth` | mentor | Sets the `count` of one size, if its present count is `last_seen` |
+| `GET /cupboard` | anyone signed in | Lists the gears in stock. A mentor also gets `as_of`, a string that marks this look |
+| `PUT /cupboard/:teeth` | mentor | Sets the `count` of one size, if its present count is `last_seen` and hasn't changed since `as_of` (see below) |
 | `POST /designs` | anyone signed in | Saves a design, even one that jams |
 | `GET /designs`, `GET /designs/:id` | owner, mentor | Lists or shows designs |
 | `PUT /designs/:id` | owner | Takes the whole new `design`, and the `revision` that the edit began from (see below) |
@@ -60,7 +61,14 @@ A list has `items`, and a `next` to pass as `?after=` if there are more. A refus
 
 Account 1 signs in by `ADMIN_TOKEN` alone, and nobody can issue a token for it. The admin can issue one for any other account. Any other mentor can issue one for a student or for their own account, so a new mentor's first token has to come from the admin. A request that breaks these rules gets 403, and ends no token. **A mentor who issues a student's token can act as that student.** That's intended.
 
-To recount a size, look at `GET /cupboard` before you begin, and send the count that it shows as `last_seen`, or 0 if the size isn't listed. If that count has changed since, nothing is saved, and you get 409 with the `code` `count_changed` and the present count. Then count again. **Leave out any approved gears that are still lying on the shelf.** The service has already taken them off its count, and can't know that they're there. The same goes for the cupboard gears of a design that's been taken apart but not yet deleted.
+To recount a size:
+1. Look at `GET /cupboard` before you begin. Keep its `as_of`, and the count that it shows, which is 0 if the size isn't listed.
+2. Count the gears, and send that `count`, with the one that was shown as `last_seen`, and the `as_of`.
+3. If that size's count has changed since your look, even if it has changed back, nothing is saved, and you get 409 with the `code` `count_changed` and the present count. Then look and count again.
+
+One look serves for every size, and outlasts a restart. A malformed `as_of` gets 400. **Without `as_of`, a gear can be handed out twice.** Only the counts are then compared, so if a gear comes back, you count it, and it's approved for another design, your recount is saved and lists it again.
+
+**Leave out any approved gears that are still lying on the shelf.** The service has already taken them off its count, and can't know that they're there. The same goes for the cupboard gears of a design that's been taken apart but not yet deleted.
 
 An edit replaces the whole design, so it has to send `shafts`, `wheels`, `links` and `motors`, even if they're empty. Otherwise it gets 400 and changes nothing, and its `field` names the first that's missing, such as `design.shafts`. A new design may leave lists out.
 
@@ -125,7 +133,7 @@ NOTES.md has the limits and the smaller rules.
 Keeping that record and finding the gears in it are only tested. So it isn't proved that the gears which go back are the ones that were taken.
 
 **Proved,** of recounts and tokens:
-- A recount saves the `count` that was sent if, and only if, the count that it reads for that size is `last_seen`. No other route makes a recount.
+- A recount saves the `count` that was sent if, and only if, the count that it reads for that size is `last_seen`, and any `as_of` has the same tally of that size's changes as it reads. No other route makes a recount. Keeping that tally and making a mark from it are only tested.
 - No token is issued for account 1. Only the admin or that mentor can issue a mentor's token, and only one route issues tokens. Working out who is calling is only tested.
 
 **Where the proofs stop.** They begin with the records that are read from a request or the database, and end with those that are handed back, so JSON and what a SQL statement does are only tested. "No other route" means that no other calls the function which does that job, and doesn't rule out a route doing the same with SQL of its own. The proofs say nothing of a request that panics or runs out of time.
@@ -155,6 +163,7 @@ Keeping that record and finding the gears in it are only tested. So it isn't pro
 - That asking the cupboard for a gearbox lowers its counts by just those gears, and that a refused approval changes nothing. So "no gear is handed out twice" and "every gear or none" rest on tests for those two steps: with a gear missing, in races, and for single pairs also against a model and with crashes and retries.
 - Which wheels count as cupboard gears after an approval, an edit or the upgrade, and that an edit changes no count.
 - That a design goes together with its gears or not at all, and that no other design changes. It's tried in races, against a model, and with crashes and retries.
+- That a recount with `as_of` is refused after any change to its size's count, and after no other. It's tried on drawn runs of approvals, deletions and recounts, in races, and across a restart and the upgrade.
 - That no approval, deletion or other recount comes between a recount's reading and its writing, and that a repeat gets its first reply.
 - That mentors can issue the tokens that they're allowed to, that no route ends any other token, and that an upgrade ends only account 1's.
 - Signing in, and that each route uses the real caller's rows. Every route is tried as another student, and in two worlds that differ only in one student's work. The other's replies are the same in both, except that a new id counts the club's earlier ones (NOTES.md). Timing isn't compared.
@@ -163,4 +172,4 @@ Keeping that record and finding the gears in it are only tested. So it isn't pro
 
 ## The code
 
-In src/, `ratio`, `gearing`, `train` and `analysis` work out the motion, `design` and `report` go from and to a student's names, and `stock`, `gearbox`, `search` and `proposal` choose a gearbox. None of those touches the database. `accounts`, `cupboard`, `designs` and `suggestions` have the routes, `cupboard_gears` records which wheels an approval added, `access` says who reaches which rows, and `database` has the tables and their rules. For the claims, `design_rules` says what a design means and `proposal_rules` which gearbox suits a wish best, and src/proofs has the lemmas.
+In src/, `ratio`, `gearing`, `train` and `analysis` work out the motion, `design` and `report` go from and to a student's names, and `stock`, `gearbox`, `search` and `proposal` choose a gearbox. None of those touches the database. `accounts`, `cupboard`, `designs` and `suggestions` have the routes, `cupboard_gears` records which wheels an approval added, `mark` is a look's `as_of`, `access` says who reaches which rows, and `database` has the tables and their rules. For the claims, `design_rules` says what a design means and `proposal_rules` which gearbox suits a wish best, and src/proofs has the lemmas.

@@ -93,7 +93,7 @@ pub fn Mentor.check_may_issue_token(self, holder_id: Int, holder_role: Role) {
   }
 }
 
-fn Member.as_mentor(self) -> Mentor? { Mentor { staff: try @user.staff } }
+pub fn Member.as_mentor(self) -> Mentor? { Mentor { staff: try @user.staff } }
 
 // A caller can hold a request open while their token is replaced, so it's looked up again in the
 // request's own transaction.

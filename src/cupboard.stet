@@ -9,6 +9,7 @@ import server/verbs { Verbs }
 import ./access { Bins, Login, Member, Mentor }
 import ./gearbox { Gearbox }
 import ./gearing { Teeth }
+import ./mark { Mark, Tally }
 import ./stock { Bin, GearCount }
 
 pub fn add_routes(edit router: http.Router<Login>) {
@@ -54,32 +55,53 @@ pub fn put_back(edit tx: Tx, teeth: Teeth) {
   tx.save(bins, bin, Bin { ..bin, count: min(bin.count + 1, stock.max_count) })
 }
 
-data Contents is Json { gears: List<Bin> }
+data Contents is Json { gears: List<Bin>, as_of: Mark? }
 
-fn show_cupboard(_: Member, edit tx: Tx) -> Contents { Contents { gears: load(edit tx) } }
+// The counts and the mark are read from one snapshot.
+fn show_cupboard(member: Member, edit tx: Tx) -> Contents {
+  gears = load(edit tx)
+  mentor = member.as_mentor() else return Contents { gears, as_of: none }
+  tallies = tx.all<Tally>("select * from {access.bins_for_mentor(mentor)} order by teeth")
+  Contents { gears, as_of: Mark(tallies) }
+}
 
-// `last_seen` is the count that was shown when the mentor began counting.
-data Recount is Json { count: GearCount, last_seen: GearCount }
+// `last_seen` and `as_of` are what was shown when the mentor began counting.
+data Recount { count: GearCount, last_seen: GearCount, as_of: Mark? = none }
+Recount is Json { null_is_none = false }  // A mark that was lost mustn't turn its check off.
+
+// Whether the size's bin is as the mentor saw it. A size that was never stocked has none.
+spec fn Recount.has_seen(self, teeth: Teeth, bin: Tally?) -> Bool {
+  (bin?.count else 0) == @last_seen
+    and (if @as_of is some(look) { (bin?.changes else 0) == look.changes_to(teeth) })
+}
 
 fn set_count(mentor: Mentor, edit tx: Tx, teeth: Teeth, recount: Recount) -> Bin {
   // It only overwrites a count that the mentor has seen, and only with the one that they sent.
   claim before overwrite(_, _, bin) {
     bin == Bin { teeth, count: recount.count }
-      and any Tx.find<Bin, sql.Rows<Bin>, Teeth>(_, _, found_teeth) returned found {
-        found_teeth == teeth and (found?.count else 0) == recount.last_seen
+      and any Tx.find<Tally, sql.Rows<Bins>, Teeth>(_, _, found_teeth) returned found {
+        found_teeth == teeth and recount.has_seen(teeth, found)
       }
   }
 
   // It isn't refused if they have seen it.
-  claim every Tx.find<Bin, sql.Rows<Bin>, Teeth>(_, _, _) returned found {
-    if (found?.count else 0) == recount.last_seen { succeeds }
+  claim every Tx.find<Tally, sql.Rows<Bins>, Teeth>(_, _, _) returned found {
+    if recount.has_seen(teeth, found) { succeeds }
   }
 
   claim if succeeds { overwrite(bin: result) called }
 
-  present = tx.find<Bin>(access.bins(), teeth)?.count else 0
-  if present != recount.last_seen {
-    fail error.conflict("the count is now {present}", code: "count_changed")
+  present = tx.find<Tally>(access.bins_for_mentor(mentor).read_only(), teeth)
+    else Tally { teeth, count: 0, changes: 0 }
+  if present.count != recount.last_seen {
+    fail error.conflict("the count is now {present.count}", code: "count_changed")
+  }
+
+  if recount.as_of is some(look) and look.changes_to(teeth) != present.changes {
+    fail error.conflict(
+      "this size has changed since your look, and the count is now {present.count}",
+      code: "count_changed",
+    )
   }
 
   counted = Bin { teeth, count: recount.count }

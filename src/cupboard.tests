@@ -2,10 +2,13 @@ import keys
 import random
 import tasks
 import server/scenarios { Reply, TestClient, kill, start }
+import server/test_db
 import ./club {
   approval, enter, gears_left, join, look, mentor, send_count, send_count_as_of, shown_count,
   stock_up, wish, with_bench, with_server,
 }
+import ./database
+import ./main
 import ./parts { bench }
 
 with scenarios
@@ -187,6 +190,41 @@ test "one look serves for a recount of each size, even after a restart" {
     expect_changed(send_count_as_of(12, count: 6, last_seen: 5, as_of))
     expect send_count(mentor(), 12, count: 6, last_seen: 5).status() == 200
     expect send_count_as_of(12, count: 7, last_seen: 6, as_of: "").status() == 400
+  })
+}
+
+test "only a mentor is given a mark, and a malformed one gets 400" {
+  with_server(() => {
+    stock_up([(12, 4)])
+    expect join("ann").get("/cupboard").body == `{"gears":[{"teeth":12,"count":4}]}`
+    for as_of in [
+      `null`,
+      `1`,
+      `"1"`,
+      `"look(12)"`,
+      `"look(12:1,)"`,
+      `"look(12:-1)"`,
+      `"look(1001:1)"`,
+      `"look(12:2,12:1)"`,
+      `"look(12:99999999999999999999)"`,
+    ] {
+      refusal = mentor().put("/cupboard/12", `{"count":9,"last_seen":4,"as_of":` + as_of + "}")
+      expect refusal.status() == 400 and refusal.text_at("field") == "as_of"
+    }
+
+    expect_stale(send_count_as_of(12, count: 9, last_seen: 3, look()), present: 4)
+    expect shown_count(12) == 4
+  })
+}
+
+test "a size that was stocked before the upgrade has its changes noticed" {
+  stocking: Sql = "insert into bin values (12, 3)"
+  test_db.run(main.main, database.Migrations.steps[..20], inserts: [stocking], () => {
+    as_of = look()
+    expect send_count_as_of(12, count: 3, last_seen: 3, as_of).status() == 200
+    expect send_count_as_of(12, count: 4, last_seen: 3, as_of).status() == 200
+    stock_up([(12, 3)])
+    expect_changed(send_count_as_of(12, count: 9, last_seen: 3, as_of))
   })
 }
 

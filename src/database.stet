@@ -187,5 +187,20 @@ pub Migrations is db.Schema {
         where from_end <= count
         """,
     ),
+
+    // A trigger keeps this tally, so it has the changes of every route, and of an earlier build.
+    db.step(
+      "tally_changes_to_counts",
+      """
+        alter table bin add column changes bigint not null default 0;
+        create function tally_change() returns trigger language plpgsql as $$
+          begin
+            new.changes := coalesce(old.changes, 0) + (new.count <> coalesce(old.count, 0))::int;
+            return new;
+          end $$;
+        create trigger tally_change before insert or update on bin
+          for each row execute function tally_change()
+        """,
+    ).ignorable(),
   ]
 }

@@ -128,6 +128,20 @@ test "a count can't go below zero" {
   })
 }
 
+test "each change to a count is tallied, whatever statement makes it, and nothing else is" {
+  with_server(() => {
+    statements: List<sql.Statement> = [
+      "insert into bin values (12, 3), (36, 0), (60, 1)",
+      "update bin set count = count + 1 where teeth = 12",
+      "insert into bin values (12, 3), (60, 1) on conflict (teeth) do update set count = excluded.count",
+      "update bin set changes = 0",
+    ]
+    for statement in statements { expect outcome(statement) == "saved" }
+    expect test_db.rows("select changes from bin order by teeth").filter_map(row => row[0])
+      == ["3", "0", "1"]
+  })
+}
+
 test "a design keeps its owner, and each edit raises its revision" {
   with_suggestions(() => {
     expect outcome("update design set owner_id = 1, revision = revision + 1")

@@ -140,8 +140,9 @@ fn set_up_student(name: Str) -> Customer {
   _ = revise(student, path, 1, own)
   for at, variant in variants { _ = revise(student, path, 2 + at, variant) }
 
-  // The first recount changes no count, so the access test can send it again and again.
+  // The first and last recounts change no count, so the access test can send them again and again.
   stock_up([(60, 0), (12, 50), (36, 50)])
+  _ = club.send_count_as_of(60, count: 0, last_seen: 0, club.look())
   for rpm in ["10", "100"] { _ = ask(student, path, wrist, rpm) }
   for direction in ["clockwise", "counterclockwise"] {
     _ = ask(student, path, wrist, "10", "\"max_stages\":3,\"direction\":\"{direction}\"")
