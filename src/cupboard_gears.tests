@@ -1,7 +1,7 @@
 import json
 import keys
 import tasks
-import server/scenarios { TestClient }
+import server/scenarios { Reply, TestClient }
 import server/test_db
 import ./club {
   approval, enter, gears_left, join, mentor, revise, send_count, shown_count, stock_up, usual_stock,
@@ -26,12 +26,17 @@ fn saved_design(student: TestClient, path: Str) -> Design {
 }
 
 // Every edit has to leave the cupboard as it was.
-fn edit_design(student: TestClient, path: Str, change: fn(edit Design)) {
+fn send_edit(student: TestClient, path: Str, change: fn(edit Design)) -> Reply {
   before = gears_left()
   var plan = saved_design(student, path)
   change(edit plan)
-  expect revise(student, path, student.get(path).int_at("revision"), plan).status() == 200
-  expect gears_left() == before
+  reply = revise(student, path, student.get(path).int_at("revision"), plan)
+  expect reply.status() == 200 and gears_left() == before
+  reply
+}
+
+fn edit_design(student: TestClient, path: Str, change: fn(edit Design)) {
+  _ = send_edit(student, path, change)
 }
 
 fn recorded() -> List<Text> {
@@ -206,6 +211,47 @@ test "nobody but its owner can put a design's gears back" {
   with_approved_pair((ann, path) => {
     for other in [join("bo"), mentor()] { expect other.delete(path).status() == 404 }
     expect ann.get(path).status() == 200 and stocked() == stock_without_pair
+  })
+}
+
+// ## Telling the student what won't go back
+
+fn left_by(student: TestClient, path: Str, change: fn(edit Design)) -> List<Int> {
+  json.decode(send_edit(student, path, change).json_at("left_for_recount"))
+}
+
+test "an edit that takes a design apart lists the gears that won't go back" {
+  with_approved_pair((ann, path) => {
+    expect revise(ann, path, 2, bench()).body == `{"id":1,"revision":3,"left_for_recount":[12,60]}`
+    scrap(ann, path)
+    expect stocked() == stock_without_pair
+  })
+}
+
+test "a gear whose teeth are mistyped is listed once, with the teeth that were approved" {
+  with_approved_pair((ann, path) => {
+    expect left_by(ann, path, plan => plan.motors[0].rpm = Ratio(300)) == []
+    expect left_by(ann, path, plan => plan.wheels[1].teeth = 6) == [60]
+    expect left_by(ann, path, plan => plan.wheels[1].teeth = 60) == []
+    scrap(ann, path)
+    expect (shown_count(12), shown_count(60)) == (3, 1)
+  })
+}
+
+test "two gears of one size are both listed, and a student's own gear never is" {
+  with_bench([(12, 4)], (ann, path) => {
+    fit(ann, path, "600")
+    pinion = Wheel { name: "pinion", shaft: "a", teeth: 12 }
+    expect left_by(ann, path, plan => plan.wheels.push(pinion)) == []
+    expect left_by(ann, path, plan => plan.wheels.truncate(2)) == []
+
+    renamed = left_by(ann, path, plan => {
+      plan.wheels[0].name = "left"
+      plan.wheels[1].name = "right"
+      plan.links[0] = design.Link { kind: :mesh, a: "left", b: "right" }
+    })
+
+    expect renamed == [12, 12]
   })
 }
 
