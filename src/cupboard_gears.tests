@@ -1,5 +1,6 @@
 import json
 import keys
+import random
 import tasks
 import server/scenarios { Reply, TestClient }
 import server/test_db
@@ -255,6 +256,51 @@ test "two gears of one size are both listed, and a student's own gear never is" 
   })
 }
 
+// Changes a wheel, or adds one that looks like a cupboard gear. With no links, any result is valid.
+fn tinker(edit plan: Design, edit rng: random.Rng) {
+  plan.links.clear()
+  name = "cupboard gear {1 + rng.below(8)}"
+  teeth = [12, 36, 60][rng.below(3)]
+  is_free = plan.wheels.all(wheel => wheel.name != name)
+  if plan.wheels.is_empty() { return }
+
+  at = rng.below(plan.wheels.size)
+  match rng.below(6) {
+    0 => _ = plan.wheels.remove(at)
+    1 => plan.wheels[at].teeth = teeth
+    2 => plan.wheels[at].kind = design.WheelKind.all[rng.below(4)]
+    3 if is_free => plan.wheels[at].name = name
+    4 if is_free => plan.wheels.push(Wheel { name, shaft: "a", teeth })
+    else => rng.shuffle(edit plan.wheels)
+  }
+}
+
+test "every approved gear either goes back or is listed by one edit, and never both" (seed: u64) {
+  set_time_limit(5m)
+  plenty: List<(Int, Int)> = [(12, 100), (36, 100), (60, 100)]
+  with_bench(plenty, (ann, path) => {
+    var rng = random.new(seed), earlier: List<Design> = [bench()], listed = List<Int>()
+    for _ in 0..12 {
+      if saved_design(ann, path).links.is_empty() and rng.below(2) == 0 {
+        fit(ann, path, ["24", "120", "600", "1000"][rng.below(4)], `"max_stages":2`)
+      }
+
+      earlier.push(saved_design(ann, path))
+      left = left_by(ann, path, plan => {
+        if rng.below(4) == 0 { plan = copy earlier[rng.below(earlier.size)] }
+        tinker(edit plan, edit rng)
+      })
+
+      expect left.is_sorted()
+      listed.extend(left)
+    }
+
+    scrap(ann, path)
+    expect stocked().map(((teeth, count)) => (teeth, count + listed.count(gear => gear == teeth)))
+      == plenty
+  })
+}
+
 // ## Races and failures
 
 test "when deletions race, each design's gears go back once" {
@@ -294,6 +340,7 @@ test "when a deletion races an edit, the gears go back only if they were still i
     )
     expect (edited.status(), stocked()) == (200, stock_without_pair)
       or (edited.status(), stocked()) == (404, usual_stock)
+    if edited.status() == 200 { expect edited.json_at("left_for_recount") == "[12,60]" }
   })
 }
 
@@ -317,6 +364,18 @@ test "whatever fails, a design goes with all of its gears or none, and a retry a
 
     scrap(retrying, path)
     expect stocked() == usual_stock
+  })
+}
+
+test "whatever fails, an edit that's retried with its key lists the gears that it took out" {
+  set_time_limit(5m)
+  with_approved_pair((ann, path) => {
+    retrying = ann.with_header("idempotency-key", "k")
+    _ = simulate(() => revise(retrying, path, 2, bench()))
+    expect revise(retrying, path, 2, bench()).json_at("left_for_recount") == "[12,60]"
+
+    scrap(ann, path)
+    expect stocked() == stock_without_pair
   })
 }
 
