@@ -1,7 +1,7 @@
 # Notes
 
 ## Open questions
-- Should a cupboard gear go back if the student has changed its teeth or its kind? The ticket only names renaming. For now it's left for a mentor to recount too, since counting a gear that isn't there would break rule 5.
+None.
 
 ## Rules that must always hold
 1. A speed is exactly what the tooth counts give. Nothing is rounded on the way.
@@ -21,6 +21,7 @@
 15. Deleting a design lowers no count, and changes no other design.
 16. My edit never empties a list that I didn't send.
 17. A recount with `as_of` is saved only if nothing has changed that size's count since my look, even in a race.
+18. Below a count's limit, each gear approved for my design either goes back at its deletion or is listed in one edit's `left_for_recount`, and never both.
 
 ## Other rules
 - Directions are as seen from one side of the robot, and a wheel is fixed to its shaft.
@@ -44,6 +45,7 @@
 - Gears that a student enters aren't taken from the cupboard, and never go into it, even if they're named like cupboard gears or copied from another design.
 - Deleting a design raises a size's count by one for each cupboard gear of that size in it, and stops at 1,000,000. A cupboard gear is one that an approval added to that design.
 - An edit changes no count. One that removes or renames a cupboard gear, or changes its teeth or kind, leaves it for a mentor to recount, even if a later edit undoes that. One that only moves it to another shaft keeps it a cupboard gear.
+- A `left_for_recount` is only in its edit's reply, and in a repeat with the same `Idempotency-Key`. Gears that edits took out under earlier builds are never listed.
 - Earlier builds didn't record which wheels an approval added. So at the upgrade, a design's gears that are named like "cupboard gear 1" become its cupboard gears, up to as many of each size as its approvals took. If there are more, the last ones listed count.
 - A recount with a stale `last_seen` or `as_of` is refused even if its `count` is the present one.
 - Saving the count that a size already has isn't a change to it, and nor is putting a gear back at 1,000,000.

@@ -72,7 +72,7 @@ One look serves for every size, and outlasts a restart. A malformed `as_of` gets
 
 An edit replaces the whole design, so it has to send `shafts`, `wheels`, `links` and `motors`, even if they're empty. Otherwise it gets 400 and changes nothing, and its `field` names the first that's missing, such as `design.shafts`. A new design may leave lists out.
 
-Deleting a design puts back each of its cupboard gears, which are the ones that an approval added to it. That size's count rises by one, and stops at 1,000,000. The student's own wheels stay out, whatever they're called. **A cupboard gear that the student has renamed is left for a mentor to recount.** So is one that they've removed from the design, or whose teeth or kind they've changed, since an edit changes no count. Designs that were saved before the upgrade put their gears back too, and NOTES.md says how those are found.
+Deleting a design puts back each of its cupboard gears, which are the ones that an approval added to it. That size's count rises by one, and stops at 1,000,000. The student's own wheels stay out, whatever they're called. **A cupboard gear that the student has renamed is left for a mentor to recount.** So is one that they've removed from the design, or whose teeth or kind they've changed, since an edit changes no count. **Tell a mentor of any gears in an edit's `left_for_recount`.** That list is in the reply to every accepted edit, and has the teeth, as approved, of each gear that this edit keeps from going back, smallest first. Designs that were saved before the upgrade put their gears back too, and NOTES.md says how those are found.
 
 A wish has `from_shaft`, `to_shaft` and `target_rpm`, and may have these:
 
@@ -162,6 +162,7 @@ Keeping that record and finding the gears in it are only tested. So it isn't pro
 - That a suggestion is saved as it was proposed, that it can be approved if nothing has changed, that its gearbox jams no idle shaft, and the names of new shafts and gears.
 - That asking the cupboard for a gearbox lowers its counts by just those gears, and that a refused approval changes nothing. So "no gear is handed out twice" and "every gear or none" rest on tests for those two steps: with a gear missing, in races, and for single pairs also against a model and with crashes and retries.
 - Which wheels count as cupboard gears after an approval, an edit or the upgrade, and that an edit changes no count.
+- That every approved gear either goes back or is listed in one edit's `left_for_recount`. It's tried on drawn runs of approvals and edits, in a race with the deletion, and with crashes and retries.
 - That a design goes together with its gears or not at all, and that no other design changes. It's tried in races, against a model, and with crashes and retries.
 - That a recount with `as_of` is refused after any change to its size's count, and after no other. It's tried on drawn runs of approvals, deletions and recounts, in races, and across a restart and the upgrade.
 - That no approval, deletion or other recount comes between a recount's reading and its writing, and that a repeat gets its first reply.

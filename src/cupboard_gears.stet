@@ -21,13 +21,15 @@ pub fn load(edit tx: Tx, owner: Member, design_id: Int) -> List<CupboardGear> {
 }
 
 // A gear that an edit has removed or changed is left for a mentor to recount. It's forgotten, so
-// that a wheel that later looks like it can't put it in the cupboard a second time.
-pub fn forget_missing(edit tx: Tx, owner: Member, design_id: Int, edited: Design) {
+// that a wheel that later looks like it can't put it in the cupboard a second time. Returns
+// the teeth of each, from the smallest.
+pub fn forget_missing(edit tx: Tx, owner: Member, design_id: Int, edited: Design) -> List<Teeth> {
   missing = load(edit tx, owner, design_id).filter(gear => not gear.is_in(edited))
-  if missing.is_empty() { return }
+  if missing.is_empty() { return [] }
 
   names = missing.map(gear => gear.name)
   tx.execute("delete from {access.own_cupboard_gears(owner, design_id)} where name = any({names})")
+  missing.map(gear => gear.teeth)
 }
 
 fn CupboardGear.is_in(self, plan: Design) -> Bool {

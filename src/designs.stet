@@ -11,6 +11,7 @@ import ./access { Designs, Login, Member }
 import ./cupboard
 import ./cupboard_gears
 import ./design { Design, Link, Motor, Name, Wheel }
+import ./gearing { Teeth }
 import ./report { Report }
 
 pub fn add_routes(edit router: http.Router<Login>) {
@@ -99,10 +100,17 @@ fn WholeDesign.to_design(self) -> Design {
 // `revision` is the one that the edit began from, so that it can't undo a change made since.
 data Edit is Json { revision: Int, design: WholeDesign }
 
-fn replace_design(owner: Member, edit tx: Tx, id: Int, change: Edit) -> Receipt {
+data EditReceipt is Json { id: Int, revision: Int, left_for_recount: List<Teeth> }
+
+fn replace_design(owner: Member, edit tx: Tx, id: Int, change: Edit) -> EditReceipt {
   claim if succeeds { change.design.to_design().makes_sense() }
+
+  // The student is told of each gear that's forgotten.
+  claim cupboard_gears.forget_missing.calls.size <= 1
   claim if succeeds {
-    cupboard_gears.forget_missing(_, _, id, change.design.to_design()) returned _
+    any cupboard_gears.forget_missing(_, _, design_id, plan) returned forgotten {
+      design_id == id and plan == change.design.to_design() and forgotten == result.left_for_recount
+    }
   }
 
   rows = access.own_designs(owner)
@@ -115,8 +123,8 @@ fn replace_design(owner: Member, edit tx: Tx, id: Int, change: Edit) -> Receipt 
   _ = edited.to_train()
   revised = saved.revised(edited)
   tx.save(rows, saved, revised)
-  cupboard_gears.forget_missing(edit tx, owner, id, edited)
-  Receipt { id, revision: revised.revision }
+  left_for_recount = cupboard_gears.forget_missing(edit tx, owner, id, edited)
+  EditReceipt { id, revision: revised.revision, left_for_recount }
 }
 
 pub fn Saved.revised(self, new: Design) -> Saved {

@@ -30,6 +30,9 @@ claim never uses accounts.issue_token except [accounts.replace_token]
 claim never uses access.bins_for_returns except [cupboard.put_back]
 claim never uses cupboard.put_back except [designs.delete_design]
 
+// No other route stops a gear from going back, so the student is always told.
+claim never uses cupboard_gears.forget_missing except [designs.replace_design]
+
 // Only these functions write to the database.
 claim never uses Db.write except [
   accounts.add_account,
