@@ -108,6 +108,18 @@ test "while the database is down, a token is neither accepted nor called wrong" 
   })
 }
 
+test "the health check fails while the database is down, and passes once it's back" {
+  with_server(() => {
+    expect anonymous().get("/healthz").status() == 200
+    set_peer("sql", :down)
+    wait(1s)
+    expect anonymous().get("/healthz").status() == 503
+    set_peer("sql", :ok)
+    wait(1s)
+    expect anonymous().get("/healthz").status() == 200
+  })
+}
+
 test "a mentor can look up whose an id is" {
   with_server(() => {
     expect join("ann").get("/accounts").status() == 403
