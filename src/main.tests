@@ -120,6 +120,19 @@ test "the health check fails while the database is down, and passes once it's ba
   })
 }
 
+test "however the database fails, and for however long, the health check does as the cupboard does" {
+  outage = each(scenarios.PeerResponse.down, :stall, :drop)
+  length = each(1s, 10m)
+  with_server(() => {
+    for (state, status) in [(:ok, 200), (outage, 503), (:ok, 200), (outage, 503), (:ok, 200)] {
+      set_peer("sql", state)
+      wait(length, jumps: 10)
+      expect anonymous().get("/healthz").status() == status
+      expect mentor().get("/cupboard").status() == status
+    }
+  })
+}
+
 test "a mentor can look up whose an id is" {
   with_server(() => {
     expect join("ann").get("/accounts").status() == 403
