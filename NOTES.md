@@ -55,3 +55,4 @@ None.
 - Ids count up across the club, so a student's new id shows how many designs or suggestions came before it, but not whose or what they are. The shared cupboard also shows when gears have gone or come back.
 - An account's open requests aren't capped.
 - An account may send 2,000 writes with an `Idempotency-Key` in an hour, counting repeats and refusals, and then gets 429. Each copy of the server counts by itself, and forgets at a restart. A key lasts a day.
+- `GET /healthz` may repeat its answer for a quarter of a second. If the database goes silent, the 503 takes 5 to 10 seconds to come.

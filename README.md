@@ -55,7 +55,7 @@ She wants the claw at 10 rpm, and is offered 12 teeth driving 40. Approval moves
 | `POST /designs/:id/suggestions` | owner | Suggests a gearbox in stock, from a turning shaft to an idle one (see below) |
 | `GET /suggestions`, `GET /suggestions/:id` | owner, mentor | Lists or shows suggestions. Filter by `?status=pending` or `?design_id=1` |
 | `POST /suggestions/:id/approve`, `…/reject` | mentor | Decides on one |
-| `GET /healthz` | anyone | Says that the server is up |
+| `GET /healthz` | anyone | Gives 200, or 503 while the database can't be reached |
 
 A list has `items`, and a `next` to pass as `?after=` if there are more. A refusal has an `error`, and often a `code` and the `field` at fault. A write that's repeated with the same `Idempotency-Key` header gets its first reply, apart from issuing a token.
 
@@ -169,6 +169,7 @@ Keeping that record and finding the gears in it are only tested. So it isn't pro
 - That mentors can issue the tokens that they're allowed to, that no route ends any other token, and that an upgrade ends only account 1's.
 - Signing in, and that each route uses the real caller's rows. Every route is tried as another student, and in two worlds that differ only in one student's work. The other's replies are the same in both, except that a new id counts the club's earlier ones (NOTES.md). Timing isn't compared.
 - That a replaced token is refused, on every route, even if the request was already open.
+- That `GET /healthz` follows the database, whether that's stopped, silent or dropping connections.
 - The limits on teeth, names, counts, designs, pending suggestions and idempotency keys.
 
 ## The code

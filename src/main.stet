@@ -55,7 +55,12 @@ fn add_routes(edit router: http.Router<Login>) {
   cupboard.add_routes(edit router)
   designs.add_routes(edit router)
   suggestions.add_routes(edit router)
-  router.health("/healthz", () => true)
+  router.health("/healthz", can_reach_database)
+}
+
+fn can_reach_database() -> Bool {
+  _ = db.one<Int>("select 1") catch _ { return false }
+  true
 }
 
 // HOSTS lists the names that the server answers to, and DATABASE_URL names the database.
