@@ -18,12 +18,12 @@ MOTOR_RPM = Fraction(10**30 - 1, 10**30 - 3)
 DRIVER, DRIVEN = 997, 991  # These are prime, so nothing cancels.
 
 
-def send(method, path, body=None):
+def send(method, path, body=None, token=TOKEN):
     request = urllib.request.Request(
         os.environ["URL"] + path,
         method=method,
         data=None if body is None else json.dumps(body).encode(),
-        headers={"authorization": f"Bearer {TOKEN}", "content-type": "application/json"},
+        headers={"authorization": f"Bearer {token}", "content-type": "application/json"},
     )
     try:
         with urllib.request.urlopen(request, timeout=60) as reply:
@@ -32,8 +32,8 @@ def send(method, path, body=None):
         return refusal.code, refusal.read()
 
 
-def call(method, path, body=None):
-    status, reply = send(method, path, body)
+def call(method, path, body=None, token=TOKEN):
+    status, reply = send(method, path, body, token)
     assert status in (200, 201), (method, path, status, reply)
     return json.loads(reply)
 
@@ -154,6 +154,40 @@ def check_hardest_searches():
                 assert "stages" in ask_for_gearbox(path, target)
 
 
+def student_with_bench():
+    """Returns a new student's token, and the path of a design whose shaft a turns at 600 rpm."""
+    account = call("POST", "/accounts", {"name": "student", "role": "student"})["id"]
+    token = call("POST", f"/accounts/{account}/token")["token"]
+    motor = {"name": "motor", "shaft": "a", "rpm": 600, "direction": "clockwise"}
+    bench = {"name": "bench", "shafts": ["a", "b"], "motors": [motor]}
+    return token, f"/designs/{call('POST', '/designs', bench, token)['id']}"
+
+
+def wish_at_once(students, rpm):
+    """Returns each student's suggestion, and how long the last one took."""
+    wish = {"from_shaft": "a", "to_shaft": "b", "target_rpm": rpm, "max_stages": 3}
+    started = time.monotonic()
+    with ThreadPoolExecutor(len(students)) as pool:
+        asked = [pool.submit(call, "POST", f"{path}/suggestions", wish, token)
+                 for token, path in students]
+    return [reply.result() for reply in asked], time.monotonic() - started
+
+
+# A review found this cupboard, by searching for one that makes a wish for 540 rpm slow.
+HARD_STOCK = {1: 1, 17: 1, 565: 1, 705: 1, **dict.fromkeys(range(945, 1001), 6)}
+
+
+def check_wishes_together():
+    restock(HARD_STOCK)
+    students = [student_with_bench() for _ in range(30)]
+    first, seconds = wish_at_once(students[:10], 540)
+    assert seconds < 2, seconds
+    for suggestion in first + wish_at_once(students, 540)[0]:
+        stages = [(pair["driver_teeth"], pair["driven_teeth"]) for pair in suggestion["stages"]]
+        assert stages == [(945, 969), (950, 980), (952, 1000)], stages
+        assert {"rpm": "540", "direction": "counterclockwise"}.items() <= suggestion["speed"].items()
+
+
 def check_largest_gearbox():
     sizes = range(11, 1001, 16)[:60]
     restock(dict.fromkeys(sizes, 6))
@@ -258,6 +292,7 @@ try:
     check_longest_train()
     check_most_jams()
     check_hardest_searches()
+    check_wishes_together()
     check_largest_gearbox()
     check_rush_for_three_gearboxes()
     check_rush_of_deletions()
