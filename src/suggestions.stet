@@ -16,6 +16,7 @@ import ./gearbox { SavedGearbox }
 import ./gearing { Speed }
 import ./proposal { Proposal, Wish, propose }
 import ./report { ShownSpeed }
+import ./search
 import ./stock { Pair }
 
 pub fn add_routes(edit router: http.Router<Login>) {
@@ -77,6 +78,9 @@ fn Suggestion.view(self) -> View {
 }
 
 fn suggest(owner: Member, edit tx: Tx, id: Int, wish: Wish) -> Created<View> {
+  // This is a transaction, so it's run again after each conflict, and has to be quick.
+  claim never uses search.nearest_gearbox
+
   // The gearbox is chosen for this wish and this design, from all of the stock that was read.
   claim if succeeds { propose returned _ }
   claim before propose(plan, asked, bins) {

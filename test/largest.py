@@ -4,6 +4,7 @@ import bisect
 import json
 import math
 import os
+import random
 import secrets
 import subprocess
 import time
@@ -188,6 +189,39 @@ def check_wishes_together():
         assert {"rpm": "540", "direction": "counterclockwise"}.items() <= suggestion["speed"].items()
 
 
+def check_drawn_wishes_together():
+    """A few scarce sizes, far from a run of close ones, make the slowest searches."""
+    rng = random.Random(1)
+    students = [student_with_bench() for _ in range(10)]
+    for _ in range(8):
+        scarce = rng.randint(1, 6)
+        run = range(rng.choice([1, 300, 941]), 1001)[:60 - scarce]
+        others = rng.sample([teeth for teeth in range(1, 1001) if teeth not in run], scarce)
+        stock = {**dict.fromkeys(run, rng.choice([1, 2, 6])), **dict.fromkeys(others, 1)}
+        restock(stock)
+        rpm = rng.choice([1, 540, 600, 700, 6 * 10**9])
+        [alone], _ = wish_at_once(students[:1], rpm)
+        together, seconds = wish_at_once(students, rpm)
+        assert seconds < 2, (stock, rpm, seconds)
+        assert all(suggestion["stages"] == alone["stages"] for suggestion in together)
+
+
+def check_wishes_while_a_gear_comes_and_goes():
+    restock(HARD_STOCK)
+    students = [student_with_bench() for _ in range(30)]
+    with ThreadPoolExecutor(1) as pool:
+        burst = pool.submit(wish_at_once, students, 540)
+        for count in [0, 6, 0, 6, 0]:
+            time.sleep(0.1)
+            restock({**HARD_STOCK, 969: count})
+    together, _ = burst.result()
+    [without_gear], _ = wish_at_once(students[:1], 540)
+    restock(HARD_STOCK)
+    [with_gear], _ = wish_at_once(students[:1], 540)
+    for suggestion in together:
+        assert suggestion["stages"] in (with_gear["stages"], without_gear["stages"])
+
+
 def check_largest_gearbox():
     sizes = range(11, 1001, 16)[:60]
     restock(dict.fromkeys(sizes, 6))
@@ -293,6 +327,8 @@ try:
     check_most_jams()
     check_hardest_searches()
     check_wishes_together()
+    check_drawn_wishes_together()
+    check_wishes_while_a_gear_comes_and_goes()
     check_largest_gearbox()
     check_rush_for_three_gearboxes()
     check_rush_of_deletions()
