@@ -36,7 +36,8 @@ None.
 - The cupboard holds only external gears, so each stage reverses the direction.
 - With no tolerance, the nearest candidate is suggested, however far off. With one, it's the nearest of those that have the fewest stages and are within it. Ties go to fewer stages, then the slower, then fewer teeth in all, and then the smaller gear at the first difference, reading driver then driven, stage by stage.
 - A wish gets the first refusal that applies: `too_many_suggestions`, `not_turning`, `not_idle`, `too_many_sizes`, `wrong_direction`, `design_full`, `out_of_stock`, `out_of_reach`.
-- A wish for more than one stage is refused while over 60 sizes are in stock. Up to 60, any answer comes within two seconds.
+- A wish for more than one stage is refused while over 60 sizes are in stock.
+- A wish is answered from the stock as it was when its search began. It's searched again if the design is edited meanwhile, or if a gear that it chose runs out, and that can take it past the two seconds.
 - An optional field of a wish that's null counts as left out.
 - Approval takes the gearbox's gears from the cupboard, and adds them to the design, with a mesh for each stage and a new shaft between each two.
 - A suggestion reserves nothing. Approval gets 409, and leaves it pending, if a gear has gone, the shaft is no longer idle, the design has no room for the whole gearbox, or that would now give another speed.

@@ -89,6 +89,8 @@ A suggestion lists its `stages` in order from `from_shaft`, and also has `pair` 
 - `out_of_stock`: the cupboard has too few gears for any of those.
 - `out_of_reach`: nothing is within the tolerance. The `error` gives the nearest rpm.
 
+With up to 60 sizes in stock, up to ten wishes at once are each answered within two seconds on four cores. Thirty at once may wait their turn, but each gets the answer that it would get alone.
+
 | A link's `kind` | Joins wheels whose `kind` is | They turn |
 |-|-|-|
 | `mesh` | `gear`, which is the default | opposite ways |
@@ -120,7 +122,7 @@ NOTES.md has the limits and the smaller rules.
 - If there's such a gearbox, the search finds one, provided that `from_shaft` is turning, `to_shaft` is idle, and there aren't too many sizes. Otherwise the wish is refused.
 - The gearbox gives the speed that's promised. It's called `exact` if, and only if, that speed is the target.
 - A tolerance that's accepted has exactly the value that was typed, is at most 100, and is printed exactly.
-- The gearbox is chosen for the wish that was sent and the design that was named, from all of the stock that was read.
+- The gearbox is chosen for the wish that was sent and the design that was named. A search is asked for with all of the stock that was read, and its result is used only if the design is unchanged and its gears are still in stock. Handing that result back to the same request is only tested.
 - Approving or rejecting decides only the suggestion that was named, and only if it was pending. A suggestion is shown with the status that it has.
 - An approval that succeeds asks the cupboard for that suggestion's gearbox, once. No other route asks it for gears.
 - An approval adds the gearbox to the suggestion's design, with each stage's gears meshing and a new shaft between each two stages, and changes nothing else in it. That design still makes sense, and every shaft that was turning turns as before.
@@ -141,6 +143,7 @@ Keeping that record and finding the gears in it are only tested. So it isn't pro
 **Checked by the compiler:**
 - A statement can only reach the rows that `access` gives it. That module gives every student's designs and suggestions only to a mentor, and lets only a mentor change the cupboard, except to put back a deleted design's gears. The compiler holds other code to those choices, but the choices themselves are only tested.
 - No route takes one of the library's signed-in callers. Those in `access` look the token up again, in the request's transaction.
+- A search only runs through one function, which no transaction can call. So a conflict in the database never repeats one.
 - Apart from the server library, only the functions that `main` lists write to the database.
 
 **Checked at run time:**
@@ -158,7 +161,7 @@ Keeping that record and finding the gears in it are only tested. So it isn't pro
 - That each jammed part has a jam that names one of its shafts, and that a report is under 2 MB.
 - Which links and motors a jam blames, `about_rpm`, lowest terms, and which spellings of an rpm or a tolerance are accepted.
 - Which code a refused wish gets, and the rpm that `out_of_reach` gives.
-- That a wish is answered within two seconds. It's tried with 60 sizes, in cupboards that are chosen to be hard. The slowest search that was found took 0.3 s.
+- That ten wishes at once are answered within two seconds, and that thirty all get their answers. It's tried with 60 sizes, in cupboards that are chosen to be hard. The slowest search that was found took 0.3 s.
 - That a suggestion is saved as it was proposed, that it can be approved if nothing has changed, that its gearbox jams no idle shaft, and the names of new shafts and gears.
 - That asking the cupboard for a gearbox lowers its counts by just those gears, and that a refused approval changes nothing. So "no gear is handed out twice" and "every gear or none" rest on tests for those two steps: with a gear missing, in races, and for single pairs also against a model and with crashes and retries.
 - Which wheels count as cupboard gears after an approval, an edit or the upgrade, and that an edit changes no count.
@@ -174,4 +177,4 @@ Keeping that record and finding the gears in it are only tested. So it isn't pro
 
 ## The code
 
-In src/, `ratio`, `gearing`, `train` and `analysis` work out the motion, `design` and `report` go from and to a student's names, and `stock`, `gearbox`, `search` and `proposal` choose a gearbox. None of those touches the database. `accounts`, `cupboard`, `designs` and `suggestions` have the routes, `cupboard_gears` records which wheels an approval added, `mark` is a look's `as_of`, `access` says who reaches which rows, and `database` has the tables and their rules. For the claims, `design_rules` says what a design means and `proposal_rules` which gearbox suits a wish best, and src/proofs has the lemmas.
+In src/, `ratio`, `gearing`, `train` and `analysis` work out the motion, `design` and `report` go from and to a student's names, and `stock`, `gearbox`, `search` and `proposal` choose a gearbox. None of those touches the database. `accounts`, `cupboard`, `designs` and `suggestions` have the routes, `searches` runs a wish's search between its transactions, `cupboard_gears` records which wheels an approval added, `mark` is a look's `as_of`, `access` says who reaches which rows, and `database` has the tables and their rules. For the claims, `design_rules` says what a design means and `proposal_rules` which gearbox suits a wish best, and src/proofs has the lemmas.

@@ -34,6 +34,16 @@ pub fn Gearbox.gears(self) -> List<Teeth> {
   gears
 }
 
+pub fn Gearbox.can_be_taken_from(self, bins: [Bin]) -> Bool {
+  claim result == @is_in_stock(bins)
+
+  gears = @gears()
+  gears.all(teeth => {
+    gears.count(gear => gear == teeth)
+      <= bins.sum(bin => if bin.teeth == teeth { bin.count } else { 0 })
+  })
+}
+
 // Returns the speed of the last driven gear, when the first driver turns at this speed.
 pub fn Gearbox.output(self, driving: Speed) -> Speed {
   claim @gives(driving, result)

@@ -14,6 +14,8 @@ import ./cupboard
 import ./cupboard_gears
 import ./database
 import ./designs
+import ./search
+import ./searches
 import ./suggestions
 
 // No other route takes gears from the cupboard, or makes a decision, so the claims on `approve` and
@@ -32,6 +34,9 @@ claim never uses cupboard.put_back except [designs.delete_design]
 
 // No other route stops a gear from going back, so the student is always told.
 claim never uses cupboard_gears.forget_missing except [designs.replace_design]
+
+// A search can be slow, so it only runs on a helper thread. No transaction can call `searches.run`.
+claim never uses search.nearest_gearbox except [searches.run]
 
 // Only these functions write to the database.
 claim never uses Db.write except [

@@ -14,15 +14,15 @@ import ./cupboard_gears
 import ./designs
 import ./gearbox { SavedGearbox }
 import ./gearing { Speed }
-import ./proposal { Proposal, Wish, propose }
+import ./proposal { Proposal, Wish }
 import ./report { ShownSpeed }
-import ./search
+import ./searches { Searched, proposal_for }
 import ./stock { Pair }
 
 pub fn add_routes(edit router: http.Router<Login>) {
   // The hardest searches take about 0.3 s, which is over the usual limit.
   router.with(http.Options { cpu: 2s }, group => {
-    group.change("POST /designs/:id/suggestions", suggest)
+    searches.add_change(edit group, "POST /designs/:id/suggestions", suggest)
   })
 
   router.query("GET /suggestions", list_suggestions)
@@ -77,13 +77,10 @@ fn Suggestion.view(self) -> View {
   }
 }
 
-fn suggest(owner: Member, edit tx: Tx, id: Int, wish: Wish) -> Created<View> {
-  // This is a transaction, so it's run again after each conflict, and has to be quick.
-  claim never uses search.nearest_gearbox
-
+fn suggest(owner: Member, edit tx: Tx, searched: Searched?, id: Int, wish: Wish) -> Created<View> {
   // The gearbox is chosen for this wish and this design, from all of the stock that was read.
-  claim if succeeds { propose returned _ }
-  claim before propose(plan, asked, bins) {
+  claim if succeeds { proposal_for returned _ }
+  claim before proposal_for(_, plan, asked, bins) {
     asked == wish
       and any cupboard.load(_) returned stocked { stocked == bins }
       and any designs.find(_, _, found_id) returned found {
@@ -98,7 +95,8 @@ fn suggest(owner: Member, edit tx: Tx, id: Int, wish: Wish) -> Created<View> {
     fail error.conflict("this design already has {pending} pending", code: "too_many_suggestions")
   }
 
-  Proposal { gearbox, speed, .. } = propose(saved.design.value, wish, cupboard.load(edit tx))
+  bins = cupboard.load(edit tx)
+  Proposal { gearbox, speed, .. } = proposal_for(searched, saved.design.value, wish, bins)
   SavedGearbox { first, later_stages } = gearbox.stand_in()
   added = row.required(tx.execute_one<Suggestion>("""
     insert into {rows}
