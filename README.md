@@ -161,7 +161,7 @@ Keeping that record and finding the gears in it are only tested. So it isn't pro
 - That each jammed part has a jam that names one of its shafts, and that a report is under 2 MB.
 - Which links and motors a jam blames, `about_rpm`, lowest terms, and which spellings of an rpm or a tolerance are accepted.
 - Which code a refused wish gets, and the rpm that `out_of_reach` gives.
-- That ten wishes at once are answered within two seconds, and that thirty all get their answers. It's tried with 60 sizes, in cupboards that are chosen to be hard. The slowest search that was found took 0.3 s.
+- That ten wishes at once are answered within two seconds, and that thirty all get their answers. It's tried with 60 sizes, in cupboards that are chosen to be hard. The slowest search that was found took under 0.1 s.
 - That a suggestion is saved as it was proposed, that it can be approved if nothing has changed, that its gearbox jams no idle shaft, and the names of new shafts and gears.
 - That asking the cupboard for a gearbox lowers its counts by just those gears, and that a refused approval changes nothing. So "no gear is handed out twice" and "every gear or none" rest on tests for those two steps: with a gear missing, in races, and for single pairs also against a model and with crashes and retries.
 - Which wheels count as cupboard gears after an approval, an edit or the upgrade, and that an edit changes no count.

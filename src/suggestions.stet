@@ -20,7 +20,7 @@ import ./searches { Searched, proposal_for }
 import ./stock { Pair }
 
 pub fn add_routes(edit router: http.Router<Login>) {
-  // The hardest searches take about 0.3 s, which is over the usual limit.
+  // A hard search can pass the usual limit on a slow machine, and a wish may need several.
   router.with(http.Options { cpu: 2s }, group => {
     searches.add_change(edit group, "POST /designs/:id/suggestions", suggest)
   })
