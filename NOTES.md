@@ -45,6 +45,7 @@ None.
 - Approved gears are named "cupboard gear 1" and so on, and new shafts "cupboard shaft 1". They take the lowest numbers that are free at approval, in order from `from_shaft`. Approval raises the design's revision once, so an edit that began before it gets 409.
 - Gears that a student enters aren't taken from the cupboard, and never go into it, even if they're named like cupboard gears or copied from another design.
 - Deleting a design raises a size's count by one for each cupboard gear of that size in it, and stops at 1,000,000. A cupboard gear is one that an approval added to that design.
+- If an edit leaves out a list and also has a value that can't be read, its `field` names that value.
 - An edit changes no count. One that removes or renames a cupboard gear, or changes its teeth or kind, leaves it for a mentor to recount, even if a later edit undoes that. One that only moves it to another shaft keeps it a cupboard gear.
 - A `left_for_recount` is only in its edit's reply, and in a repeat with the same `Idempotency-Key`. Gears that edits took out under earlier builds are never listed.
 - Earlier builds didn't record which wheels an approval added. So at the upgrade, a design's gears that are named like "cupboard gear 1" become its cupboard gears, up to as many of each size as its approvals took. If there are more, the last ones listed count.

@@ -186,7 +186,8 @@ def check_wishes_together():
     for suggestion in first + wish_at_once(students, 540)[0]:
         stages = [(pair["driver_teeth"], pair["driven_teeth"]) for pair in suggestion["stages"]]
         assert stages == [(945, 969), (950, 980), (952, 1000)], stages
-        assert {"rpm": "540", "direction": "counterclockwise"}.items() <= suggestion["speed"].items()
+        speed = suggestion["speed"]
+        assert (speed["rpm"], speed["direction"]) == ("540", "counterclockwise"), speed
 
 
 def check_drawn_wishes_together():
@@ -212,7 +213,7 @@ def check_wishes_while_a_gear_comes_and_goes():
     with ThreadPoolExecutor(1) as pool:
         burst = pool.submit(wish_at_once, students, 540)
         for count in [0, 6, 0, 6, 0]:
-            time.sleep(0.1)
+            time.sleep(0.01)
             restock({**HARD_STOCK, 969: count})
     together, _ = burst.result()
     [without_gear], _ = wish_at_once(students[:1], 540)
@@ -278,6 +279,16 @@ def check_fullest_cupboard():
     assert call("GET", f"{path}/report")["shafts"][199]["speed"] == suggestion["speed"]
 
 
+def check_longest_mark():
+    as_of = call("GET", "/cupboard")["as_of"]
+    for teeth in (2, 1000):
+        seen = shown_counts()[teeth]
+        call("PUT", f"/cupboard/{teeth}", {"count": 0, "last_seen": seen, "as_of": as_of})
+        call("PUT", f"/cupboard/{teeth}", {"count": seen, "last_seen": 0})
+        stale = {"count": 0, "last_seen": seen, "as_of": as_of}
+        assert send("PUT", f"/cupboard/{teeth}", stale)[0] == 409
+
+
 def check_rush_for_five_gears():
     call("PUT", "/cupboard/1", {"count": 5, "last_seen": 1_000_000})
     asked = [ask(enter(long_train(1)), 0, Fraction(1, 1000))["id"] for _ in range(12)]
@@ -309,6 +320,14 @@ def check_most_gears_going_back():
     assert send("DELETE", path) == (204, b"") and shown_counts() == stock
 
 
+def check_most_gears_left_for_recount():
+    restock(dict.fromkeys(range(1, 399), 1))
+    path = filled_from_cupboard(199)
+    reply = call("PUT", path, {"revision": 200, "design": long_train(0)})
+    assert reply["left_for_recount"] == list(range(1, 399))
+    assert send("DELETE", path) == (204, b"") and shown_counts() == {}
+
+
 def check_rush_of_deletions():
     stock = {12: 100, 60: 100}
     restock(stock)
@@ -333,7 +352,9 @@ try:
     check_rush_for_three_gearboxes()
     check_rush_of_deletions()
     check_most_gears_going_back()
+    check_most_gears_left_for_recount()
     check_fullest_cupboard()
+    check_longest_mark()
     check_rush_for_five_gears()
 finally:
     server.terminate()
