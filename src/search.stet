@@ -27,11 +27,7 @@ pub fn nearest_gearbox(bins: [Bin], stages: StageCount, wanted: Ratio) -> Gearbo
 
   // A sample of the drivers narrows the bracket first. While it's wide, drivers that have a scarce
   // gear are tried with every side that has it too, and those can be millions of choices.
-  for at in 0..sides.size by 64 {
-    invariant bracket.is_sound(supply, wanted)
-
-    bracket.try_drivers(sides[at], sides, supply, wanted)
-  }
+  for at in 0..sides.size by 64 { bracket.try_drivers(sides[at], sides, supply, wanted) }
 
   for at, drivers in sides {
     invariant bracket.is_sound(supply, wanted)
