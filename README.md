@@ -143,7 +143,7 @@ Keeping that record and finding the gears in it are only tested. So it isn't pro
 **Checked by the compiler:**
 - A statement can only reach the rows that `access` gives it. That module gives every student's designs and suggestions only to a mentor, and lets only a mentor change the cupboard, except to put back a deleted design's gears. The compiler holds other code to those choices, but the choices themselves are only tested.
 - No route takes one of the library's signed-in callers. Those in `access` look the token up again, in the request's transaction.
-- A search only runs through one function, which no transaction can call. So a conflict in the database never repeats one.
+- A search only runs through one function, which no transaction that writes can call. So a conflict between writes never repeats one.
 - Apart from the server library, only the functions that `main` lists write to the database.
 
 **Checked at run time:**

@@ -35,7 +35,7 @@ claim never uses cupboard.put_back except [designs.delete_design]
 // No other route stops a gear from going back, so the student is always told.
 claim never uses cupboard_gears.forget_missing except [designs.replace_design]
 
-// A search can be slow, so it only runs on a helper thread. No transaction can call `searches.run`.
+// A search can be slow, so it only runs on a helper thread, between a request's transactions.
 claim never uses search.nearest_gearbox except [searches.run]
 
 // Only these functions write to the database.

@@ -43,7 +43,7 @@ pub fn proposal_for(searched: Searched?, plan: Design, wish: Wish, bins: [Bin]) 
 }
 
 // Runs it on a helper thread. If the wish can't be met, this fails with its refusal.
-pub fn run(request: http.Request, search: Search) -> Searched {
+fn run(request: http.Request, search: Search) -> Searched {
   request.compute(() => {
     Searched { search, proposal: propose(search.plan, search.wish, search.bins) }
   })
