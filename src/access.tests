@@ -3,7 +3,7 @@
 import keys
 import server/scenarios { Reply, TestClient, anonymous }
 import server/two_worlds
-import ./club { ask, enter, join, revise, stock_up, with_server }
+import ./club { elbow_to_claw, enter, join, revise, send_wish, stock_up, with_server }
 import ./design { Design }
 import ./parts { arm, crowded_arm }
 
@@ -16,12 +16,12 @@ fn busy_student(name: Str) -> TestClient {
   stock_up([(12, 2), (36, 1)])
   path = enter(student, arm())
   expect revise(student, path, 1, arm()).status() == 200
-  expect ask(student, path, "claw", "10").status() == 201
+  expect send_wish(student, path, "10", shafts: elbow_to_claw).status() == 201
   student
 }
 
 fn enter_and_ask(student: TestClient, plan: Design, rpm: Str) -> Reply {
-  ask(student, enter(student, plan), "claw", rpm)
+  send_wish(student, enter(student, plan), rpm, shafts: elbow_to_claw)
 }
 
 // Ids count up across the club, so a new one shows how many were given out before it (NOTES.md).
@@ -48,7 +48,7 @@ test "Bo can't tell whether Ann has kept a design and its suggestion" {
   two_worlds.run(with_server, worlds => {
     (ann, bo) = (join("ann"), busy_student("bo"))
     path = enter(ann, arm())
-    expect ask(ann, path, "claw", "10").status() == 201
+    expect send_wish(ann, path, "10", shafts: elbow_to_claw).status() == 201
     _ = worlds.secretly(owner: ann, outsiders: [bo, anonymous()], () => ann.delete(path))
 
     // An edit needs an id and a revision that agree, so he tries Ann's by hand.

@@ -65,20 +65,31 @@ pub fn revise(student: TestClient, path: Str, revision: Int, new: Design) -> Rep
   student.put(path, json.object().put("revision", revision).put("design", new).finish())
 }
 
-// Asks to drive a shaft of the sample arm from its elbow. `more` has any other fields, as JSON.
-pub fn ask(student: TestClient, path: Str, to_shaft: Str, rpm: Str, more: Str = "") -> Reply {
-  send_wish(student, path, ("elbow", to_shaft), json.quote(rpm), more)
-}
+// For a wish on the sample arm.
+pub const elbow_to_claw: (Str, Str) = ("elbow", "claw")
 
-pub fn send_wish(student: TestClient, path: Str, shafts: (Str, Str), rpm: Str, more: Str) -> Reply {
+// `rpm` is JSON, and so is `more`, which has any other fields. `shafts` has the driving shaft and
+// then the driven one, and by default they're the bench's.
+pub fn send_wish(
+  student: TestClient,
+  path: Str,
+  rpm: Str,
+  more: Str = "",
+  shafts: (Str, Str) = ("a", "b"),
+) -> Reply {
   var body = `{"from_shaft":` + json.quote(shafts.0) + `,"to_shaft":` + json.quote(shafts.1)
   body += `,"target_rpm":` + rpm
   if not more.is_empty() { body += "," + more }
   student.post("{path}/suggestions", body + "}")
 }
 
-pub fn approval(client: TestClient, suggestion: Reply) -> Reply {
+pub fn send_approval(client: TestClient, suggestion: Reply) -> Reply {
   client.post("/suggestions/{suggestion.int_at("id")}/approve", "")
+}
+
+// Gets a gearbox into a bench.
+pub fn wish_and_approve(student: TestClient, path: Str, rpm: Str, more: Str = "") {
+  expect send_approval(mentor(), send_wish(student, path, rpm, more)).status() == 200
 }
 
 pub const usual_stock: List<(Int, Int)> = [(12, 3), (36, 1), (48, 1), (60, 2)]
@@ -90,9 +101,4 @@ pub fn with_bench(stocked: [(Int, Int)], scene: fn(TestClient, Str)) {
     ann = join("ann")
     scene(ann, enter(ann, bench()))
   })
-}
-
-// Asks to drive "b" from "a". `more` has any other fields, as JSON.
-pub fn wish(student: TestClient, path: Str, rpm: Str, more: Str = "") -> Reply {
-  send_wish(student, path, ("a", "b"), rpm, more)
 }

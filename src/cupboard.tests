@@ -4,8 +4,8 @@ import tasks
 import server/scenarios { Reply, TestClient, kill, start }
 import server/test_db
 import ./club {
-  approval, enter, gears_left, join, look, mentor, send_count, send_count_as_of, shown_count,
-  stock_up, wish, with_bench, with_server,
+  enter, gears_left, join, look, mentor, send_approval, send_count, send_count_as_of, send_wish,
+  shown_count, stock_up, wish_and_approve, with_bench, with_server,
 }
 import ./database
 import ./main
@@ -64,25 +64,13 @@ test "a recount has to give the count that was last seen" {
   })
 }
 
-// Enters a design whose motor turns shaft a at 100 rpm, and asks for 30 rpm on shaft b.
-fn ask_for_30_rpm(student: TestClient) -> Reply {
-  motor = `{"name":"drive","shaft":"a","rpm":100,"direction":"clockwise"}`
-  added = student.post("/designs", `{"name":"robot","shafts":["a","b"],"motors":[` + motor + `]}`)
-  wish = `{"from_shaft":"a","to_shaft":"b","target_rpm":30}`
-  student.post("/designs/{added.int_at("id")}/suggestions", wish)
-}
-
-// The cupboard has four 12s and one 40, and suggestion 1 is for 12 driving 40.
-fn with_pending_pair(scene: fn()) {
-  with_server(() => {
-    stock_up([(12, 4), (40, 1)])
-    expect ask_for_30_rpm(join("ann")).json_at("pair") == `{"driver_teeth":12,"driven_teeth":40}`
-    scene()
+// The cupboard has four 12s and one 40, and the scene gets a suggestion for 12 driving 40.
+fn with_pending_pair(scene: fn(Reply)) {
+  with_bench([(12, 4), (40, 1)], (ann, path) => {
+    suggestion = send_wish(ann, path, "180")
+    expect suggestion.json_at("pair") == `{"driver_teeth":12,"driven_teeth":40}`
+    scene(suggestion)
   })
-}
-
-fn approve_pair(client: TestClient) {
-  expect client.post("/suggestions/1/approve", "").status() == 200
 }
 
 fn expect_stale(reply: Reply, present: Int) {
@@ -91,17 +79,18 @@ fn expect_stale(reply: Reply, present: Int) {
 }
 
 test "a recount that began before an approval doesn't put its gear back" {
-  with_pending_pair(() => {
-    approve_pair(join("max", "mentor"))
+  with_pending_pair(suggestion => {
+    expect send_approval(join("max", "mentor"), suggestion).status() == 200
     for count in [1, 0] {
       expect_stale(send_count(mentor(), 40, count, last_seen: 1), present: 0)
     }
 
     expect gears_left() == `[{"teeth":12,"count":3}]`
 
-    second = ask_for_30_rpm(join("bo"))
+    bo = join("bo")
+    second = send_wish(bo, enter(bo, bench()), "180")
     expect second.json_at("pair") == `{"driver_teeth":12,"driven_teeth":12}`
-    expect second.text_at("speed.rpm") == "100" and second.json_at("exact") == "false"
+    expect second.text_at("speed.rpm") == "600" and second.json_at("exact") == "false"
     expect second.text_at("speed.direction") == "counterclockwise"
   })
 }
@@ -118,11 +107,11 @@ test "a size that isn't listed was last seen as 0, whether or not it was ever st
 }
 
 test "a recount that's repeated with its key gets its first reply, and undoes no approval" {
-  with_pending_pair(() => {
+  with_pending_pair(suggestion => {
     retrying = mentor().with_header("idempotency-key", "k")
     first = send_count(retrying, 12, count: 9, last_seen: 4)
     expect first.status() == 200 and first.int_at("count") == 9
-    approve_pair(join("max", "mentor"))
+    expect send_approval(join("max", "mentor"), suggestion).status() == 200
 
     again = send_count(retrying, 12, count: 9, last_seen: 4)
     expect again.status() == 200 and again.body == first.body
@@ -132,12 +121,16 @@ test "a recount that's repeated with its key gets its first reply, and undoes no
 }
 
 test "when a recount races an approval, the approved gear stays out of the cupboard" {
-  with_pending_pair(() => {
+  with_pending_pair(suggestion => {
     (max, liz) = (join("max", "mentor"), join("liz", "mentor"))
-    (_, recount) = simulate(
+    (approved, recount) = simulate(
       only: [],
-      () => tasks.all(() => approve_pair(max), () => send_count(liz, 40, count: 5, last_seen: 1)),
+      () => tasks.all(
+        () => send_approval(max, suggestion),
+        () => send_count(liz, 40, count: 5, last_seen: 1),
+      ),
     )
+    expect approved.status() == 200
     expect (recount.status(), shown_count(40)) is (200, 4) | (409, 0)
   })
 }
@@ -163,13 +156,13 @@ fn expect_changed(reply: Reply) {
 
 test "a recount is refused if the only 60 has come back and gone out again since the look" {
   with_bench([(12, 3), (60, 1)], (ann, path) => {
-    expect approval(mentor(), wish(ann, path, "120")).status() == 200
+    wish_and_approve(ann, path, "120")
     as_of = look()
     expect gears_left() == `[{"teeth":12,"count":2}]`
 
     expect ann.delete(path).status() == 204
     bo = join("bo")
-    expect approval(mentor(), wish(bo, enter(bo, bench()), "120")).status() == 200
+    wish_and_approve(bo, enter(bo, bench()), "120")
 
     expect_changed(send_count_as_of(60, count: 1, last_seen: 0, as_of))
     expect gears_left() == `[{"teeth":12,"count":2}]`
@@ -285,8 +278,10 @@ test "a recount is saved if and only if its size's count has stood since its loo
         0 => stock_up([(sizes[at], rng.below(3))])
         1 | 2 => {
           paths.push(enter(ann, bench()))
-          suggestion = wish(ann, paths[paths.size - 1], "120")
-          if suggestion.status() == 201 { expect approval(mentor(), suggestion).status() == 200 }
+          suggestion = send_wish(ann, paths[paths.size - 1], "120")
+          if suggestion.status() == 201 {
+            expect send_approval(mentor(), suggestion).status() == 200
+          }
         }
         3 | 4 => if paths.pop() is some(path) { expect ann.delete(path).status() == 204 }
         else => {

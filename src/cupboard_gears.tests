@@ -5,8 +5,8 @@ import tasks
 import server/scenarios { Reply, TestClient }
 import server/test_db
 import ./club {
-  approval, enter, gears_left, join, mentor, revise, send_count, shown_count, stock_up, usual_stock,
-  wish, with_bench,
+  enter, gears_left, join, mentor, revise, send_approval, send_count, send_wish, shown_count,
+  stock_up, usual_stock, wish_and_approve, with_bench,
 }
 import ./database
 import ./main
@@ -17,10 +17,6 @@ import ./report
 
 with scenarios
 with Keys, keys.KeyChecks = club.secrets()
-
-fn fit(student: TestClient, path: Str, rpm: Str, more: Str = "") {
-  expect approval(mentor(), wish(student, path, rpm, more)).status() == 200
-}
 
 fn saved_design(student: TestClient, path: Str) -> Design {
   json.decode<Design>(student.get(path).json_at("design"))
@@ -51,18 +47,18 @@ test "an approval records just the wheels that it adds" {
       plan.wheels.push(Wheel { name: "cupboard gear 1", shaft: "a", teeth: 12 })
     })
 
-    fit(ann, path, "120")
+    wish_and_approve(ann, path, "120")
     expect recorded() == ["cupboard gear 2: 12", "cupboard gear 3: 60"]
   })
 }
 
 test "an edit forgets the gears that it takes out, and a later approval can use their names" {
   with_bench(usual_stock, (ann, path) => {
-    fit(ann, path, "120")
+    wish_and_approve(ann, path, "120")
     edit_design(ann, path, plan => plan = Design { ..bench(), wheels: [plan.wheels[0]] })
     expect recorded() == ["cupboard gear 1: 12"]
 
-    fit(ann, path, "150")
+    wish_and_approve(ann, path, "150")
     expect recorded() == ["cupboard gear 1: 12", "cupboard gear 2: 12", "cupboard gear 3: 48"]
   })
 }
@@ -84,7 +80,7 @@ const stock_without_pair: List<(Int, Int)> = [(12, 2), (36, 1), (48, 1), (60, 1)
 // The bench has "cupboard gear 1", with 12 teeth, driving "cupboard gear 2", with 60.
 fn with_approved_pair(scene: fn(TestClient, Str)) {
   with_bench(usual_stock, (ann, path) => {
-    fit(ann, path, "120")
+    wish_and_approve(ann, path, "120")
     expect stocked() == stock_without_pair
     scene(ann, path)
   })
@@ -101,26 +97,26 @@ test "a deleted design's gears go back, once" {
 
 test "a size that had run out can be suggested and approved as soon as it's back" {
   with_bench(usual_stock, (ann, path) => {
-    fit(ann, path, "4.8", `"max_stages":3`)
+    wish_and_approve(ann, path, "4.8", `"max_stages":3`)
     expect stocked() == [(36, 1)]
 
     bo = join("bo")
     other = enter(bo, bench())
-    refusal = wish(bo, other, "120")
+    refusal = send_wish(bo, other, "120")
     expect refusal.status() == 409 and refusal.text_at("code") == "out_of_stock"
 
     scrap(ann, path)
     expect stocked() == usual_stock
-    suggestion = wish(bo, other, "120")
+    suggestion = send_wish(bo, other, "120")
     expect suggestion.json_at("pair") == `{"driver_teeth":12,"driven_teeth":60}`
-    expect approval(mentor(), suggestion).status() == 200
+    expect send_approval(mentor(), suggestion).status() == 200
   })
 }
 
 test "deleting a design leaves another's gears where they are" {
   with_approved_pair((ann, first) => {
     second = enter(ann, bench())
-    fit(ann, second, "150")
+    wish_and_approve(ann, second, "150")
     before = ann.get(second).body
 
     scrap(ann, first)
@@ -137,7 +133,7 @@ test "deleting a design leaves another's gears where they are" {
 test "nothing goes back for a student's own wheel, or a pending or rejected suggestion" {
   with_bench(usual_stock, (ann, path) => {
     edit_design(ann, path, plan => plan.wheels = [Wheel { name: "pinion", shaft: "a", teeth: 24 }])
-    for rpm in ["120", "150"] { expect wish(ann, path, rpm).status() == 201 }
+    for rpm in ["120", "150"] { expect send_wish(ann, path, rpm).status() == 201 }
     expect mentor().post("/suggestions/1/reject", "").status() == 200
 
     scrap(ann, path)
@@ -200,7 +196,7 @@ test "gears that were taken out and recounted don't go back again, even if the e
 test "a count stops at 1,000,000, and the other gears still go back" {
   (rpm, stages, twelves) = each(("120", 1, 1_000_000), ("4.8", 3, 999_998))
   with_bench(usual_stock, (ann, path) => {
-    fit(ann, path, rpm, "\"max_stages\":{stages}")
+    wish_and_approve(ann, path, rpm, "\"max_stages\":{stages}")
     stock_up([(12, twelves)])
     scrap(ann, path)
     expect stocked() == [(12, 1_000_000), (36, 1), (48, 1), (60, 2)]
@@ -241,7 +237,7 @@ test "a gear whose teeth are mistyped is listed once, with the teeth that were a
 
 test "two gears of one size are both listed, and a student's own gear never is" {
   with_bench([(12, 4)], (ann, path) => {
-    fit(ann, path, "600")
+    wish_and_approve(ann, path, "600")
     pinion = Wheel { name: "pinion", shaft: "a", teeth: 12 }
     expect left_by(ann, path, plan => plan.wheels.push(pinion)) == []
     expect left_by(ann, path, plan => plan.wheels.truncate(2)) == []
@@ -282,7 +278,7 @@ test "every approved gear either goes back or is listed by one edit, and never b
     var rng = random.new(seed), earlier: List<Design> = [bench()], listed = List<Int>()
     for _ in 0..12 {
       if saved_design(ann, path).links.is_empty() and rng.below(2) == 0 {
-        fit(ann, path, ["24", "120", "600", "1000"][rng.below(4)], `"max_stages":2`)
+        wish_and_approve(ann, path, ["24", "120", "600", "1000"][rng.below(4)], `"max_stages":2`)
       }
 
       earlier.push(saved_design(ann, path))
@@ -306,7 +302,7 @@ test "every approved gear either goes back or is listed by one edit, and never b
 test "when deletions race, each design's gears go back once" {
   with_approved_pair((ann, first) => {
     paths: List<Text> = [first, first, enter(ann, bench())]
-    fit(ann, paths[2], "150")
+    wish_and_approve(ann, paths[2], "150")
     statuses = simulate(only: [], () => tasks.map_index(3, i => ann.delete(paths[i]).status()))
     expect statuses.sorted() == [204, 204, 404] and stocked() == usual_stock
   })
@@ -314,10 +310,10 @@ test "when deletions race, each design's gears go back once" {
 
 test "when a deletion races the design's approval, no gear is lost" {
   with_bench(usual_stock, (ann, path) => {
-    suggestion = wish(ann, path, "120")
+    suggestion = send_wish(ann, path, "120")
     (approved, _) = simulate(
       only: [],
-      () => tasks.all(() => approval(mentor(), suggestion), () => scrap(ann, path)),
+      () => tasks.all(() => send_approval(mentor(), suggestion), () => scrap(ann, path)),
     )
     expect approved.status() is 200 | 404 and stocked() == usual_stock
   })
@@ -327,7 +323,10 @@ test "when a deletion races another design's approval, both change the counts" {
   with_approved_pair((ann, path) => {
     bo = join("bo")
     other = enter(bo, bench())
-    _ = simulate(only: [], () => tasks.all(() => fit(bo, other, "150"), () => scrap(ann, path)))
+    _ = simulate(
+      only: [],
+      () => tasks.all(() => wish_and_approve(bo, other, "150"), () => scrap(ann, path)),
+    )
     expect stocked() == [(12, 2), (36, 1), (60, 2)]
   })
 }

@@ -4,7 +4,7 @@ import keys
 import sql
 import server/scenarios
 import server/test_db
-import ./club { ask, enter, join, mentor, stock_up, with_server }
+import ./club { elbow_to_claw, enter, join, mentor, send_wish, stock_up, with_server }
 import ./gearing { Teeth }
 import ./parts { arm }
 import ./stock { Pair }
@@ -27,7 +27,10 @@ fn with_suggestions(scene: fn()) {
     stock_up([(12, 3), (36, 2), (60, 0)])
     ann = join("ann")
     path = enter(ann, arm())
-    for _ in 0..3 { expect ask(ann, path, "claw", "10").status() == 201 }
+    for _ in 0..3 {
+      expect send_wish(ann, path, "10", shafts: elbow_to_claw).status() == 201
+    }
+
     expect mentor().post("/suggestions/1/approve", "").status() == 200
     expect mentor().post("/suggestions/2/reject", "").status() == 200
     scene()

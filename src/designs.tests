@@ -1,7 +1,9 @@
 import keys
 import tasks
 import server/scenarios { kill, start }
-import ./club { approval, enter, join, mentor, revise, shown_count, wish, with_bench, with_server }
+import ./club {
+  enter, join, mentor, revise, shown_count, wish_and_approve, with_bench, with_server,
+}
 import ./parts { arm, crowded_arm }
 
 with scenarios
@@ -40,7 +42,7 @@ test "a design that makes no sense isn't saved" {
 
 test "an edit that leaves out a list is refused, though a new design may leave them all out" {
   with_bench([(12, 3), (60, 2)], (ann, path) => {
-    expect approval(mentor(), wish(ann, path, "120")).status() == 200
+    wish_and_approve(ann, path, "120")
     before = ann.get(path)
     for (sent, field) in [
       (`{"name":"new name"}`, "design.shafts"),

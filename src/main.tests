@@ -5,7 +5,7 @@ import server/scenarios {
   Reply, TestClient, anonymous, becomes_true, fill_in_path, served_routes, set_peer, wait,
 }
 import server/test_db
-import ./club { ask, enter, join, mentor, revise, send_count, stock_up, with_server }
+import ./club { enter, join, mentor, revise, send_count, send_wish, stock_up, with_server }
 import ./design { Design, LinkKind }
 import ./parts { arm }
 
@@ -168,14 +168,20 @@ fn set_up_student(name: Str) -> Customer {
   // The first and last recounts change no count, so the access test can send them again and again.
   stock_up([(60, 0), (12, 50), (36, 50)])
   _ = club.send_count_as_of(60, count: 0, last_seen: 0, club.look())
-  for rpm in ["10", "100"] { _ = ask(student, path, wrist, rpm) }
+  for rpm in [`"10"`, `"100"`] { _ = send_wish(student, path, rpm, shafts: ("elbow", wrist)) }
   for direction in ["clockwise", "counterclockwise"] {
-    _ = ask(student, path, wrist, "10", "\"max_stages\":3,\"direction\":\"{direction}\"")
+    _ = send_wish(
+      student,
+      path,
+      `"10"`,
+      "\"max_stages\":3,\"direction\":\"{direction}\"",
+      shafts: ("elbow", wrist),
+    )
   }
 
-  _ = ask(student, path, wrist, "10", `"tolerance_percent":50`)
+  _ = send_wish(student, path, `"10"`, `"tolerance_percent":50`, shafts: ("elbow", wrist))
   for decision in ["approve", "reject"] {
-    id = ask(student, enter(student, own), wrist, "10").int_at("id")
+    id = send_wish(student, enter(student, own), `"10"`, shafts: ("elbow", wrist)).int_at("id")
     expect mentor().post("/suggestions/{id}/{decision}", "").status() == 200
   }
 

@@ -4,8 +4,8 @@ import tasks
 import server/scenarios { Reply, TestClient }
 import server/test_db
 import ./club {
-  approval, ask, enter, gears_left, join, mentor, revise, send_count, shown_count, stock_up,
-  usual_stock, wish, with_bench, with_server,
+  elbow_to_claw, enter, gears_left, join, mentor, revise, send_approval, send_count, send_wish,
+  shown_count, stock_up, usual_stock, with_bench, with_server,
 }
 import ./database
 import ./design { Design, Name }
@@ -21,10 +21,10 @@ test "a suggestion is the nearest pair that's in stock" {
   with_server(() => {
     ann = join("ann")
     path = enter(ann, arm())
-    expect ask(ann, path, "claw", "20/3").text_at("code") == "out_of_stock"
+    expect send_wish(ann, path, `"20/3"`, shafts: elbow_to_claw).text_at("code") == "out_of_stock"
 
     stock_up([(12, 1), (36, 1), (60, 0)])
-    near = ask(ann, path, "claw", "20/3")
+    near = send_wish(ann, path, `"20/3"`, shafts: elbow_to_claw)
     expect near.status() == 201 and near.text_at("status") == "pending"
     expect near.json_at("pair") == `{"driver_teeth":12,"driven_teeth":36}`
     expect near.text_at("speed.rpm") == "100/9" and near.text_at("speed.direction") == "clockwise"
@@ -32,7 +32,7 @@ test "a suggestion is the nearest pair that's in stock" {
     expect ann.get("/suggestions/{near.int_at("id")}").body == near.body
 
     stock_up([(60, 1)])
-    exact = ask(ann, path, "claw", "20/3")
+    exact = send_wish(ann, path, `"20/3"`, shafts: elbow_to_claw)
     expect exact.int_at("pair.driven_teeth") == 60 and exact.json_at("exact") == "true"
   })
 }
@@ -42,8 +42,8 @@ test "suggestions are seen with their design, and go when it does" {
     (ann, bo) = (join("ann"), join("bo"))
     path = enter(ann, arm())
     stock_up([(12, 2)])
-    expect ask(ann, path, "claw", "10").status() == 201
-      and ask(bo, path, "claw", "10").status() == 404
+    expect send_wish(ann, path, "10", shafts: elbow_to_claw).status() == 201
+      and send_wish(bo, path, "10", shafts: elbow_to_claw).status() == 404
 
     expect mentor().get("/suggestions?status=pending&design_id=1").int_at("items.size") == 1
     expect mentor().get("/suggestions?status=approved").int_at("items.size") == 0
@@ -61,12 +61,16 @@ test "a design has room for 100 pending suggestions" {
     ann = join("ann")
     path = enter(ann, arm())
     stock_up([(12, 2)])
-    for _ in 0..100 { expect ask(ann, path, "claw", "10").status() == 201 }
-    expect ask(ann, path, "claw", "10").text_at("code") == "too_many_suggestions"
-    expect ask(ann, enter(ann, arm()), "claw", "10").status() == 201
+    for _ in 0..100 {
+      expect send_wish(ann, path, "10", shafts: elbow_to_claw).status() == 201
+    }
+
+    expect send_wish(ann, path, "10", shafts: elbow_to_claw).text_at("code")
+      == "too_many_suggestions"
+    expect send_wish(ann, enter(ann, arm()), "10", shafts: elbow_to_claw).status() == 201
 
     expect mentor().post("/suggestions/1/reject", "").status() == 200
-    expect ask(ann, path, "claw", "10").status() == 201
+    expect send_wish(ann, path, "10", shafts: elbow_to_claw).status() == 201
   })
 }
 
@@ -75,11 +79,11 @@ test "a mentor's approval moves the pair from the cupboard to the design, once" 
     ann = join("ann")
     path = enter(ann, arm())
     stock_up([(12, 3), (36, 1)])
-    suggestion = ask(ann, path, "claw", "10")
+    suggestion = send_wish(ann, path, "10", shafts: elbow_to_claw)
 
-    expect approval(ann, suggestion).status() == 403
-    expect approval(join("max", "mentor"), suggestion).text_at("status") == "approved"
-    expect approval(mentor(), suggestion).text_at("code") == "already_decided"
+    expect send_approval(ann, suggestion).status() == 403
+    expect send_approval(join("max", "mentor"), suggestion).text_at("status") == "approved"
+    expect send_approval(mentor(), suggestion).text_at("code") == "already_decided"
     expect gears_left() == `[{"teeth":12,"count":2}]`
     expect ann.get("{path}/report").json_at("shafts.2.speed") == suggestion.json_at("speed")
 
@@ -92,10 +96,10 @@ test "a rejection is final, and takes nothing" {
   with_server(() => {
     ann = join("ann")
     stock_up([(12, 2)])
-    suggestion = ask(ann, enter(ann, arm()), "claw", "10")
+    suggestion = send_wish(ann, enter(ann, arm()), "10", shafts: elbow_to_claw)
     expect ann.post("/suggestions/1/reject", "").status() == 403
     expect mentor().post("/suggestions/1/reject", "").text_at("status") == "rejected"
-    expect approval(mentor(), suggestion).text_at("code") == "already_decided"
+    expect send_approval(mentor(), suggestion).text_at("code") == "already_decided"
     expect gears_left() == `[{"teeth":12,"count":2}]`
   })
 }
@@ -106,14 +110,14 @@ test "if one gear has gone, an approval changes nothing until it's back" {
     ann = join("ann")
     path = enter(ann, arm())
     stock_up(stocked)
-    suggestion = ask(ann, path, "claw", "10")
+    suggestion = send_wish(ann, path, "10", shafts: elbow_to_claw)
 
     stock_up([after_loss])
-    expect approval(mentor(), suggestion).text_at("code") == "out_of_stock"
+    expect send_approval(mentor(), suggestion).text_at("code") == "out_of_stock"
     expect gears_left() == `[{"teeth":12,"count":1}]` and ann.get(path).int_at("revision") == 1
 
     stock_up(stocked)
-    expect approval(mentor(), suggestion).status() == 200 and gears_left() == "[]"
+    expect send_approval(mentor(), suggestion).status() == 200 and gears_left() == "[]"
   })
 }
 
@@ -122,12 +126,12 @@ test "a pair isn't approved after an edit has changed the speed that it would gi
     ann = join("ann")
     path = enter(ann, arm())
     stock_up([(12, 2)])
-    suggestion = ask(ann, path, "claw", "10")
+    suggestion = send_wish(ann, path, "10", shafts: elbow_to_claw)
 
     var edited = arm()
     edited.wheels[0].teeth = 13
     expect revise(ann, path, 1, edited).status() == 200
-    expect approval(mentor(), suggestion).text_at("code") == "design_changed"
+    expect send_approval(mentor(), suggestion).text_at("code") == "design_changed"
     expect gears_left() == `[{"teeth":12,"count":2}]`
   })
 }
@@ -136,8 +140,9 @@ test "when three approvals race for the last pair, one gets it" {
   with_server(() => {
     stock_up([(12, 1), (36, 1)])
     ann = join("ann")
-    asked = ["10", "100", "10"].map(rpm => ask(ann, enter(ann, arm()), "claw", rpm))
-    expect tasks.map_index(3, i => approval(mentor(), asked[i]).status()).sorted()
+    asked =
+      ["10", "100", "10"].map(rpm => send_wish(ann, enter(ann, arm()), rpm, shafts: elbow_to_claw))
+    expect tasks.map_index(3, i => send_approval(mentor(), asked[i]).status()).sorted()
       == [200, 409, 409]
     expect gears_left() == "[]"
     expect ann.get("/suggestions?status=approved").int_at("items.size") == 1
@@ -149,8 +154,9 @@ test "when approvals race for one design, each shaft gets one pair" {
     stock_up([(12, 10)])
     ann = join("ann")
     path = enter(ann, arm())
-    asked = ["claw", "claw", "roller"].map(shaft => ask(ann, path, shaft, "10"))
-    expect tasks.map_index(3, i => approval(mentor(), asked[i]).status()).sorted()
+    asked =
+      ["claw", "claw", "roller"].map(shaft => send_wish(ann, path, "10", shafts: ("elbow", shaft)))
+    expect tasks.map_index(3, i => send_approval(mentor(), asked[i]).status()).sorted()
       == [200, 200, 409]
     expect gears_left() == `[{"teeth":12,"count":6}]`
     expect ann.get(path).int_at("design.wheels.size") == 6
@@ -161,7 +167,7 @@ test "when an approval races a rejection, the gears go only if the approval wins
   with_server(() => {
     stock_up([(12, 2)])
     ann = join("ann")
-    _ = ask(ann, enter(ann, arm()), "claw", "10")
+    _ = send_wish(ann, enter(ann, arm()), "10", shafts: elbow_to_claw)
     decisions = ["approve", "reject"]
     statuses = simulate(
       only: [],
@@ -184,11 +190,11 @@ test "when an approval races an edit, the pair is in the design or in the cupboa
     stock_up([(12, 2)])
     ann = join("ann")
     path = enter(ann, arm())
-    suggestion = ask(ann, path, "claw", "10")
+    suggestion = send_wish(ann, path, "10", shafts: elbow_to_claw)
     unpowered = Design { ..arm(), motors: [] }
     statuses = simulate(only: [], () => tasks.map_index(2, i => {
       if i == 0 {
-        approval(mentor(), suggestion).status()
+        send_approval(mentor(), suggestion).status()
       } else {
         revise(ann, path, 1, unpowered).status()
       }
@@ -207,11 +213,11 @@ test "whatever fails, an approval that's retried takes one pair" {
     stock_up([(12, 5)])
     ann = join("ann")
     path = enter(ann, arm())
-    suggestion = ask(ann, path, "claw", "10")
+    suggestion = send_wish(ann, path, "10", shafts: elbow_to_claw)
 
     retrying = mentor().with_header("idempotency-key", "k")
-    _ = simulate(() => approval(retrying, suggestion))
-    expect approval(retrying, suggestion).status() == 200
+    _ = simulate(() => send_approval(retrying, suggestion))
+    expect send_approval(retrying, suggestion).status() == 200
     expect gears_left() == `[{"teeth":12,"count":3}]` and ann.get(path).int_at("revision") == 2
   })
 }
@@ -233,24 +239,27 @@ fn offer(reply: Reply) -> Text {
 
 test "more stages are suggested if they're allowed, and come nearer" {
   with_bench(usual_stock, (ann, path) => {
-    expect offer(wish(ann, path, "30")) == "12:60 at 120 counterclockwise"
-    expect offer(wish(ann, path, "30", `"max_stages":3`)) == "12:48, 12:60 at 30 clockwise, exact"
-    expect offer(wish(ann, path, "27", `"max_stages":2`)) == "12:60, 12:60 at 24 clockwise"
-    expect offer(wish(ann, path, "120", `"max_stages":3`)) == "12:60 at 120 counterclockwise, exact"
+    expect offer(send_wish(ann, path, "30")) == "12:60 at 120 counterclockwise"
+    expect offer(send_wish(ann, path, "30", `"max_stages":3`))
+      == "12:48, 12:60 at 30 clockwise, exact"
+    expect offer(send_wish(ann, path, "27", `"max_stages":2`)) == "12:60, 12:60 at 24 clockwise"
+    expect offer(send_wish(ann, path, "120", `"max_stages":3`))
+      == "12:60 at 120 counterclockwise, exact"
   })
 }
 
 test "a suggestion turns the shaft the way that was asked for" {
   with_bench(usual_stock, (ann, path) => {
-    expect offer(wish(ann, path, "120", `"direction":"clockwise"`)) == "wrong_direction"
-    expect offer(wish(ann, path, "120", `"direction":"clockwise","max_stages":3`))
+    expect offer(send_wish(ann, path, "120", `"direction":"clockwise"`)) == "wrong_direction"
+    expect offer(send_wish(ann, path, "120", `"direction":"clockwise","max_stages":3`))
       == "12:12, 12:60 at 120 clockwise, exact"
-    expect offer(wish(ann, path, "30", `"direction":"counterclockwise","max_stages":3`))
+    expect offer(send_wish(ann, path, "30", `"direction":"counterclockwise","max_stages":3`))
       == "12:36, 12:60, 48:60 at 32 counterclockwise"
 
     stock_up([(12, 2), (36, 0), (48, 0), (60, 1)])
-    expect offer(wish(ann, path, "30", `"max_stages":2`)) == "12:60 at 120 counterclockwise"
-    expect offer(wish(ann, path, "30", `"max_stages":2,"direction":"clockwise"`)) == "out_of_stock"
+    expect offer(send_wish(ann, path, "30", `"max_stages":2`)) == "12:60 at 120 counterclockwise"
+    expect offer(send_wish(ann, path, "30", `"max_stages":2,"direction":"clockwise"`))
+      == "out_of_stock"
   })
 }
 
@@ -262,11 +271,11 @@ test "with a tolerance, the fewest stages that come within it are suggested" {
       ("160", "0", "12:36, 48:60 at 160 clockwise, exact"),
       ("100", "4", "12:60, 48:60 at 96 clockwise"),
     ] {
-      expect offer(wish(ann, path, rpm, `"max_stages":3,"tolerance_percent":` + percent))
+      expect offer(send_wish(ann, path, rpm, `"max_stages":3,"tolerance_percent":` + percent))
         == expected
     }
 
-    refused = wish(ann, path, "100", `"max_stages":3,"tolerance_percent":3.9`)
+    refused = send_wish(ann, path, "100", `"max_stages":3,"tolerance_percent":3.9`)
     expect offer(refused) == "out_of_reach"
     expect refused.text_at("error") == "nothing is within the tolerance, and the nearest is 96 rpm"
     expect ann.get("/suggestions").int_at("items.size") == 4
@@ -275,11 +284,11 @@ test "with a tolerance, the fewest stages that come within it are suggested" {
 
 test "approval moves a whole gearbox from the cupboard to the design" {
   with_bench(usual_stock, (ann, path) => {
-    suggestion = wish(ann, path, "4.8", `"max_stages":3`)
+    suggestion = send_wish(ann, path, "4.8", `"max_stages":3`)
     expect offer(suggestion) == "12:48, 12:60, 12:60 at 6 counterclockwise"
     expect revise(ann, path, 1, bench(["cupboard shaft 1"])).int_at("revision") == 2
 
-    expect approval(mentor(), suggestion).status() == 200
+    expect send_approval(mentor(), suggestion).status() == 200
     expect ann.get(path).int_at("revision") == 3 and gears_left() == `[{"teeth":36,"count":1}]`
 
     shafts = json.decode<Report>(ann.get("{path}/report").body).shafts
@@ -300,10 +309,10 @@ test "approval moves a whole gearbox from the cupboard to the design" {
 test "if a gear of any stage has gone, an approval changes nothing" {
   loss = each((12, 2), (48, 0), (60, 1))
   with_bench(usual_stock, (ann, path) => {
-    suggestion = wish(ann, path, "6", `"max_stages":3`)
+    suggestion = send_wish(ann, path, "6", `"max_stages":3`)
     stock_up([loss])
     before = (gears_left(), ann.get(path).body)
-    expect offer(approval(mentor(), suggestion)) == "out_of_stock"
+    expect offer(send_approval(mentor(), suggestion)) == "out_of_stock"
     expect (gears_left(), ann.get(path).body) == before
     expect ann.get("/suggestions/1").body == suggestion.body
   })
@@ -312,12 +321,12 @@ test "if a gear of any stage has gone, an approval changes nothing" {
 test "when approvals race for a gearbox, one takes all of it and the other none" {
   with_bench(usual_stock, (ann, first) => {
     paths: List<Text> = [first, enter(ann, bench())]
-    asked = paths.map(path => wish(ann, path, "30", `"max_stages":2`))
+    asked = paths.map(path => send_wish(ann, path, "30", `"max_stages":2`))
     expect asked.all(reply => offer(reply) == "12:48, 12:60 at 30 clockwise, exact")
     before = paths.map(path => ann.get(path).body)
 
     mentors = [mentor(), join("max", "mentor")]
-    replies = simulate(only: [], () => tasks.map_index(2, i => approval(mentors[i], asked[i])))
+    replies = simulate(only: [], () => tasks.map_index(2, i => send_approval(mentors[i], asked[i])))
     loser = if replies[0].status() == 200 { 1 } else { 0 }
     expect replies[1 - loser].status() == 200 and offer(replies[loser]) == "out_of_stock"
     expect [12, 36, 48, 60].map(teeth => shown_count(teeth)) == [1, 1, 0, 1]
@@ -330,37 +339,39 @@ test "a gearbox needs room for its new shafts, when it's suggested and when it's
   with_bench(usual_stock, (ann, path) => {
     spares = List<Name>.filled_by(198, at => "spare {at}")
     expect revise(ann, path, 1, bench(spares[..197])).status() == 200
-    suggestion = wish(ann, path, "6", `"max_stages":3`)
+    suggestion = send_wish(ann, path, "6", `"max_stages":3`)
     expect offer(suggestion) == "12:60, 12:60 at 24 clockwise"
 
     expect revise(ann, path, 2, bench(spares)).status() == 200
     before = gears_left()
-    expect offer(approval(mentor(), suggestion)) == "design_full" and gears_left() == before
-    expect offer(wish(ann, path, "6", `"max_stages":3`)) == "12:60 at 120 counterclockwise"
-    expect offer(wish(ann, path, "6", `"max_stages":3,"direction":"clockwise"`)) == "design_full"
+    expect offer(send_approval(mentor(), suggestion)) == "design_full" and gears_left() == before
+    expect offer(send_wish(ann, path, "6", `"max_stages":3`)) == "12:60 at 120 counterclockwise"
+    expect offer(send_wish(ann, path, "6", `"max_stages":3,"direction":"clockwise"`))
+      == "design_full"
   })
 }
 
 test "more than one stage can be suggested from 60 sizes, but not from 61" {
   set_time_limit(120s)
   with_bench(List.filled_by(60, at => (11 + at, 1)) + [(71, 0)], (ann, path) => {
-    expect offer(wish(ann, path, "23.9", `"max_stages":3`))
+    expect offer(send_wish(ann, path, "23.9", `"max_stages":3`))
       == "11:53, 22:59, 35:68 at 1270500/53159 counterclockwise"
 
     tolerant = `"max_stages":3,"tolerance_percent":0.1`
-    near = wish(ann, path, "23.9", tolerant)
+    near = send_wish(ann, path, "23.9", tolerant)
     expect offer(near) == "11:57, 13:63 at 28600/1197 clockwise"
     expect near.json_at("asked.tolerance_percent") == `"1/10"`
-    expect wish(ann, path, "23.9", `"max_stages":3,"tolerance_percent":0`)
+    expect send_wish(ann, path, "23.9", `"max_stages":3,"tolerance_percent":0`)
       .text_at("error")
       .ends_with(" 1270500/53159 rpm")
 
     stock_up([(71, 1)])
-    expect offer(wish(ann, path, "23.9", tolerant)) == "too_many_sizes"
-    expect offer(wish(ann, path, "23.9", `"max_stages":3`)) == "too_many_sizes"
-    expect offer(wish(ann, path, "23.9", `"max_stages":2`)) == "too_many_sizes"
-    expect offer(wish(ann, path, "23.9", `"max_stages":1`)) == "11:71 at 6600/71 counterclockwise"
-    expect offer(wish(ann, path, "23.9")) == "11:71 at 6600/71 counterclockwise"
+    expect offer(send_wish(ann, path, "23.9", tolerant)) == "too_many_sizes"
+    expect offer(send_wish(ann, path, "23.9", `"max_stages":3`)) == "too_many_sizes"
+    expect offer(send_wish(ann, path, "23.9", `"max_stages":2`)) == "too_many_sizes"
+    expect offer(send_wish(ann, path, "23.9", `"max_stages":1`))
+      == "11:71 at 6600/71 counterclockwise"
+    expect offer(send_wish(ann, path, "23.9")) == "11:71 at 6600/71 counterclockwise"
   })
 }
 
@@ -374,7 +385,7 @@ test "a suggestion shows each optional field that was sent, and no other" {
     (`"tolerance_percent":"200/6"`, `,"tolerance_percent":"100/3"`),
   )
   with_bench(usual_stock, (ann, path) => {
-    reply = wish(ann, path, "120", sent)
+    reply = send_wish(ann, path, "120", sent)
     expect reply.json_at("asked")
       == `{"from_shaft":"a","to_shaft":"b","target_rpm":"120"` + shown + "}"
     expect ann.get("/suggestions/1").body == reply.body
@@ -391,7 +402,7 @@ test "a bad value in a wish gets 400, with its field" {
       ("tolerance_percent", "-1"),
       ("tolerance_percent", "100.5"),
     ] {
-      reply = wish(ann, path, "30", "\"{field}\":{value}")
+      reply = send_wish(ann, path, "30", "\"{field}\":{value}")
       expect reply.status() == 400 and reply.text_at("field") == field
     }
   })
@@ -455,7 +466,7 @@ fn Model.recount(edit self, teeth: Int, count: Size, seen_heap: [Int]) {
 }
 
 fn Model.suggest(edit self, student: TestClient, path: Str, shaft: Str, rpm: Str) {
-  reply = ask(student, path, shaft, rpm)
+  reply = send_wish(student, path, rpm, shafts: ("elbow", shaft))
   expect reply.status() == if @driven.has(shaft) or @heap.size < 2 { 409 } else { 201 }
   if reply.status() != 201 { return }
 
