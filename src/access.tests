@@ -3,7 +3,7 @@
 import keys
 import server/scenarios { Reply, TestClient, anonymous }
 import server/two_worlds
-import ./club { elbow_to_claw, enter, join, revise, send_wish, stock_up, with_server }
+import ./club { elbow_to_claw, enter, join, send_edit, send_wish, stock_up, with_server }
 import ./design { Design }
 import ./parts { arm, crowded_arm }
 
@@ -15,7 +15,7 @@ fn busy_student(name: Str) -> TestClient {
   student = join(name)
   stock_up([(12, 2), (36, 1)])
   path = enter(student, arm())
-  expect revise(student, path, 1, arm()).status() == 200
+  expect send_edit(student, path, 1, arm()).status() == 200
   expect send_wish(student, path, "10", shafts: elbow_to_claw).status() == 201
   student
 }
@@ -52,7 +52,7 @@ test "Bo can't tell whether Ann has kept a design and its suggestion" {
     _ = worlds.secretly(owner: ann, outsiders: [bo, anonymous()], () => ann.delete(path))
 
     // An edit needs an id and a revision that agree, so he tries Ann's by hand.
-    for revision in [1, 2] { expect revise(bo, path, revision, arm()).status() == 404 }
+    for revision in [1, 2] { expect send_edit(bo, path, revision, arm()).status() == 404 }
   })
 }
 

@@ -1,4 +1,6 @@
-// Helpers for the tests that run the real server beside an empty database.
+// Helpers for the tests that run the real server beside an empty database. One whose name begins
+// with `send_` sends a single request, and returns its reply for the test to judge. The others fail
+// the test if they're refused.
 import json
 import keys { FakeKeys }
 import server/db { Schema }
@@ -23,6 +25,7 @@ pub fn with_token(name: Str, token: Str) -> TestClient {
   as_user(name).with_header("authorization", "Bearer {token}")
 }
 
+// This is the admin. For any other mentor, use `join`.
 pub fn mentor() -> TestClient { with_token("admin", admin_token) }
 
 pub fn join(name: Str, role: Str = "student") -> TestClient {
@@ -31,37 +34,52 @@ pub fn join(name: Str, role: Str = "student") -> TestClient {
   with_token(name, mentor().post("/accounts/{id}/token", "").text_at("token"))
 }
 
-pub fn gears_left() -> Text { mentor().get("/cupboard").json_at("gears") }
-
-pub fn shown_count(teeth: Int) -> Int {
-  json.decode<List<Bin>>(gears_left()).first_where(bin => bin.teeth == teeth)?.count else 0
+pub fn expect_conflict(reply: Reply, code: Str, message: Str) {
+  expect reply.status() == 409 and reply.text_at("code") == code
+  expect reply.text_at("error") == message
 }
 
-pub fn send_count(client: TestClient, teeth: Int, count: Int, last_seen: Int) -> Reply {
-  body = json.object().int("count", count).int("last_seen", last_seen).finish()
-  client.put("/cupboard/{teeth}", body)
+// ## The cupboard
+
+// Returns each size that the cupboard lists, with its count.
+pub fn stocked() -> List<(Int, Int)> {
+  bins = json.decode_strict<List<Bin>>(mentor().get("/cupboard").json_at("gears"))
+  bins.map(bin => (Int(bin.teeth), Int(bin.count)))
 }
+
+// Returns one size's count, which is 0 if it isn't listed.
+pub fn count_of(teeth: Int) -> Int { stocked().first_where(bin => bin.0 == teeth)?.1 else 0 }
 
 // Returns the mark of a mentor's look at the cupboard.
 pub fn look() -> Text { mentor().get("/cupboard").text_at("as_of") }
 
-pub fn send_count_as_of(teeth: Int, count: Int, last_seen: Int, as_of: Str) -> Reply {
-  body = json.object().int("count", count).int("last_seen", last_seen).text("as_of", as_of)
-  mentor().put("/cupboard/{teeth}", body.finish())
+pub fn send_count(
+  client: TestClient,
+  teeth: Int,
+  count: Int,
+  last_seen: Int,
+  as_of: Str? = none,
+) -> Reply {
+  var body = json.object().int("count", count).int("last_seen", last_seen)
+  if as_of is some(mark) { body = body.text("as_of", mark) }
+  client.put("/cupboard/{teeth}", body.finish())
 }
 
+// Recounts each of these sizes, and leaves the others as they are.
 pub fn stock_up(bins: [(Int, Int)]) {
   for (teeth, count) in bins {
-    expect send_count(mentor(), teeth, count, last_seen: shown_count(teeth)).status() == 200
+    expect send_count(mentor(), teeth, count, last_seen: count_of(teeth)).status() == 200
   }
 }
+
+// ## Designs and suggestions
 
 // Returns the new design's path.
 pub fn enter(student: TestClient, new: Design) -> Text {
   "/designs/{student.post("/designs", json.encode(new)).int_at("id")}"
 }
 
-pub fn revise(student: TestClient, path: Str, revision: Int, new: Design) -> Reply {
+pub fn send_edit(student: TestClient, path: Str, revision: Int, new: Design) -> Reply {
   student.put(path, json.object().put("revision", revision).put("design", new).finish())
 }
 
@@ -95,9 +113,9 @@ pub fn wish_and_approve(student: TestClient, path: Str, rpm: Str, more: Str = ""
 pub const usual_stock: List<(Int, Int)> = [(12, 3), (36, 1), (48, 1), (60, 2)]
 
 // The scene gets a student, and the path of their bench.
-pub fn with_bench(stocked: [(Int, Int)], scene: fn(TestClient, Str)) {
+pub fn with_bench(bins: [(Int, Int)], scene: fn(TestClient, Str)) {
   with_server(() => {
-    stock_up(stocked)
+    stock_up(bins)
     ann = join("ann")
     scene(ann, enter(ann, bench()))
   })

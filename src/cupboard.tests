@@ -4,8 +4,8 @@ import tasks
 import server/scenarios { Reply, TestClient, kill, start }
 import server/test_db
 import ./club {
-  enter, gears_left, join, look, mentor, send_approval, send_count, send_count_as_of, send_wish,
-  shown_count, stock_up, wish_and_approve, with_bench, with_server,
+  count_of, enter, expect_conflict, join, look, mentor, send_approval, send_count, send_wish,
+  stock_up, stocked, wish_and_approve, with_bench, with_server,
 }
 import ./database
 import ./main
@@ -60,7 +60,7 @@ test "a recount has to give the count that was last seen" {
     }
 
     expect send_count(join("ann"), 12, count: 9, last_seen: 4).status() == 403
-    expect gears_left() == `[{"teeth":12,"count":4}]`
+    expect stocked() == [(12, 4)]
   })
 }
 
@@ -73,19 +73,18 @@ fn with_pending_pair(scene: fn(Reply)) {
   })
 }
 
-fn expect_stale(reply: Reply, present: Int) {
-  expect reply.status() == 409 and reply.text_at("code") == "count_changed"
-  expect reply.text_at("error") == "the count is now {present}"
-}
-
 test "a recount that began before an approval doesn't put its gear back" {
   with_pending_pair(suggestion => {
     expect send_approval(join("max", "mentor"), suggestion).status() == 200
     for count in [1, 0] {
-      expect_stale(send_count(mentor(), 40, count, last_seen: 1), present: 0)
+      expect_conflict(
+        send_count(mentor(), 40, count, last_seen: 1),
+        "count_changed",
+        "the count is now 0",
+      )
     }
 
-    expect gears_left() == `[{"teeth":12,"count":3}]`
+    expect stocked() == [(12, 3)]
 
     bo = join("bo")
     second = send_wish(bo, enter(bo, bench()), "180")
@@ -97,12 +96,16 @@ test "a recount that began before an approval doesn't put its gear back" {
 
 test "a size that isn't listed was last seen as 0, whether or not it was ever stocked" {
   with_server(() => {
-    expect_stale(send_count(mentor(), 60, count: 2, last_seen: 1), present: 0)
-    expect gears_left() == "[]"
+    expect_conflict(
+      send_count(mentor(), 60, count: 2, last_seen: 1),
+      "count_changed",
+      "the count is now 0",
+    )
+    expect stocked() == []
     expect send_count(mentor(), 60, count: 2, last_seen: 0).status() == 200
     expect send_count(mentor(), 60, count: 0, last_seen: 2).status() == 200
     expect send_count(mentor(), 60, count: 5, last_seen: 0).status() == 200
-    expect gears_left() == `[{"teeth":60,"count":5}]`
+    expect stocked() == [(60, 5)]
   })
 }
 
@@ -115,8 +118,12 @@ test "a recount that's repeated with its key gets its first reply, and undoes no
 
     again = send_count(retrying, 12, count: 9, last_seen: 4)
     expect again.status() == 200 and again.body == first.body
-    expect_stale(send_count(mentor(), 12, count: 9, last_seen: 4), present: 8)
-    expect shown_count(12) == 8
+    expect_conflict(
+      send_count(mentor(), 12, count: 9, last_seen: 4),
+      "count_changed",
+      "the count is now 8",
+    )
+    expect count_of(12) == 8
   })
 }
 
@@ -131,7 +138,7 @@ test "when a recount races an approval, the approved gear stays out of the cupbo
       ),
     )
     expect approved.status() == 200
-    expect (recount.status(), shown_count(40)) is (200, 4) | (409, 0)
+    expect (recount.status(), count_of(40)) is (200, 4) | (409, 0)
   })
 }
 
@@ -144,29 +151,30 @@ test "when two recounts race from the same count, only one is saved" {
       only: [],
       () => tasks.map_index(2, i => send_count(mentor(), 12, counts[i], last_seen).status()),
     )
-    expect (statuses[0], statuses[1], shown_count(12)) is (200, 409, 7) | (409, 200, 9)
+    expect (statuses[0], statuses[1], count_of(12)) is (200, 409, 7) | (409, 200, 9)
   })
 }
 
 // ## Recounts that give `as_of`
 
-fn expect_changed(reply: Reply) {
-  expect reply.status() == 409 and reply.text_at("code") == "count_changed"
+fn changed_since_look(present: Int) -> Text {
+  "this size has changed since your look, and the count is now {present}"
 }
 
 test "a recount is refused if the only 60 has come back and gone out again since the look" {
   with_bench([(12, 3), (60, 1)], (ann, path) => {
     wish_and_approve(ann, path, "120")
     as_of = look()
-    expect gears_left() == `[{"teeth":12,"count":2}]`
+    expect stocked() == [(12, 2)]
 
     expect ann.delete(path).status() == 204
     bo = join("bo")
     wish_and_approve(bo, enter(bo, bench()), "120")
 
-    expect_changed(send_count_as_of(60, count: 1, last_seen: 0, as_of))
-    expect gears_left() == `[{"teeth":12,"count":2}]`
-    expect send_count_as_of(60, count: 1, last_seen: 0, look()).status() == 200
+    stale = send_count(mentor(), 60, count: 1, last_seen: 0, as_of)
+    expect_conflict(stale, "count_changed", changed_since_look(0))
+    expect stocked() == [(12, 2)]
+    expect send_count(mentor(), 60, count: 1, last_seen: 0, look()).status() == 200
   })
 }
 
@@ -177,12 +185,13 @@ test "one look serves for a recount of each size, even after a restart" {
     kill()
     start([])
     for (teeth, last_seen, count) in [(12, 3, 5), (60, 2, 4), (36, 0, 1)] {
-      expect send_count_as_of(teeth, count, last_seen, as_of).status() == 200
+      expect send_count(mentor(), teeth, count, last_seen, as_of).status() == 200
     }
 
-    expect_changed(send_count_as_of(12, count: 6, last_seen: 5, as_of))
+    stale = send_count(mentor(), 12, count: 6, last_seen: 5, as_of)
+    expect_conflict(stale, "count_changed", changed_since_look(5))
     expect send_count(mentor(), 12, count: 6, last_seen: 5).status() == 200
-    expect send_count_as_of(12, count: 7, last_seen: 6, as_of: "").status() == 400
+    expect send_count(mentor(), 12, count: 7, last_seen: 6, as_of: "").status() == 400
   })
 }
 
@@ -205,8 +214,12 @@ test "only a mentor is given a mark, and a malformed one gets 400" {
       expect refusal.status() == 400 and refusal.text_at("field") == "as_of"
     }
 
-    expect_stale(send_count_as_of(12, count: 9, last_seen: 3, look()), present: 4)
-    expect shown_count(12) == 4
+    expect_conflict(
+      send_count(mentor(), 12, count: 9, last_seen: 3, look()),
+      "count_changed",
+      "the count is now 4",
+    )
+    expect count_of(12) == 4
   })
 }
 
@@ -214,10 +227,11 @@ test "a size that was stocked before the upgrade has its changes noticed" {
   stocking: Sql = "insert into bin values (12, 3)"
   test_db.run(main.main, database.Migrations.steps[..20], inserts: [stocking], () => {
     as_of = look()
-    expect send_count_as_of(12, count: 3, last_seen: 3, as_of).status() == 200
-    expect send_count_as_of(12, count: 4, last_seen: 3, as_of).status() == 200
+    expect send_count(mentor(), 12, count: 3, last_seen: 3, as_of).status() == 200
+    expect send_count(mentor(), 12, count: 4, last_seen: 3, as_of).status() == 200
     stock_up([(12, 3)])
-    expect_changed(send_count_as_of(12, count: 9, last_seen: 3, as_of))
+    stale = send_count(mentor(), 12, count: 9, last_seen: 3, as_of)
+    expect_conflict(stale, "count_changed", changed_since_look(3))
   })
 }
 
@@ -229,7 +243,7 @@ test "when a recount races a change and its undoing, it's saved only if it comes
     (recount, (change, undoing)) = simulate(
       only: [],
       () => tasks.all(
-        () => send_count_as_of(12, count: 9, last_seen: seen, as_of).status(),
+        () => send_count(mentor(), 12, count: 9, last_seen: seen, as_of).status(),
         () => {
           change = send_count(mentor(), 12, count: 7, last_seen: seen).status()
           (change, send_count(mentor(), 12, count: seen, last_seen: 7).status())
@@ -237,7 +251,7 @@ test "when a recount races a change and its undoing, it's saved only if it comes
       ),
     )
 
-    outcome = (recount, change, undoing, shown_count(12))
+    outcome = (recount, change, undoing, count_of(12))
     expect outcome == (200, 409, 409, 9) or outcome == (409, 200, 200, seen)
   })
 }
@@ -255,7 +269,7 @@ test "when a look races changes, its mark covers just those that it shows" {
     )
 
     for at, teeth in [12, 60] {
-      expect send_count_as_of(teeth, count: 9, last_seen: 5, shown.text_at("as_of")).status()
+      expect send_count(mentor(), teeth, count: 9, last_seen: 5, shown.text_at("as_of")).status()
         == if shown.int_at("gears.{at}.count") == 5 { 200 } else { 409 }
     }
   })
@@ -272,7 +286,7 @@ test "a recount is saved if and only if its size's count has stood since its loo
     stock_up([(12, 3), (60, 1)])
     var rng = random.new(seed), looks = List<Look>(), paths = List<Text>()
     for _ in 0..24 {
-      looks.push(Look { as_of: look(), counts: sizes.map(teeth => shown_count(teeth)) })
+      looks.push(Look { as_of: look(), counts: sizes.map(teeth => count_of(teeth)) })
       at = rng.below(sizes.size)
       match rng.below(8) {
         0 => stock_up([(sizes[at], rng.below(3))])
@@ -286,11 +300,22 @@ test "a recount is saved if and only if its size's count has stood since its loo
         3 | 4 => if paths.pop() is some(path) { expect ann.delete(path).status() == 204 }
         else => {
           since = looks[rng.below(looks.size)..]
-          (seen, present, count) = (since[0].counts[at], shown_count(sizes[at]), rng.below(3))
-          reply = send_count_as_of(sizes[at], count, last_seen: seen, since[0].as_of)
+          (seen, present, count) = (since[0].counts[at], count_of(sizes[at]), rng.below(3))
+          reply = send_count(mentor(), sizes[at], count, last_seen: seen, since[0].as_of)
           has_stood = since.all(later => later.counts[at] == seen)
-          if has_stood { expect reply.status() == 200 } else { expect_changed(reply) }
-          expect shown_count(sizes[at]) == if has_stood { count } else { present }
+          if has_stood {
+            expect reply.status() == 200
+          } else {
+            message = if present == seen {
+              changed_since_look(present)
+            } else {
+              "the count is now {present}"
+            }
+
+            expect_conflict(reply, "count_changed", message)
+          }
+
+          expect count_of(sizes[at]) == if has_stood { count } else { present }
         }
       }
     }

@@ -2,17 +2,16 @@ import json
 import keys
 import random
 import tasks
-import server/scenarios { Reply, TestClient }
+import server/scenarios { TestClient }
 import server/test_db
 import ./club {
-  enter, gears_left, join, mentor, revise, send_approval, send_count, send_wish, shown_count,
-  stock_up, usual_stock, wish_and_approve, with_bench,
+  count_of, enter, join, mentor, send_approval, send_count, send_edit, send_wish, stock_up, stocked,
+  usual_stock, wish_and_approve, with_bench,
 }
 import ./database
 import ./main
 import ./parts { bench }
 import ./ratio { Ratio }
-import ./stock { Bin }
 import ./report
 
 with scenarios
@@ -22,18 +21,15 @@ fn saved_design(student: TestClient, path: Str) -> Design {
   json.decode<Design>(student.get(path).json_at("design"))
 }
 
-// Every edit has to leave the cupboard as it was.
-fn send_edit(student: TestClient, path: Str, change: fn(edit Design)) -> Reply {
-  before = gears_left()
+// Changes the design as it's now saved, and returns the reply's `left_for_recount`. Every edit has
+// to leave the cupboard as it was.
+fn edit_design(student: TestClient, path: Str, change: fn(edit Design)) -> List<Int> {
+  before = stocked()
   var plan = saved_design(student, path)
   change(edit plan)
-  reply = revise(student, path, student.get(path).int_at("revision"), plan)
-  expect reply.status() == 200 and gears_left() == before
-  reply
-}
-
-fn edit_design(student: TestClient, path: Str, change: fn(edit Design)) {
-  _ = send_edit(student, path, change)
+  reply = send_edit(student, path, student.get(path).int_at("revision"), plan)
+  expect reply.status() == 200 and stocked() == before
+  json.decode(reply.json_at("left_for_recount"))
 }
 
 fn recorded() -> List<Text> {
@@ -43,7 +39,7 @@ fn recorded() -> List<Text> {
 
 test "an approval records just the wheels that it adds" {
   with_bench(usual_stock, (ann, path) => {
-    edit_design(ann, path, plan => {
+    _ = edit_design(ann, path, plan => {
       plan.wheels.push(Wheel { name: "cupboard gear 1", shaft: "a", teeth: 12 })
     })
 
@@ -55,7 +51,7 @@ test "an approval records just the wheels that it adds" {
 test "an edit forgets the gears that it takes out, and a later approval can use their names" {
   with_bench(usual_stock, (ann, path) => {
     wish_and_approve(ann, path, "120")
-    edit_design(ann, path, plan => plan = Design { ..bench(), wheels: [plan.wheels[0]] })
+    _ = edit_design(ann, path, plan => plan = Design { ..bench(), wheels: [plan.wheels[0]] })
     expect recorded() == ["cupboard gear 1: 12"]
 
     wish_and_approve(ann, path, "150")
@@ -64,11 +60,6 @@ test "an edit forgets the gears that it takes out, and a later approval can use 
 }
 
 // ## Deleting a design
-
-// Returns each size that's listed, with its count.
-fn stocked() -> List<(Int, Int)> {
-  json.decode<List<Bin>>(gears_left()).map(bin => (Int(bin.teeth), Int(bin.count)))
-}
 
 fn scrap(student: TestClient, path: Str) {
   reply = student.delete(path)
@@ -132,7 +123,9 @@ test "deleting a design leaves another's gears where they are" {
 
 test "nothing goes back for a student's own wheel, or a pending or rejected suggestion" {
   with_bench(usual_stock, (ann, path) => {
-    edit_design(ann, path, plan => plan.wheels = [Wheel { name: "pinion", shaft: "a", teeth: 24 }])
+    _ = edit_design(ann, path, plan => plan.wheels = [
+      Wheel { name: "pinion", shaft: "a", teeth: 24 },
+    ])
     for rpm in ["120", "150"] { expect send_wish(ann, path, rpm).status() == 201 }
     expect mentor().post("/suggestions/1/reject", "").status() == 200
 
@@ -150,7 +143,7 @@ test "a gear that's been renamed or changed is left for a mentor to recount" {
     Wheel { ..sixty, kind: :ring_gear },
   )
   with_approved_pair((ann, path) => {
-    edit_design(ann, path, plan => {
+    _ = edit_design(ann, path, plan => {
       plan.motors[0].rpm = Ratio(300)
       plan.wheels[1] = changed
       plan.links[0].b = changed.name
@@ -163,7 +156,7 @@ test "a gear that's been renamed or changed is left for a mentor to recount" {
 
 test "a gear that's only been moved still goes back" {
   with_approved_pair((ann, path) => {
-    edit_design(ann, path, plan => {
+    _ = edit_design(ann, path, plan => {
       plan.shafts.push("c")
       plan.wheels[1].shaft = "c"
       plan.wheels.reverse()
@@ -184,9 +177,9 @@ test "deleting a copy of a design puts nothing back" {
 test "gears that were taken out and recounted don't go back again, even if the edit is undone" {
   with_approved_pair((ann, path) => {
     fitted = saved_design(ann, path)
-    edit_design(ann, path, plan => plan = bench())
+    _ = edit_design(ann, path, plan => plan = bench())
     stock_up(usual_stock)
-    edit_design(ann, path, plan => plan = fitted)
+    _ = edit_design(ann, path, plan => plan = fitted)
 
     scrap(ann, path)
     expect stocked() == usual_stock
@@ -213,13 +206,10 @@ test "nobody but its owner can put a design's gears back" {
 
 // ## Telling the student what won't go back
 
-fn left_by(student: TestClient, path: Str, change: fn(edit Design)) -> List<Int> {
-  json.decode(send_edit(student, path, change).json_at("left_for_recount"))
-}
-
 test "an edit that takes a design apart lists the gears that won't go back" {
   with_approved_pair((ann, path) => {
-    expect revise(ann, path, 2, bench()).body == `{"id":1,"revision":3,"left_for_recount":[12,60]}`
+    expect send_edit(ann, path, 2, bench()).body
+      == `{"id":1,"revision":3,"left_for_recount":[12,60]}`
     scrap(ann, path)
     expect stocked() == stock_without_pair
   })
@@ -227,11 +217,11 @@ test "an edit that takes a design apart lists the gears that won't go back" {
 
 test "a gear whose teeth are mistyped is listed once, with the teeth that were approved" {
   with_approved_pair((ann, path) => {
-    expect left_by(ann, path, plan => plan.motors[0].rpm = Ratio(300)) == []
-    expect left_by(ann, path, plan => plan.wheels[1].teeth = 6) == [60]
-    expect left_by(ann, path, plan => plan.wheels[1].teeth = 60) == []
+    expect edit_design(ann, path, plan => plan.motors[0].rpm = Ratio(300)) == []
+    expect edit_design(ann, path, plan => plan.wheels[1].teeth = 6) == [60]
+    expect edit_design(ann, path, plan => plan.wheels[1].teeth = 60) == []
     scrap(ann, path)
-    expect (shown_count(12), shown_count(60)) == (3, 1)
+    expect (count_of(12), count_of(60)) == (3, 1)
   })
 }
 
@@ -239,10 +229,10 @@ test "two gears of one size are both listed, and a student's own gear never is" 
   with_bench([(12, 4)], (ann, path) => {
     wish_and_approve(ann, path, "600")
     pinion = Wheel { name: "pinion", shaft: "a", teeth: 12 }
-    expect left_by(ann, path, plan => plan.wheels.push(pinion)) == []
-    expect left_by(ann, path, plan => plan.wheels.truncate(2)) == []
+    expect edit_design(ann, path, plan => plan.wheels.push(pinion)) == []
+    expect edit_design(ann, path, plan => plan.wheels.truncate(2)) == []
 
-    renamed = left_by(ann, path, plan => {
+    renamed = edit_design(ann, path, plan => {
       plan.wheels[0].name = "left"
       plan.wheels[1].name = "right"
       plan.links[0] = design.Link { kind: :mesh, a: "left", b: "right" }
@@ -282,7 +272,7 @@ test "every approved gear either goes back or is listed by one edit, and never b
       }
 
       earlier.push(saved_design(ann, path))
-      left = left_by(ann, path, plan => {
+      left = edit_design(ann, path, plan => {
         if rng.below(4) == 0 { plan = copy earlier[rng.below(earlier.size)] }
         tinker(edit plan, edit rng)
       })
@@ -335,7 +325,7 @@ test "when a deletion races an edit, the gears go back only if they were still i
   with_approved_pair((ann, path) => {
     (edited, _) = simulate(
       only: [],
-      () => tasks.all(() => revise(ann, path, 2, bench()), () => scrap(ann, path)),
+      () => tasks.all(() => send_edit(ann, path, 2, bench()), () => scrap(ann, path)),
     )
     expect (edited.status(), stocked()) == (200, stock_without_pair)
       or (edited.status(), stocked()) == (404, usual_stock)
@@ -349,7 +339,7 @@ test "when a deletion races a recount, the gear that went back isn't overwritten
       only: [],
       () => tasks.all(() => send_count(mentor(), 12, 7, last_seen: 2), () => scrap(ann, path)),
     )
-    expect (recount.status(), shown_count(12)) is (200, 8) | (409, 3)
+    expect (recount.status(), count_of(12)) is (200, 8) | (409, 3)
   })
 }
 
@@ -370,8 +360,8 @@ test "whatever fails, an edit that's retried with its key lists the gears that i
   set_time_limit(5m)
   with_approved_pair((ann, path) => {
     retrying = ann.with_header("idempotency-key", "k")
-    _ = simulate(() => revise(retrying, path, 2, bench()))
-    expect revise(retrying, path, 2, bench()).json_at("left_for_recount") == "[12,60]"
+    _ = simulate(() => send_edit(retrying, path, 2, bench()))
+    expect send_edit(retrying, path, 2, bench()).json_at("left_for_recount") == "[12,60]"
 
     scrap(ann, path)
     expect stocked() == stock_without_pair

@@ -1,9 +1,7 @@
 import keys
 import tasks
 import server/scenarios { kill, start }
-import ./club {
-  enter, join, mentor, revise, shown_count, wish_and_approve, with_bench, with_server,
-}
+import ./club { enter, join, mentor, send_edit, stocked, wish_and_approve, with_bench, with_server }
 import ./parts { arm, crowded_arm }
 
 with scenarios
@@ -25,7 +23,7 @@ test "a design that makes no sense isn't saved" {
   with_server(() => {
     ann = join("ann")
     path = enter(ann, arm())
-    expect revise(ann, path, 1, Design { ..arm(), shafts: [] }).text_at("field")
+    expect send_edit(ann, path, 1, Design { ..arm(), shafts: [] }).text_at("field")
       == "wheels[0].shaft"
     for (good, bad) in [
       (`"teeth":12`, `"teeth":0`),
@@ -53,7 +51,7 @@ test "an edit that leaves out a list is refused, though a new design may leave t
     }
 
     expect ann.get(path).body == before.body and before.int_at("revision") == 2
-    expect ann.delete(path).status() == 204 and (shown_count(12), shown_count(60)) == (3, 2)
+    expect ann.delete(path).status() == 204 and stocked() == [(12, 3), (60, 2)]
     expect ann.post("/designs", `{"name":"new name"}`).status() == 201
   })
 }
@@ -81,7 +79,7 @@ test "whichever fields an edit leaves out or nulls, it names the first and chang
     }
 
     // A list that's sent empty is emptied.
-    expect revise(ann, path, 1, Design { name: "arm" }).status() == 200
+    expect send_edit(ann, path, 1, Design { name: "arm" }).status() == 200
     expect ann.get(path).json_at("design")
       == `{"name":"arm","shafts":[],"wheels":[],"links":[],"motors":[]}`
   })
@@ -115,7 +113,7 @@ test "a design that's too large isn't saved, whether it's new or an edit" {
     path = enter(ann, crowded_arm(400, 400))
     for (field, large) in [("wheels", crowded_arm(401, 1)), ("links", crowded_arm(2, 401))] {
       expect ann.post("/designs", json.encode(large)).text_at("field") == field
-      expect revise(ann, path, 1, large).text_at("field") == field
+      expect send_edit(ann, path, 1, large).text_at("field") == field
     }
 
     expect ann.get("/designs").int_at("items.size") == 1 and ann.get(path).int_at("revision") == 1
@@ -129,7 +127,7 @@ test "a mentor can read a design, but only its owner edits it" {
     expect mentor().get("/designs").int_at("items.size") == 1
     expect bo.get("/designs").int_at("items.size") == 0
     for other in [bo, mentor()] {
-      expect revise(other, path, 1, arm()).status() == 404 and other.delete(path).status() == 404
+      expect send_edit(other, path, 1, arm()).status() == 404 and other.delete(path).status() == 404
     }
   })
 }
@@ -139,7 +137,7 @@ test "of two edits at once, one is saved and the other is told" {
     ann = join("ann")
     path = enter(ann, arm())
     statuses =
-      tasks.map_index(2, i => revise(ann, path, 1, Design { ..arm(), name: "arm {i}" }).status())
+      tasks.map_index(2, i => send_edit(ann, path, 1, Design { ..arm(), name: "arm {i}" }).status())
     expect statuses.sorted() == [200, 409]
     expect ann.get(path).text_at("design.name")
       == if statuses[0] == 200 { "arm 0" } else { "arm 1" }
@@ -168,7 +166,7 @@ test "the report follows the design as it's edited" {
 
     var plan = arm()
     plan.motors.push(design.Motor { ..plan.motors[0], name: "helper", shaft: "elbow" })
-    expect revise(ann, path, 1, plan).status() == 200
+    expect send_edit(ann, path, 1, plan).status() == 200
     second = mentor().get("{path}/report")
     expect second.json_at("jammed") == "true" and second.text_at("jams.0.kind") == "motor_fight"
   })

@@ -5,7 +5,7 @@ import server/scenarios {
   Reply, TestClient, anonymous, becomes_true, fill_in_path, served_routes, set_peer, wait,
 }
 import server/test_db
-import ./club { enter, join, mentor, revise, send_count, send_wish, stock_up, with_server }
+import ./club { enter, join, mentor, send_count, send_edit, send_wish, stock_up, with_server }
 import ./design { Design, LinkKind }
 import ./parts { arm }
 
@@ -162,12 +162,12 @@ fn set_up_student(name: Str) -> Customer {
   }
 
   path = enter(student, own)
-  _ = revise(student, path, 1, own)
-  for at, variant in variants { _ = revise(student, path, 2 + at, variant) }
+  _ = send_edit(student, path, 1, own)
+  for at, variant in variants { _ = send_edit(student, path, 2 + at, variant) }
 
   // The first and last recounts change no count, so the access test can send them again and again.
   stock_up([(60, 0), (12, 50), (36, 50)])
-  _ = club.send_count_as_of(60, count: 0, last_seen: 0, club.look())
+  _ = send_count(mentor(), 60, count: 0, last_seen: 0, club.look())
   for rpm in [`"10"`, `"100"`] { _ = send_wish(student, path, rpm, shafts: ("elbow", wrist)) }
   for direction in ["clockwise", "counterclockwise"] {
     _ = send_wish(

@@ -1,7 +1,7 @@
 import keys
 import tasks
 import server/scenarios
-import ./club { mentor, revise, send_approval, send_count, send_wish, usual_stock, with_bench }
+import ./club { mentor, send_approval, send_count, send_edit, send_wish, usual_stock, with_bench }
 import ./parts { bench, gearbox_of }
 import ./ratio { Ratio }
 
@@ -38,7 +38,7 @@ test "when a wish races an edit, it's answered for the design before or after it
     slower.motors[0].rpm = Ratio(360)
     (reply, _) = simulate(
       only: [],
-      () => tasks.all(() => send_wish(ann, path, "120"), () => revise(ann, path, 1, slower)),
+      () => tasks.all(() => send_wish(ann, path, "120"), () => send_edit(ann, path, 1, slower)),
     )
     expect reply.int_at("pair.driven_teeth") is 60 | 36 and reply.text_at("speed.rpm") == "120"
   })

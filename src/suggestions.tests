@@ -4,15 +4,14 @@ import tasks
 import server/scenarios { Reply, TestClient }
 import server/test_db
 import ./club {
-  elbow_to_claw, enter, gears_left, join, mentor, revise, send_approval, send_count, send_wish,
-  shown_count, stock_up, usual_stock, with_bench, with_server,
+  elbow_to_claw, enter, join, mentor, send_approval, send_count, send_edit, send_wish, stock_up,
+  stocked, usual_stock, with_bench, with_server,
 }
 import ./database
 import ./design { Design, Name }
 import ./main
 import ./parts { arm, bench, clockwise, counterclockwise }
 import ./report { Report, show_speed }
-import ./stock { Bin }
 
 with scenarios
 with Keys, keys.KeyChecks = club.secrets()
@@ -84,11 +83,11 @@ test "a mentor's approval moves the pair from the cupboard to the design, once" 
     expect send_approval(ann, suggestion).status() == 403
     expect send_approval(join("max", "mentor"), suggestion).text_at("status") == "approved"
     expect send_approval(mentor(), suggestion).text_at("code") == "already_decided"
-    expect gears_left() == `[{"teeth":12,"count":2}]`
+    expect stocked() == [(12, 2)]
     expect ann.get("{path}/report").json_at("shafts.2.speed") == suggestion.json_at("speed")
 
     // An edit that began before the approval can't drop the pair.
-    expect revise(ann, path, 1, arm()).text_at("code") == "design_changed"
+    expect send_edit(ann, path, 1, arm()).text_at("code") == "design_changed"
   })
 }
 
@@ -100,24 +99,24 @@ test "a rejection is final, and takes nothing" {
     expect ann.post("/suggestions/1/reject", "").status() == 403
     expect mentor().post("/suggestions/1/reject", "").text_at("status") == "rejected"
     expect send_approval(mentor(), suggestion).text_at("code") == "already_decided"
-    expect gears_left() == `[{"teeth":12,"count":2}]`
+    expect stocked() == [(12, 2)]
   })
 }
 
 test "if one gear has gone, an approval changes nothing until it's back" {
-  (stocked, after_loss) = each(([(12, 1), (36, 1)], (36, 0)), ([(12, 2), (36, 0)], (12, 1)))
+  (bins, after_loss) = each(([(12, 1), (36, 1)], (36, 0)), ([(12, 2), (36, 0)], (12, 1)))
   with_server(() => {
     ann = join("ann")
     path = enter(ann, arm())
-    stock_up(stocked)
+    stock_up(bins)
     suggestion = send_wish(ann, path, "10", shafts: elbow_to_claw)
 
     stock_up([after_loss])
     expect send_approval(mentor(), suggestion).text_at("code") == "out_of_stock"
-    expect gears_left() == `[{"teeth":12,"count":1}]` and ann.get(path).int_at("revision") == 1
+    expect stocked() == [(12, 1)] and ann.get(path).int_at("revision") == 1
 
-    stock_up(stocked)
-    expect send_approval(mentor(), suggestion).status() == 200 and gears_left() == "[]"
+    stock_up(bins)
+    expect send_approval(mentor(), suggestion).status() == 200 and stocked() == []
   })
 }
 
@@ -130,9 +129,9 @@ test "a pair isn't approved after an edit has changed the speed that it would gi
 
     var edited = arm()
     edited.wheels[0].teeth = 13
-    expect revise(ann, path, 1, edited).status() == 200
+    expect send_edit(ann, path, 1, edited).status() == 200
     expect send_approval(mentor(), suggestion).text_at("code") == "design_changed"
-    expect gears_left() == `[{"teeth":12,"count":2}]`
+    expect stocked() == [(12, 2)]
   })
 }
 
@@ -144,7 +143,7 @@ test "when three approvals race for the last pair, one gets it" {
       ["10", "100", "10"].map(rpm => send_wish(ann, enter(ann, arm()), rpm, shafts: elbow_to_claw))
     expect tasks.map_index(3, i => send_approval(mentor(), asked[i]).status()).sorted()
       == [200, 409, 409]
-    expect gears_left() == "[]"
+    expect stocked() == []
     expect ann.get("/suggestions?status=approved").int_at("items.size") == 1
   })
 }
@@ -158,7 +157,7 @@ test "when approvals race for one design, each shaft gets one pair" {
       ["claw", "claw", "roller"].map(shaft => send_wish(ann, path, "10", shafts: ("elbow", shaft)))
     expect tasks.map_index(3, i => send_approval(mentor(), asked[i]).status()).sorted()
       == [200, 200, 409]
-    expect gears_left() == `[{"teeth":12,"count":6}]`
+    expect stocked() == [(12, 6)]
     expect ann.get(path).int_at("design.wheels.size") == 6
   })
 }
@@ -175,13 +174,8 @@ test "when an approval races a rejection, the gears go only if the approval wins
     )
     expect statuses.sorted() == [200, 409]
 
-    expected = if statuses[0] == 200 {
-      ("approved", "[]")
-    } else {
-      ("rejected", `[{"teeth":12,"count":2}]`)
-    }
-
-    expect (ann.get("/suggestions/1").text_at("status"), gears_left()) == expected
+    expect (ann.get("/suggestions/1").text_at("status"), stocked())
+      == if statuses[0] == 200 { ("approved", []) } else { ("rejected", [(12, 2)]) }
   })
 }
 
@@ -196,14 +190,14 @@ test "when an approval races an edit, the pair is in the design or in the cupboa
       if i == 0 {
         send_approval(mentor(), suggestion).status()
       } else {
-        revise(ann, path, 1, unpowered).status()
+        send_edit(ann, path, 1, unpowered).status()
       }
     }))
 
     expect statuses.sorted() == [200, 409]
 
-    expected = if statuses[0] == 200 { (4, "[]") } else { (2, `[{"teeth":12,"count":2}]`) }
-    expect (ann.get(path).int_at("design.wheels.size"), gears_left()) == expected
+    expect (ann.get(path).int_at("design.wheels.size"), stocked())
+      == if statuses[0] == 200 { (4, []) } else { (2, [(12, 2)]) }
   })
 }
 
@@ -218,7 +212,7 @@ test "whatever fails, an approval that's retried takes one pair" {
     retrying = mentor().with_header("idempotency-key", "k")
     _ = simulate(() => send_approval(retrying, suggestion))
     expect send_approval(retrying, suggestion).status() == 200
-    expect gears_left() == `[{"teeth":12,"count":3}]` and ann.get(path).int_at("revision") == 2
+    expect stocked() == [(12, 3)] and ann.get(path).int_at("revision") == 2
   })
 }
 
@@ -286,10 +280,10 @@ test "approval moves a whole gearbox from the cupboard to the design" {
   with_bench(usual_stock, (ann, path) => {
     suggestion = send_wish(ann, path, "4.8", `"max_stages":3`)
     expect offer(suggestion) == "12:48, 12:60, 12:60 at 6 counterclockwise"
-    expect revise(ann, path, 1, bench(["cupboard shaft 1"])).int_at("revision") == 2
+    expect send_edit(ann, path, 1, bench(["cupboard shaft 1"])).int_at("revision") == 2
 
     expect send_approval(mentor(), suggestion).status() == 200
-    expect ann.get(path).int_at("revision") == 3 and gears_left() == `[{"teeth":36,"count":1}]`
+    expect ann.get(path).int_at("revision") == 3 and stocked() == [(36, 1)]
 
     shafts = json.decode<Report>(ann.get("{path}/report").body).shafts
     expect shafts.map(shaft => (shaft.name, shaft.state, shaft.speed)) == [
@@ -311,9 +305,9 @@ test "if a gear of any stage has gone, an approval changes nothing" {
   with_bench(usual_stock, (ann, path) => {
     suggestion = send_wish(ann, path, "6", `"max_stages":3`)
     stock_up([loss])
-    before = (gears_left(), ann.get(path).body)
+    before = (stocked(), ann.get(path).body)
     expect offer(send_approval(mentor(), suggestion)) == "out_of_stock"
-    expect (gears_left(), ann.get(path).body) == before
+    expect (stocked(), ann.get(path).body) == before
     expect ann.get("/suggestions/1").body == suggestion.body
   })
 }
@@ -329,7 +323,7 @@ test "when approvals race for a gearbox, one takes all of it and the other none"
     replies = simulate(only: [], () => tasks.map_index(2, i => send_approval(mentors[i], asked[i])))
     loser = if replies[0].status() == 200 { 1 } else { 0 }
     expect replies[1 - loser].status() == 200 and offer(replies[loser]) == "out_of_stock"
-    expect [12, 36, 48, 60].map(teeth => shown_count(teeth)) == [1, 1, 0, 1]
+    expect stocked() == [(12, 1), (36, 1), (60, 1)]
     expect ann.get("/suggestions/{loser + 1}").text_at("status") == "pending"
     expect ann.get(paths[loser]).body == before[loser]
   })
@@ -338,13 +332,13 @@ test "when approvals race for a gearbox, one takes all of it and the other none"
 test "a gearbox needs room for its new shafts, when it's suggested and when it's approved" {
   with_bench(usual_stock, (ann, path) => {
     spares = List<Name>.filled_by(198, at => "spare {at}")
-    expect revise(ann, path, 1, bench(spares[..197])).status() == 200
+    expect send_edit(ann, path, 1, bench(spares[..197])).status() == 200
     suggestion = send_wish(ann, path, "6", `"max_stages":3`)
     expect offer(suggestion) == "12:60, 12:60 at 24 clockwise"
 
-    expect revise(ann, path, 2, bench(spares)).status() == 200
-    before = gears_left()
-    expect offer(send_approval(mentor(), suggestion)) == "design_full" and gears_left() == before
+    expect send_edit(ann, path, 2, bench(spares)).status() == 200
+    before = stocked()
+    expect offer(send_approval(mentor(), suggestion)) == "design_full" and stocked() == before
     expect offer(send_wish(ann, path, "6", `"max_stages":3`)) == "12:60 at 120 counterclockwise"
     expect offer(send_wish(ann, path, "6", `"max_stages":3,"direction":"clockwise"`))
       == "design_full"
@@ -431,7 +425,7 @@ test "suggestions from before gearboxes show one stage, and a pending one can be
     }
 
     expect mentor().post("/suggestions/1/approve", "").status() == 200
-    expect [12, 36, 48, 60].map(teeth => shown_count(teeth)) == [2, 1, 1, 1]
+    expect stocked() == [(12, 2), (36, 1), (48, 1), (60, 1)]
   })
 }
 
@@ -500,7 +494,7 @@ fn Model.reject(edit self, at: Size) {
 
 // The student takes the approved pairs out of the design, which puts nothing back.
 fn Model.start_again(edit self, student: TestClient, path: Str) {
-  expect revise(student, path, @revision, arm()).status() == 200
+  expect send_edit(student, path, @revision, arm()).status() == 200
   @revision += 1
   @driven.clear()
   @fitted.clear()
@@ -514,8 +508,7 @@ fn Model.scrap(edit self, student: TestClient, path: Str) -> Text {
 }
 
 fn Model.expect_same(self, student: TestClient, path: Str) {
-  bins = json.decode<List<Bin>>(gears_left())
-  expect bins.flat_map(bin => List.filled(bin.count, Int(bin.teeth))) == @heap.sorted()
+  expect stocked().flat_map(((teeth, count)) => List.filled(count, teeth)) == @heap.sorted()
   expect student.get(path).int_at("design.wheels.size") == 2 + 2 * @driven.size
 
   listed = student.get("/suggestions")
