@@ -83,6 +83,18 @@ pub fn send_edit(student: TestClient, path: Str, revision: Int, new: Design) -> 
   student.put(path, json.object().put("revision", revision).put("design", new).finish())
 }
 
+// Deletes the design.
+pub fn scrap(student: TestClient, path: Str) {
+  reply = student.delete(path)
+  expect reply.status() == 204 and reply.body.is_empty()
+}
+
+// Returns the name and the teeth of each cupboard gear that the database has recorded.
+pub fn recorded_gears() -> List<Text> {
+  test_db.rows("select name || ': ' || teeth from cupboard_gear order by name")
+    .filter_map(row => row[0])
+}
+
 // For a wish on the sample arm.
 pub const elbow_to_claw: (Str, Str) = ("elbow", "claw")
 

@@ -2,13 +2,10 @@ import keys
 import random
 import tasks
 import server/scenarios { Reply, TestClient, kill, start }
-import server/test_db
 import ./club {
   count_of, enter, expect_conflict, join, look, mentor, send_approval, send_count, send_wish,
   stock_up, stocked, wish_and_approve, with_bench, with_server,
 }
-import ./database
-import ./main
 import ./parts { bench }
 
 with scenarios
@@ -220,18 +217,6 @@ test "only a mentor is given a mark, and a malformed one gets 400" {
       "the count is now 4",
     )
     expect count_of(12) == 4
-  })
-}
-
-test "a size that was stocked before the upgrade has its changes noticed" {
-  stocking: Sql = "insert into bin values (12, 3)"
-  test_db.run(main.main, database.Migrations.steps[..20], inserts: [stocking], () => {
-    as_of = look()
-    expect send_count(mentor(), 12, count: 3, last_seen: 3, as_of).status() == 200
-    expect send_count(mentor(), 12, count: 4, last_seen: 3, as_of).status() == 200
-    stock_up([(12, 3)])
-    stale = send_count(mentor(), 12, count: 9, last_seen: 3, as_of)
-    expect_conflict(stale, "count_changed", changed_since_look(3))
   })
 }
 

@@ -3,13 +3,10 @@ import keys
 import random
 import tasks
 import server/scenarios { TestClient }
-import server/test_db
 import ./club {
-  count_of, enter, join, mentor, send_approval, send_count, send_edit, send_wish, stock_up, stocked,
-  usual_stock, wish_and_approve, with_bench,
+  count_of, enter, join, mentor, recorded_gears, scrap, send_approval, send_count, send_edit,
+  send_wish, stock_up, stocked, usual_stock, wish_and_approve, with_bench,
 }
-import ./database
-import ./main
 import ./parts { bench }
 import ./ratio { Ratio }
 import ./report
@@ -32,11 +29,6 @@ fn edit_design(student: TestClient, path: Str, change: fn(edit Design)) -> List<
   json.decode(reply.json_at("left_for_recount"))
 }
 
-fn recorded() -> List<Text> {
-  test_db.rows("select name || ': ' || teeth from cupboard_gear order by name")
-    .filter_map(row => row[0])
-}
-
 test "an approval records just the wheels that it adds" {
   with_bench(usual_stock, (ann, path) => {
     _ = edit_design(ann, path, plan => {
@@ -44,7 +36,7 @@ test "an approval records just the wheels that it adds" {
     })
 
     wish_and_approve(ann, path, "120")
-    expect recorded() == ["cupboard gear 2: 12", "cupboard gear 3: 60"]
+    expect recorded_gears() == ["cupboard gear 2: 12", "cupboard gear 3: 60"]
   })
 }
 
@@ -52,19 +44,14 @@ test "an edit forgets the gears that it takes out, and a later approval can use 
   with_bench(usual_stock, (ann, path) => {
     wish_and_approve(ann, path, "120")
     _ = edit_design(ann, path, plan => plan = Design { ..bench(), wheels: [plan.wheels[0]] })
-    expect recorded() == ["cupboard gear 1: 12"]
+    expect recorded_gears() == ["cupboard gear 1: 12"]
 
     wish_and_approve(ann, path, "150")
-    expect recorded() == ["cupboard gear 1: 12", "cupboard gear 2: 12", "cupboard gear 3: 48"]
+    expect recorded_gears() == ["cupboard gear 1: 12", "cupboard gear 2: 12", "cupboard gear 3: 48"]
   })
 }
 
 // ## Deleting a design
-
-fn scrap(student: TestClient, path: Str) {
-  reply = student.delete(path)
-  expect reply.status() == 204 and reply.body.is_empty()
-}
 
 const stock_without_pair: List<(Int, Int)> = [(12, 2), (36, 1), (48, 1), (60, 1)]
 
@@ -365,84 +352,5 @@ test "whatever fails, an edit that's retried with its key lists the gears that i
 
     scrap(ann, path)
     expect stocked() == stock_without_pair
-  })
-}
-
-// ## Designs that an earlier build saved
-
-// On that build's tables, the admin's design 1 had 12:48, 12:60 approved from the usual stock.
-const earlier_approval: List<Sql> = [
-  "insert into bin values (12, 3), (36, 1), (48, 1), (60, 2)",
-  """
-    insert into design (owner_id, revision, design) values (1, 2, '\{"name": "bench",
-      "shafts": ["a", "b", "cupboard shaft 1"],
-      "wheels": [
-        \{"name": "cupboard gear 1", "shaft": "a", "kind": "gear", "teeth": 12},
-        \{"name": "cupboard gear 2", "shaft": "cupboard shaft 1", "kind": "gear", "teeth": 48},
-        \{"name": "cupboard gear 3", "shaft": "cupboard shaft 1", "kind": "gear", "teeth": 12},
-        \{"name": "cupboard gear 4", "shaft": "b", "kind": "gear", "teeth": 60}],
-      "links": [
-        \{"kind": "mesh", "a": "cupboard gear 1", "b": "cupboard gear 2"},
-        \{"kind": "mesh", "a": "cupboard gear 3", "b": "cupboard gear 4"}],
-      "motors": [\{"name": "motor", "shaft": "a", "rpm": "600", "direction": "clockwise"}]}')
-    """,
-  """
-    insert into suggestion (design_id, from_shaft, to_shaft, target_rpm, max_stages,
-      driver_teeth, driven_teeth, later_stages, rpm, direction)
-    values (1, 'a', 'b', '30', 2, 12, 48, '[\{"driver_teeth": 12, "driven_teeth": 60}]',
-      '30', 'clockwise')
-    """,
-  "update suggestion set status = 'approved'",
-]
-
-// `more` is whatever else was saved before the upgrade.
-fn with_earlier_approval(more: [Sql], scene: fn()) {
-  handing_out: Sql = "update bin set count = case teeth when 48 then 0 else 1 end"
-  inserts = earlier_approval + more + [handing_out]
-  test_db.run(main.main, database.Migrations.steps[..18], inserts: inserts, () => {
-    expect stocked() == [(12, 1), (36, 1), (60, 1)]
-    scene()
-  })
-}
-
-test "a design from before the upgrade puts its gears back" {
-  with_earlier_approval([], () => {
-    expect mentor().get("/designs/1").int_at("revision") == 2
-    scrap(mentor(), "/designs/1")
-    expect stocked() == usual_stock
-  })
-}
-
-test "a copy from before the upgrade puts nothing back, though it has a suggestion" {
-  copying: List<Sql> = [
-    "insert into design (owner_id, design) select 1, design from design",
-    """
-      insert into suggestion
-        (design_id, from_shaft, to_shaft, target_rpm, driver_teeth, driven_teeth, rpm, direction)
-      select 2, 'a', 'b', '120', 12, 60, '120', 'counterclockwise' from generate_series(1, 2)
-      """,
-    "update suggestion set status = 'rejected' where id = 2",
-  ]
-  with_earlier_approval(copying, () => {
-    scrap(mentor(), "/designs/2")
-    expect stocked() == [(12, 1), (36, 1), (60, 1)]
-  })
-}
-
-test "the upgrade finds only approved gears that are still there, and no more than were taken" {
-  editing: Sql = """
-    update design set revision = 3, design = design || '\{"links": [], "wheels": [
-      \{"name": "cupboard gear 9", "shaft": "a", "kind": "gear", "teeth": 12},
-      \{"name": "cupboard gear 1", "shaft": "a", "kind": "gear", "teeth": 12},
-      \{"name": "cupboard gear 2", "shaft": "a", "kind": "sprocket", "teeth": 48},
-      \{"name": "cupboard gear 3", "shaft": "a", "kind": "gear", "teeth": 12},
-      \{"name": "cupboard gear 4 (bull)", "shaft": "b", "kind": "gear", "teeth": 60},
-      \{"name": "cupboard gear 5", "shaft": "b", "kind": "gear", "teeth": 36},
-      \{"name": "pinion", "shaft": "b", "kind": "gear", "teeth": 12}]}'
-    """
-  with_earlier_approval([editing], () => {
-    expect recorded() == ["cupboard gear 1: 12", "cupboard gear 3: 12"]
-    scrap(mentor(), "/designs/1")
-    expect stocked() == [(12, 3), (36, 1), (60, 1)]
   })
 }

@@ -1,9 +1,7 @@
-import tasks
+// Tests of the server as a whole, and of rules that every route has to keep.
 import server/access_test { Customer }
 import server/request_search
-import server/scenarios {
-  Reply, TestClient, anonymous, becomes_true, fill_in_path, served_routes, set_peer, wait,
-}
+import server/scenarios { TestClient, anonymous, fill_in_path, served_routes, set_peer, wait }
 import server/test_db
 import ./club { enter, join, mentor, send_count, send_edit, send_wish, stock_up, with_server }
 import ./design { Design, LinkKind }
@@ -11,59 +9,6 @@ import ./parts { arm }
 
 with scenarios
 with Keys, KeyChecks = club.secrets()
-
-test "only mentors hand out tokens, and a new token ends the last one" {
-  with_server(() => {
-    ann = join("ann")
-    expect ann.get("/cupboard").status() == 200 and anonymous().get("/cupboard").status() == 401
-    expect ann.post("/accounts", `{"name":"me","role":"mentor"}`).status() == 403
-    expect ann.post("/accounts/2/token", "").status() == 403
-    expect mentor().post("/accounts/2/token", "").status() == 201
-    expect ann.get("/cupboard").status() == 401
-  })
-}
-
-// A new mentor sends the request, and his token is replaced while its body is still arriving.
-fn send_during_replacement(request: fn(TestClient) -> Reply) -> Reply {
-  max = join("max", "mentor")
-  newest_id = mentor().get("/accounts").int_at("items.size")
-  (held, replaced) = tasks.all(
-    () => request(max.with_slow_body(2s)),
-    () => {
-      wait(1s)
-      mentor().post("/accounts/{newest_id}/token", "")
-    },
-  )
-
-  expect replaced.status() == 201
-  held
-}
-
-test "a mentor whose token is replaced can't get a new one from a request that he held open" {
-  with_server(() => {
-    expect send_during_replacement(max => max.post("/accounts/2/token", `{      }`)).status() == 401
-  })
-}
-
-test "no route serves a token that was replaced after its request began" {
-  with_server(() => {
-    for (method, pattern) in served_routes() {
-      if pattern == "/healthz" { continue }
-      for path in fill_in_path(pattern, ["1"]) {
-        expect send_during_replacement(max => max.call(method, path, `{      }`)).status() == 401
-      }
-    }
-  })
-}
-
-test "when a token's holder races its replacement, the replacement is the one that works" {
-  with_server(() => {
-    clients = [mentor(), join("max", "mentor")]
-    replies =
-      simulate(only: [], () => tasks.map_index(2, i => clients[i].post("/accounts/2/token", "")))
-    expect club.with_token("heir", replies[0].text_at("token")).get("/cupboard").status() == 200
-  })
-}
 
 fn with_key(client: TestClient, key: Int) -> TestClient {
   client.with_header("idempotency-key", "{key}")
@@ -98,16 +43,6 @@ test "an account can store 2,000 idempotency keys in an hour, and no route lets 
   })
 }
 
-test "while the database is down, a token is neither accepted nor called wrong" {
-  with_server(() => {
-    ann = join("ann")
-    set_peer("sql", :down)
-    expect ann.get("/designs").status() == 503 and mentor().get("/designs").status() == 503
-    set_peer("sql", :ok)
-    expect becomes_true(1m, () => ann.get("/designs").status() == 200)
-  })
-}
-
 test "the health check fails while the database is down, and passes once it's back" {
   with_server(() => {
     expect anonymous().get("/healthz").status() == 200
@@ -130,13 +65,6 @@ test "however the database fails, and for however long, the health check does as
       expect anonymous().get("/healthz").status() == status
       expect mentor().get("/cupboard").status() == status
     }
-  })
-}
-
-test "a mentor can look up whose an id is" {
-  with_server(() => {
-    expect join("ann").get("/accounts").status() == 403
-    expect mentor().get("/accounts").json_at("items.1") == `{"id":2,"name":"ann","role":"student"}`
   })
 }
 

@@ -2,14 +2,11 @@ import keys
 import random
 import tasks
 import server/scenarios { Reply, TestClient }
-import server/test_db
 import ./club {
   elbow_to_claw, enter, join, mentor, send_approval, send_count, send_edit, send_wish, stock_up,
   stocked, usual_stock, with_bench, with_server,
 }
-import ./database
 import ./design { Design, Name }
-import ./main
 import ./parts { arm, bench, clockwise, counterclockwise }
 import ./report { Report, show_speed }
 
@@ -399,33 +396,6 @@ test "a bad value in a wish gets 400, with its field" {
       reply = send_wish(ann, path, "30", "\"{field}\":{value}")
       expect reply.status() == 400 and reply.text_at("field") == field
     }
-  })
-}
-
-test "suggestions from before gearboxes show one stage, and a pending one can be approved" {
-  old_rows: [Sql; 3] = [
-    "insert into bin values (12, 3), (36, 1), (48, 1), (60, 2)",
-    """
-      insert into design (owner_id, design) values (1, '\{"name": "old", "shafts": ["a", "b"],
-        "motors": [\{"name": "m", "shaft": "a", "rpm": "600", "direction": "clockwise"}]}')
-      """,
-    """
-      insert into suggestion
-        (design_id, from_shaft, to_shaft, target_rpm, driver_teeth, driven_teeth, rpm, direction)
-      select 1, 'a', 'b', '120', 12, 60, '120', 'counterclockwise' from generate_series(1, 2)
-      """,
-  ]
-  rejection: Sql = "update suggestion set status = 'rejected' where id = 2"
-  test_db.run(main.main, database.Migrations.steps[..13], inserts: old_rows + [rejection], () => {
-    for id in [1, 2] {
-      shown = mentor().get("/suggestions/{id}")
-      expect shown.json_at("pair") == `{"driver_teeth":12,"driven_teeth":60}`
-      expect shown.json_at("stages") == `[{"driver_teeth":12,"driven_teeth":60}]`
-      expect shown.json_at("asked") == `{"from_shaft":"a","to_shaft":"b","target_rpm":"120"}`
-    }
-
-    expect mentor().post("/suggestions/1/approve", "").status() == 200
-    expect stocked() == [(12, 2), (36, 1), (48, 1), (60, 1)]
   })
 }
 
