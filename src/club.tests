@@ -10,7 +10,7 @@ import ./database
 import ./design { Design }
 import ./main
 import ./parts { bench }
-import ./stock { Bin }
+import ./stock { Bin, Pair }
 
 const admin_token: Str = "the admin's token for tests"
 
@@ -111,6 +111,19 @@ pub fn send_wish(
   body += `,"target_rpm":` + rpm
   if not more.is_empty() { body += "," + more }
   student.post("{path}/suggestions", body + "}")
+}
+
+// Returns the suggestion in a few words, or the code of a 409.
+pub fn offer(reply: Reply) -> Text {
+  if reply.status() == 409 { return reply.text_at("code") }
+
+  stages = json.decode<List<Pair>>(reply.json_at("stages"))
+  expect reply.contains(`"pair"`) == (stages.size == 1)
+  if stages is [pair] { expect reply.json_at("pair") == json.encode(pair) }
+
+  gears = stages.map(pair => "{pair.driver_teeth}:{pair.driven_teeth}").join(", ")
+  exact = if reply.json_at("exact") == "true" { ", exact" } else { "" }
+  "{gears} at {reply.text_at("speed.rpm")} {reply.text_at("speed.direction")}{exact}"
 }
 
 pub fn send_approval(client: TestClient, suggestion: Reply) -> Reply {
