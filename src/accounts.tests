@@ -44,16 +44,6 @@ test "only mentors hand out tokens, and a new token ends the last one" {
   })
 }
 
-test "nobody can issue a token for the admin's account" {
-  with_server(() => {
-    for client in [join("max", "mentor"), mentor()] {
-      expect send_token_request(client, 1).status() == 403
-    }
-
-    expect sign_in_status(mentor()) == 200
-  })
-}
-
 test "a mentor can replace a student's token or their own, but not another mentor's" {
   with_server(() => {
     (ann, max, liz) = (join("ann"), join("max", "mentor"), join("liz", "mentor"))
@@ -73,6 +63,7 @@ fn whole_club() -> List<TestClient> {
   [mentor(), join("ann"), join("max", "mentor"), join("liz", "mentor"), join("bo")]
 }
 
+// Nobody, not even the admin, may issue a token for account 1.
 test "whichever route they call, each caller can shut out just the accounts that they may" {
   (caller_id, allowed_ids): (Int, List<Int>) =
     each((1, [2, 3, 4, 5]), (2, []), (3, [2, 3, 5]), (4, [2, 4, 5]))

@@ -43,18 +43,6 @@ test "an account can store 2,000 idempotency keys in an hour, and no route lets 
   })
 }
 
-test "the health check fails while the database is down, and passes once it's back" {
-  with_server(() => {
-    expect anonymous().get("/healthz").status() == 200
-    set_peer("sql", :down)
-    wait(1s)
-    expect anonymous().get("/healthz").status() == 503
-    set_peer("sql", :ok)
-    wait(1s)
-    expect anonymous().get("/healthz").status() == 200
-  })
-}
-
 test "however the database fails, and for however long, the health check does as the cupboard does" {
   outage = each(scenarios.PeerResponse.down, :stall, :drop)
   length = each(1s, 10m)

@@ -57,11 +57,6 @@ test "a pair isn't fitted once it would give another speed, or none" {
   expect refusal(() => { _ = proposed.fitted_to(edited) }) == "design_changed"
 }
 
-test "nothing is proposed for a design that's full" {
-  full = Design { ..arm(), links: List.filled(400, arm().links[0]) }
-  expect refusal(() => { _ = propose(full, wish_for("elbow", "claw"), bins) }) == "design_full"
-}
-
 test "a pair needs room for both of its wheels, and for its link" {
   (wheels, links) = each((399, 1), (400, 1), (2, 400))
   full = crowded_arm(wheels, links)

@@ -31,21 +31,41 @@ test "suggestions are seen with their design, and go when it does" {
   })
 }
 
-test "a mentor's approval moves the pair from the cupboard to the design, once" {
-  with_server(() => {
-    ann = join("ann")
-    path = enter(ann, arm())
-    stock_up([(12, 3), (36, 1)])
-    suggestion = send_wish(ann, path, "10", shafts: elbow_to_claw)
+// ## Decisions
+
+test "a mentor's approval moves the whole gearbox from the cupboard to the design, once" {
+  (stages, offered, gears, left): (Size, Str, List<Int>, List<(Int, Int)>) = each(
+    (1, "12:60 at 120 counterclockwise", [12, 60], [(12, 2), (36, 1), (48, 1), (60, 1)]),
+    (3, "12:48, 12:60, 12:60 at 6 counterclockwise", [12, 48, 12, 60, 12, 60], [(36, 1)]),
+  )
+  with_bench(usual_stock, (ann, path) => {
+    suggestion = send_wish(ann, path, "4.8", "\"max_stages\":{stages}")
+    expect offer(suggestion) == offered
+    expect send_edit(ann, path, 1, bench(["cupboard shaft 1"])).int_at("revision") == 2
 
     expect send_approval(ann, suggestion).status() == 403
-    expect send_approval(join("max", "mentor"), suggestion).text_at("status") == "approved"
+    approved = send_approval(join("max", "mentor"), suggestion)
+    expect approved.status() == 200 and approved.text_at("status") == "approved"
     expect send_approval(mentor(), suggestion).text_at("code") == "already_decided"
-    expect stocked() == [(12, 2)]
-    expect ann.get("{path}/report").json_at("shafts.2.speed") == suggestion.json_at("speed")
+    expect ann.get(path).int_at("revision") == 3 and stocked() == left
 
-    // An edit that began before the approval can't drop the pair.
-    expect send_edit(ann, path, 1, arm()).text_at("code") == "design_changed"
+    // A pair has only the first three of these shafts.
+    expected: List<(Text, report.Movement, ShownSpeed?)> = [
+      ("a", :turning, show_speed(clockwise(600))),
+      ("b", :turning, json.decode<ShownSpeed>(suggestion.json_at("speed"))),
+      ("cupboard shaft 1", :idle, none),
+      ("cupboard shaft 2", :turning, show_speed(counterclockwise(150))),
+      ("cupboard shaft 3", :turning, show_speed(clockwise(30))),
+    ]
+    shafts = json.decode<Report>(ann.get("{path}/report").body).shafts
+    expect shafts.map(shaft => (shaft.name, shaft.state, shaft.speed)) == expected[..2 + stages]
+
+    wheels = json.decode<Design>(ann.get(path).json_at("design")).wheels
+    expect wheels.map(wheel => Int(wheel.teeth)) == gears
+    for at, wheel in wheels { expect wheel.name == "cupboard gear {at + 1}" }
+
+    // An edit that began before the approval can't drop the gearbox.
+    expect send_edit(ann, path, 2, bench()).text_at("code") == "design_changed"
   })
 }
 
@@ -61,20 +81,42 @@ test "a rejection is final, and takes nothing" {
   })
 }
 
-test "if one gear has gone, an approval changes nothing until it's back" {
-  (bins, after_loss) = each(([(12, 1), (36, 1)], (36, 0)), ([(12, 2), (36, 0)], (12, 1)))
-  with_server(() => {
-    ann = join("ann")
-    path = enter(ann, arm())
-    stock_up(bins)
-    suggestion = send_wish(ann, path, "10", shafts: elbow_to_claw)
+test "if a gear of any stage has gone, an approval changes nothing until it's back" {
+  (bins, loss, left): (List<(Int, Int)>, (Int, Int), List<(Int, Int)>) = each(
+    // These have just one pair.
+    ([(12, 1), (36, 1)], (36, 0), []),
+    ([(12, 2)], (12, 1), []),
+    // These give 12:48, 12:60, 12:60.
+    (usual_stock, (12, 2), [(36, 1)]),
+    (usual_stock, (48, 0), [(36, 1)]),
+    (usual_stock, (60, 1), [(36, 1)]),
+  )
+  with_bench(bins, (ann, path) => {
+    suggestion = send_wish(ann, path, "6", `"max_stages":3`)
+    stock_up([loss])
+    before = (stocked(), ann.get(path).body)
+    expect offer(send_approval(mentor(), suggestion)) == "out_of_stock"
+    expect (stocked(), ann.get(path).body) == before
+    expect ann.get("/suggestions/1").body == suggestion.body
 
-    stock_up([after_loss])
-    expect send_approval(mentor(), suggestion).text_at("code") == "out_of_stock"
-    expect stocked() == [(12, 1)] and ann.get(path).int_at("revision") == 1
-
     stock_up(bins)
-    expect send_approval(mentor(), suggestion).status() == 200 and stocked() == []
+    expect send_approval(mentor(), suggestion).status() == 200 and stocked() == left
+  })
+}
+
+test "a gearbox needs room for its new shafts, when it's suggested and when it's approved" {
+  with_bench(usual_stock, (ann, path) => {
+    spares = List<Name>.filled_by(198, at => "spare {at}")
+    expect send_edit(ann, path, 1, bench(spares[..197])).status() == 200
+    suggestion = send_wish(ann, path, "6", `"max_stages":3`)
+    expect offer(suggestion) == "12:60, 12:60 at 24 clockwise"
+
+    expect send_edit(ann, path, 2, bench(spares)).status() == 200
+    before = stocked()
+    expect offer(send_approval(mentor(), suggestion)) == "design_full" and stocked() == before
+    expect offer(send_wish(ann, path, "6", `"max_stages":3`)) == "12:60 at 120 counterclockwise"
+    expect offer(send_wish(ann, path, "6", `"max_stages":3,"direction":"clockwise"`))
+      == "design_full"
   })
 }
 
@@ -93,16 +135,33 @@ test "a pair isn't approved after an edit has changed the speed that it would gi
   })
 }
 
-test "when three approvals race for the last pair, one gets it" {
+// ## Races and failures
+
+test "when approvals race for the last gears, one takes its whole gearbox and the others nothing" {
+  (bins, targets, left): (List<(Int, Int)>, List<Str>, List<(Int, Int)>) = each(
+    ([(12, 1), (36, 1)], ["200", "1800", "200"], []),          // 12:36 and 36:12
+    (usual_stock, ["30", "30"], [(12, 1), (36, 1), (60, 1)]),  // 12:48, 12:60
+  )
   with_server(() => {
-    stock_up([(12, 1), (36, 1)])
+    stock_up(bins)
     ann = join("ann")
-    asked =
-      ["10", "100", "10"].map(rpm => send_wish(ann, enter(ann, arm()), rpm, shafts: elbow_to_claw))
-    expect tasks.map_index(3, i => send_approval(mentor(), asked[i]).status()).sorted()
-      == [200, 409, 409]
-    expect stocked() == []
+    paths = targets.map(_ => enter(ann, bench()))
+    asked = List.filled_by(paths.size, i => send_wish(ann, paths[i], targets[i], `"max_stages":2`))
+    expect asked.all(reply => reply.json_at("exact") == "true")
+    before = paths.map(path => ann.get(path).body)
+
+    mentors = [mentor(), join("max", "mentor")]
+    replies = simulate(
+      only: [],
+      () => tasks.map_index(asked.size, i => send_approval(mentors[i % 2], asked[i])),
+    )
+    expect replies.count(reply => reply.status() == 200) == 1 and stocked() == left
     expect ann.get("/suggestions?status=approved").int_at("items.size") == 1
+    for i, reply in replies {
+      if reply.status() == 200 { continue }
+      expect offer(reply) == "out_of_stock" and ann.get(paths[i]).body == before[i]
+      expect ann.get("/suggestions/{i + 1}").text_at("status") == "pending"
+    }
   })
 }
 
@@ -131,7 +190,6 @@ test "when an approval races a rejection, the gears go only if the approval wins
       () => tasks.map_index(2, i => mentor().post("/suggestions/1/{decisions[i]}", "").status()),
     )
     expect statuses.sorted() == [200, 409]
-
     expect (ann.get("/suggestions/1").text_at("status"), stocked())
       == if statuses[0] == 200 { ("approved", []) } else { ("rejected", [(12, 2)]) }
   })
@@ -153,7 +211,6 @@ test "when an approval races an edit, the pair is in the design or in the cupboa
     }))
 
     expect statuses.sorted() == [200, 409]
-
     expect (ann.get(path).int_at("design.wheels.size"), stocked())
       == if statuses[0] == 200 { (4, []) } else { (2, [(12, 2)]) }
   })
@@ -171,74 +228,5 @@ test "whatever fails, an approval that's retried takes one pair" {
     _ = simulate(() => send_approval(retrying, suggestion))
     expect send_approval(retrying, suggestion).status() == 200
     expect stocked() == [(12, 3)] and ann.get(path).int_at("revision") == 2
-  })
-}
-
-test "approval moves a whole gearbox from the cupboard to the design" {
-  with_bench(usual_stock, (ann, path) => {
-    suggestion = send_wish(ann, path, "4.8", `"max_stages":3`)
-    expect offer(suggestion) == "12:48, 12:60, 12:60 at 6 counterclockwise"
-    expect send_edit(ann, path, 1, bench(["cupboard shaft 1"])).int_at("revision") == 2
-
-    expect send_approval(mentor(), suggestion).status() == 200
-    expect ann.get(path).int_at("revision") == 3 and stocked() == [(36, 1)]
-
-    shafts = json.decode<Report>(ann.get("{path}/report").body).shafts
-    expect shafts.map(shaft => (shaft.name, shaft.state, shaft.speed)) == [
-      ("a", :turning, show_speed(clockwise(600))),
-      ("b", :turning, show_speed(counterclockwise(6))),
-      ("cupboard shaft 1", :idle, none),
-      ("cupboard shaft 2", :turning, show_speed(counterclockwise(150))),
-      ("cupboard shaft 3", :turning, show_speed(clockwise(30))),
-    ]
-
-    wheels = json.decode<Design>(ann.get(path).json_at("design")).wheels
-    expect wheels.map(wheel => wheel.teeth) == [12, 48, 12, 60, 12, 60]
-    for at, wheel in wheels { expect wheel.name == "cupboard gear {at + 1}" }
-  })
-}
-
-test "if a gear of any stage has gone, an approval changes nothing" {
-  loss = each((12, 2), (48, 0), (60, 1))
-  with_bench(usual_stock, (ann, path) => {
-    suggestion = send_wish(ann, path, "6", `"max_stages":3`)
-    stock_up([loss])
-    before = (stocked(), ann.get(path).body)
-    expect offer(send_approval(mentor(), suggestion)) == "out_of_stock"
-    expect (stocked(), ann.get(path).body) == before
-    expect ann.get("/suggestions/1").body == suggestion.body
-  })
-}
-
-test "when approvals race for a gearbox, one takes all of it and the other none" {
-  with_bench(usual_stock, (ann, first) => {
-    paths: List<Text> = [first, enter(ann, bench())]
-    asked = paths.map(path => send_wish(ann, path, "30", `"max_stages":2`))
-    expect asked.all(reply => offer(reply) == "12:48, 12:60 at 30 clockwise, exact")
-    before = paths.map(path => ann.get(path).body)
-
-    mentors = [mentor(), join("max", "mentor")]
-    replies = simulate(only: [], () => tasks.map_index(2, i => send_approval(mentors[i], asked[i])))
-    loser = if replies[0].status() == 200 { 1 } else { 0 }
-    expect replies[1 - loser].status() == 200 and offer(replies[loser]) == "out_of_stock"
-    expect stocked() == [(12, 1), (36, 1), (60, 1)]
-    expect ann.get("/suggestions/{loser + 1}").text_at("status") == "pending"
-    expect ann.get(paths[loser]).body == before[loser]
-  })
-}
-
-test "a gearbox needs room for its new shafts, when it's suggested and when it's approved" {
-  with_bench(usual_stock, (ann, path) => {
-    spares = List<Name>.filled_by(198, at => "spare {at}")
-    expect send_edit(ann, path, 1, bench(spares[..197])).status() == 200
-    suggestion = send_wish(ann, path, "6", `"max_stages":3`)
-    expect offer(suggestion) == "12:60, 12:60 at 24 clockwise"
-
-    expect send_edit(ann, path, 2, bench(spares)).status() == 200
-    before = stocked()
-    expect offer(send_approval(mentor(), suggestion)) == "design_full" and stocked() == before
-    expect offer(send_wish(ann, path, "6", `"max_stages":3`)) == "12:60 at 120 counterclockwise"
-    expect offer(send_wish(ann, path, "6", `"max_stages":3,"direction":"clockwise"`))
-      == "design_full"
   })
 }
