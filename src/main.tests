@@ -1,11 +1,15 @@
 // Tests of the server as a whole, and of rules that every route has to keep.
+import json
 import server/access_test { Customer }
 import server/request_search
 import server/scenarios { TestClient, anonymous, fill_in_path, served_routes, set_peer, wait }
 import server/test_db
-import ./club { enter, join, mentor, send_count, send_edit, send_wish, stock_up, with_server }
+import ./club {
+  enter, join, look, mentor, send_count, send_edit, send_wish, stock_up, usual_stock,
+  wish_and_approve, with_bench, with_server,
+}
 import ./design { Design, LinkKind }
-import ./parts { arm }
+import ./parts { arm, bench }
 
 with scenarios
 with Keys, KeyChecks = club.secrets()
@@ -56,16 +60,54 @@ test "however the database fails, and for however long, the health check does as
   })
 }
 
-fn set_up_student(name: Str) -> Customer {
-  student = join(name)
+test "no request of a student's changes a count or a decision, apart from deleting her design" {
+  with_bench(usual_stock, (ann, path) => {
+    _ = send_wish(ann, path, "150")
+    expect mentor().post("/suggestions/1/reject", "").status() == 200
+    wish_and_approve(ann, path, "120")
+    before = counts_and_decisions()
 
-  // The access test takes a single word for an id, and tries it in the other student's requests.
-  // Anyone may use any name, so that would only use up the revision that an edit needs.
-  wrist = "a wrist by {name}"
-  own = Design { ..arm(), name: "an arm by {name}", shafts: arm().shafts + [wrist] }
-  _ = enter(student, own)
-  var variants = List<Design>()
-  for kind in [LinkKind.chain, LinkKind.belt, LinkKind.crossed_belt] {
+    // Each route that she may use accepts one of these, and the edit takes the approved pair out.
+    bodies: List<Text> = [
+      "",
+      json.encode(bench()),
+      json.object().put("revision", 2).put("design", bench()).finish(),
+      `{"from_shaft":"a","to_shaft":"b","target_rpm":120}`,
+      `{"count":9,"last_seen":2}`,
+    ]
+    for body in bodies {
+      for (method, pattern) in served_routes() {
+        if method == "DELETE" and pattern == "/designs/:id" { continue }
+        for target in fill_in_path(pattern, ["1", "2", "12"]) {
+          _ = ann.call(method, target, body)
+          expect counts_and_decisions() == before
+        }
+      }
+    }
+
+    expect ann.get(path).int_at("revision") == 3 and ann.get("/suggestions/3").status() == 200
+  })
+}
+
+fn counts_and_decisions() -> List<List<Text?>> {
+  test_db.rows("select * from bin order by teeth")
+    + test_db.rows("select * from suggestion where status <> 'pending' order by id")
+}
+
+// ## Generated requests
+// These tests copy and vary the requests of a set-up, so it sends each kind that the API has.
+
+// The access test takes a single word for an id, and tries it in the other student's requests.
+// Anyone may use any name, so that would only use up the revision that an edit needs.
+fn wrist_by(name: Str) -> Text { "a wrist by {name}" }
+
+fn arm_by(name: Str) -> Design {
+  Design { ..arm(), name: "an arm by {name}", shafts: arm().shafts + [wrist_by(name)] }
+}
+
+// Returns the path of the design that was edited.
+fn enter_and_edit_each_kind(student: TestClient, own: Design) -> Text {
+  designs = [own] + [LinkKind.chain, LinkKind.belt, LinkKind.crossed_belt].map(kind => {
     var variant = copy own
     variant.links[0].kind = kind
     variant.motors[0].direction = :counterclockwise
@@ -73,37 +115,56 @@ fn set_up_student(name: Str) -> Customer {
       wheel.kind = if kind == :chain { :sprocket } else { :pulley }
     }
 
-    _ = enter(student, variant)
-    variants.push(variant)
-  }
+    variant
+  })
 
+  for plan in designs { _ = enter(student, plan) }
   path = enter(student, own)
-  _ = send_edit(student, path, 1, own)
-  for at, variant in variants { _ = send_edit(student, path, 2 + at, variant) }
+  for at, plan in designs { _ = send_edit(student, path, 1 + at, plan) }
+  path
+}
 
-  // The first and last recounts change no count, so the access test can send them again and again.
-  stock_up([(60, 0), (12, 50), (36, 50)])
-  _ = send_count(mentor(), 60, count: 0, last_seen: 0, club.look())
-  for rpm in [`"10"`, `"100"`] { _ = send_wish(student, path, rpm, shafts: ("elbow", wrist)) }
-  for direction in ["clockwise", "counterclockwise"] {
-    _ = send_wish(
-      student,
-      path,
-      `"10"`,
-      "\"max_stages\":3,\"direction\":\"{direction}\"",
-      shafts: ("elbow", wrist),
-    )
+// The first and last recounts change no count, so the access test can send them again and again.
+fn recount_in_each_way() {
+  stock_up([(60, 0), (12, 50), (36, 50), (15, 1), (50, 1)])
+  _ = send_count(mentor(), 60, count: 0, last_seen: 0, look())
+}
+
+// Enters a design, and has a pair decided for it. Returns the design's id.
+fn have_pair_decided(student: TestClient, name: Str, decision: Str) -> Int {
+  path = enter(student, arm_by(name))
+  suggestion = send_wish(student, path, `"10"`, shafts: ("elbow", wrist_by(name)))
+  expect mentor().post("/suggestions/{suggestion.int_at("id")}/{decision}", "").status() == 200
+  suggestion.int_at("design_id")
+}
+
+fn wish_in_each_way(student: TestClient, path: Str, to_shaft: Str) {
+  for (rpm, more) in [
+    (`"10"`, ""),
+    (`"100"`, ""),
+    (`"10"`, `"max_stages":3,"direction":"clockwise"`),
+    (`"10"`, `"max_stages":3,"direction":"counterclockwise"`),
+    (`"10"`, `"tolerance_percent":50`),
+  ] {
+    _ = send_wish(student, path, rpm, more, shafts: ("elbow", to_shaft))
   }
+}
 
-  _ = send_wish(student, path, `"10"`, `"tolerance_percent":50`, shafts: ("elbow", wrist))
-  for decision in ["approve", "reject"] {
-    id = send_wish(student, enter(student, own), `"10"`, shafts: ("elbow", wrist)).int_at("id")
-    expect mentor().post("/suggestions/{id}/{decision}", "").status() == 200
-  }
-
+fn read_second_pages(student: TestClient) {
   for list in ["/designs", "/suggestions"] {
     _ = student.get("{list}?after={student.get("{list}?limit=1").text_at("next")}")
   }
+}
+
+fn set_up_student(name: Str) -> Customer {
+  student = join(name)
+  path = enter_and_edit_each_kind(student, arm_by(name))
+  recount_in_each_way()
+
+  // The approval takes the only 15 and 50, which leaves 12s and 36s for the other wishes.
+  decided = ["approve", "reject"].map(decision => have_pair_decided(student, name, decision))
+  wish_in_each_way(student, path, wrist_by(name))
+  read_second_pages(student)
 
   Customer {
     people: [student],
@@ -116,10 +177,16 @@ fn set_up_student(name: Str) -> Customer {
     ],
     never_changes: [
       ([student], "select id, name, role, token_hash::text from account order by id"),
-      // These two hold so long as the designs that this test deletes have no decided suggestion.
-      // cupboard_gears.tests deletes those that have.
-      ([student], "select * from bin order by teeth"),
-      ([student], "select * from suggestion where status <> 'pending' order by id"),
+      // A student can only change the counts of the sizes that a deletion would put back.
+      ([student], "select * from bin where teeth not in (15, 50) order by teeth"),
+      // A student makes no decision, and can only remove those that go with their own designs.
+      (
+        [student],
+        """
+          select * from suggestion where status <> 'pending' and design_id not in ({decided})
+          order by id
+          """,
+      ),
     ],
   }
 }
