@@ -58,6 +58,17 @@ test "a mentor can replace a student's token or their own, but not another mento
   })
 }
 
+test "a request for a token that's repeated with its key gets a new one, which ends the first" {
+  with_server(() => {
+    _ = join("ann")
+    retrying = mentor().with_header("idempotency-key", "k")
+    replies = [send_token_request(retrying, 2), send_token_request(retrying, 2)]
+    expect replies.all(reply => reply.status() == 201)
+    expect replies.map(reply => sign_in_status(with_token("ann", reply.text_at("token"))))
+      == [401, 200]
+  })
+}
+
 // Returns the clients of accounts 1 to 5.
 fn whole_club() -> List<TestClient> {
   [mentor(), join("ann"), join("max", "mentor"), join("liz", "mentor"), join("bo")]

@@ -3,7 +3,7 @@ import random
 import tasks
 import server/scenarios { Reply, TestClient, kill, start }
 import ./club {
-  count_of, enter, expect_conflict, join, look, mentor, send_approval, send_count, send_wish,
+  count_of, enter, expect_conflict, join, look, mentor, scrap, send_approval, send_count, send_wish,
   stock_up, stocked, wish_and_approve, with_bench, with_server,
 }
 import ./parts { bench }
@@ -172,6 +172,20 @@ test "a recount is refused if the only 60 has come back and gone out again since
     expect_conflict(stale, "count_changed", changed_since_look(0))
     expect stocked() == [(12, 2)]
     expect send_count(mentor(), 60, count: 1, last_seen: 0, look()).status() == 200
+  })
+}
+
+test "a deletion counts as a change to each size that it raises, but not to one at 1,000,000" {
+  with_bench([(12, 3), (60, 2)], (ann, path) => {
+    wish_and_approve(ann, path, "120")
+    stock_up([(12, 1_000_000)])
+    as_of = look()
+    scrap(ann, path)
+
+    max = join("max", "mentor")
+    expect send_count(max, 12, count: 3, last_seen: 1_000_000, as_of).status() == 200
+    stale = send_count(max, 60, count: 2, last_seen: 2, as_of)
+    expect_conflict(stale, "count_changed", changed_since_look(2))
   })
 }
 

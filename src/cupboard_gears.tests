@@ -5,7 +5,7 @@ import tasks
 import server/scenarios { TestClient }
 import ./club {
   count_of, enter, join, mentor, recorded_gears, scrap, send_approval, send_count, send_edit,
-  send_wish, stock_up, stocked, usual_stock, wish_and_approve, with_bench,
+  send_wish, stock_up, stocked, usual_stock, wish_and_approve, with_bench, with_server,
 }
 import ./parts { bench }
 import ./ratio { Ratio }
@@ -70,6 +70,17 @@ test "a deleted design's gears go back, once" {
     expect stocked() == usual_stock
     expect ann.get(path).status() == 404 and ann.get("/suggestions/1").status() == 404
     expect ann.delete(path).status() == 404 and stocked() == usual_stock
+  })
+}
+
+test "a mentor can approve gears for their own design, and those go back too" {
+  with_server(() => {
+    stock_up([(12, 3), (60, 2)])
+    max = join("max", "mentor")
+    path = enter(max, bench())
+    expect send_approval(max, send_wish(max, path, "120")).status() == 200
+    scrap(max, path)
+    expect stocked() == [(12, 3), (60, 2)]
   })
 }
 

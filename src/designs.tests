@@ -2,7 +2,8 @@ import keys
 import tasks
 import server/scenarios { kill, start }
 import ./club { enter, join, mentor, send_edit, stocked, wish_and_approve, with_bench, with_server }
-import ./parts { arm, crowded_arm }
+import ./parts { arm, bench, crowded_arm }
+import ./ratio { Ratio }
 
 with scenarios
 with Keys, keys.KeyChecks = club.secrets()
@@ -82,6 +83,25 @@ test "whichever fields an edit leaves out or nulls, it names the first and chang
     expect send_edit(ann, path, 1, Design { name: "arm" }).status() == 200
     expect ann.get(path).json_at("design")
       == `{"name":"arm","shafts":[],"wheels":[],"links":[],"motors":[]}`
+  })
+}
+
+test "an edit is refused for a bad value, a missing list, its revision or its sense, in that order" {
+  with_bench([(12, 3), (60, 2)], (ann, path) => {
+    toothless = `{"name":"bench","wheels":[{"name":"pinion","shaft":"a","teeth":0}]}`
+    unreadable = ann.put(path, `{"revision":1,"design":` + toothless + "}")
+    expect unreadable.status() == 400 and unreadable.text_at("field") == "design.wheels[0].teeth"
+
+    partial = ann.put(path, `{"revision":7,"design":{"name":"bench"}}`)
+    expect partial.status() == 400 and partial.text_at("field") == "design.shafts"
+
+    only_a_motor = Design { ..bench(), shafts: [] }
+    stale = send_edit(ann, path, 7, only_a_motor)
+    expect stale.status() == 409 and stale.text_at("code") == "design_changed"
+
+    senseless = send_edit(ann, path, 1, only_a_motor)
+    expect senseless.status() == 400 and senseless.text_at("code") == "invalid_design"
+    expect senseless.text_at("field") == "motors[0].shaft"
   })
 }
 
@@ -169,5 +189,25 @@ test "the report follows the design as it's edited" {
     expect send_edit(ann, path, 1, plan).status() == 200
     second = mentor().get("{path}/report")
     expect second.json_at("jammed") == "true" and second.text_at("jams.0.kind") == "motor_fight"
+  })
+}
+
+test "a speed that's too large for a float is still exact, and has no about_rpm" {
+  var plan = Design { name: "step-up", shafts: List.filled_by(104, at => "s{at}") }
+  plan.motors.push(Motor { name: "motor", shaft: "s0", rpm: Ratio(1), direction: :clockwise })
+  for at in 0..103 {
+    plan.wheels.push(Wheel { name: "large {at}", shaft: "s{at}", teeth: 1_000 })
+    plan.wheels.push(Wheel { name: "small {at}", shaft: "s{at + 1}", teeth: 1 })
+    plan.links.push(Link { kind: :mesh, a: "large {at}", b: "small {at}" })
+  }
+
+  with_server(() => {
+    ann = join("ann")
+    shown = ann.get("{enter(ann, plan)}/report")
+    expect shown.text_at("shafts.102.speed.rpm") == "1" + "0".repeat(306)
+    expect shown.text_at("shafts.102.speed.direction") == "clockwise"
+    expect shown.json_at("shafts.102.speed.about_rpm").to_float() == 1e306
+    expect shown.json_at("shafts.103.speed")
+      == `{"rpm":"1` + "0".repeat(309) + `","direction":"counterclockwise"}`
   })
 }

@@ -2,10 +2,11 @@
 import keys
 import server/scenarios
 import ./club {
-  elbow_to_claw, enter, join, mentor, offer, send_wish, stock_up, usual_stock, with_bench,
-  with_server,
+  elbow_to_claw, enter, expect_conflict, join, mentor, offer, send_edit, send_wish, stock_up,
+  usual_stock, with_bench, with_server,
 }
-import ./parts { arm }
+import ./design { Design, Wheel }
+import ./parts { arm, bench }
 
 with scenarios
 with Keys, keys.KeyChecks = club.secrets()
@@ -110,6 +111,33 @@ test "a bad value in a wish gets 400, with its field" {
   })
 }
 
+// The bench's motor turns clockwise, so this rules out a single pair.
+const two_stages: Str = `"max_stages":2,"direction":"clockwise"`
+
+test "a wish that the cupboard can't meet is told how many stages it lacks gears for" {
+  with_bench([(12, 1)], (ann, path) => {
+    for (more, message) in [
+      ("", "the cupboard has no pair of gears"),
+      (two_stages, "the cupboard has too few gears for 2 stages"),
+    ] {
+      expect_conflict(send_wish(ann, path, "120", more), "out_of_stock", message)
+    }
+  })
+}
+
+test "a wish for a full design is told how many stages it lacks room for" {
+  with_bench([(12, 3), (60, 2)], (ann, path) => {
+    wheels = List.filled_by(399, at => Wheel { name: "spare {at}", shaft: "a", teeth: 12 })
+    expect send_edit(ann, path, 1, Design { ..bench(), wheels }).status() == 200
+    for (more, message) in [
+      ("", "the design has no room for another pair"),
+      (two_stages, "the design has no room for 2 more stages"),
+    ] {
+      expect_conflict(send_wish(ann, path, "120", more), "design_full", message)
+    }
+  })
+}
+
 test "more than one stage can be suggested from 60 sizes, but not from 61" {
   set_time_limit(120s)
   with_bench(List.filled_by(60, at => (11 + at, 1)) + [(71, 0)], (ann, path) => {
@@ -134,21 +162,16 @@ test "more than one stage can be suggested from 60 sizes, but not from 61" {
   })
 }
 
-test "a design has room for 100 pending suggestions" {
+test "a design has room for 100 pending suggestions, which is checked before a wish's shafts" {
   set_time_limit(120s)
-  with_server(() => {
-    ann = join("ann")
-    path = enter(ann, arm())
-    stock_up([(12, 2)])
-    for _ in 0..100 {
-      expect send_wish(ann, path, "10", shafts: elbow_to_claw).status() == 201
-    }
-
-    expect send_wish(ann, path, "10", shafts: elbow_to_claw).text_at("code")
-      == "too_many_suggestions"
-    expect send_wish(ann, enter(ann, arm()), "10", shafts: elbow_to_claw).status() == 201
+  with_bench([(12, 3), (60, 2)], (ann, path) => {
+    for _ in 0..100 { expect send_wish(ann, path, "120").status() == 201 }
+    expect offer(send_wish(ann, path, "120")) == "too_many_suggestions"
+    expect offer(send_wish(ann, path, "120", shafts: ("b", "a"))) == "too_many_suggestions"
+    expect send_wish(ann, enter(ann, bench()), "120").status() == 201
 
     expect mentor().post("/suggestions/1/reject", "").status() == 200
-    expect send_wish(ann, path, "10", shafts: elbow_to_claw).status() == 201
+    expect offer(send_wish(ann, path, "120", shafts: ("b", "a"))) == "not_turning"
+    expect send_wish(ann, path, "120").status() == 201
   })
 }
