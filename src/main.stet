@@ -15,8 +15,8 @@ import ./cupboard_gears
 import ./database
 import ./designs
 import ./search
-import ./searches
 import ./suggestions
+import ./wish_route
 
 // No other route takes gears from the cupboard, or makes a decision, so the claims on `approve` and
 // `decide` cover every request.
@@ -36,7 +36,7 @@ claim never uses cupboard.put_back except [designs.delete_design]
 claim never uses cupboard_gears.forget_missing except [designs.replace_design]
 
 // A search can be slow, so it only runs on a helper thread, between a request's transactions.
-claim never uses search.nearest_gearbox except [searches.run]
+claim never uses search.nearest_gearbox except [wish_route.run_search]
 
 // Only these functions write to the database.
 claim never uses Db.write except [

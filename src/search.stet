@@ -11,6 +11,10 @@ import ./gearing { Teeth }
 import ./ratio { Ratio, fractions_are_ordered }
 import ./stock { Bin, Pair }
 
+// The first pass tries one set of drivers in this many. It only affects the speed, since the second
+// pass tries them all.
+const sample_step = 64
+
 // Returns the nearest gearbox that has just this many stages. Of two that are as near it takes the
 // slower, then that with fewer teeth, and then that with the smaller gear at the first difference.
 pub fn nearest_gearbox(bins: [Bin], stages: StageCount, wanted: Ratio) -> Gearbox? {
@@ -27,7 +31,7 @@ pub fn nearest_gearbox(bins: [Bin], stages: StageCount, wanted: Ratio) -> Gearbo
 
   // A sample of the drivers narrows the bracket first. While it's wide, drivers that have a scarce
   // gear are tried with every side that has it too, and those can be millions of choices.
-  for at in 0..sides.size by 64 { bracket.try_drivers(sides[at], sides, supply, wanted) }
+  for at in 0..sides.size by sample_step { bracket.try_drivers(sides[at], sides, supply, wanted) }
 
   for at, drivers in sides {
     invariant bracket.is_sound(supply, wanted)
@@ -95,13 +99,16 @@ fn Choice.gearbox(self, stages: StageCount) -> Gearbox {
   Gearbox { stages: copy pairs[3 - stages..] }
 }
 
-// `counts` has the number of gears in stock for each number of teeth.
-type Supply { counts: List<Int>, stages: StageCount } where counts.size == 1_001
+// The most that `Teeth` allows.
+const max_teeth: Teeth = 1_000
+
+// `counts[teeth]` is the number of gears in stock that have that many teeth.
+type Supply { counts: List<Int>, stages: StageCount } where counts.size == max_teeth + 1
 
 fn Supply.new(bins: [Bin], stages: StageCount) -> Supply {
   claim result.is_from(bins) and result.stages == stages
 
-  var counts = List.filled(1_001, 0)
+  var counts = List.filled(max_teeth + 1, 0)
   for bin in bins { counts[bin.teeth] += bin.count }
 
   Supply { counts, stages }
@@ -124,7 +131,7 @@ fn Supply.sides(self) -> List<Side> {
   claim is_rising(result)
 
   var sizes = List<Teeth>()
-  for teeth in 1..1_001 {
+  for teeth in 1..=max_teeth {
     invariant every size: Teeth { sizes.has(size) == (size < teeth and @counts[size] > 0) }
 
     if @counts[teeth] > 0 { sizes.push(teeth) }

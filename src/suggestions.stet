@@ -16,13 +16,13 @@ import ./gearbox { SavedGearbox }
 import ./gearing { Speed }
 import ./proposal { Proposal, Wish }
 import ./report { ShownSpeed }
-import ./searches { Searched, proposal_for }
 import ./stock { Pair }
+import ./wish_route { SearchResult, reuse_or_request_search }
 
 pub fn add_routes(edit router: http.Router<Login>) {
   // A hard search can pass the usual limit on a slow machine, and a wish may need several.
   router.with(http.Options { cpu: 2s }, group => {
-    searches.add_change(edit group, "POST /designs/:id/suggestions", suggest)
+    wish_route.add(edit group, "POST /designs/:id/suggestions", suggest)
   })
 
   router.query("GET /suggestions", list_suggestions)
@@ -77,10 +77,16 @@ fn Suggestion.view(self) -> View {
   }
 }
 
-fn suggest(owner: Member, edit tx: Tx, searched: Searched?, id: Int, wish: Wish) -> Created<View> {
+fn suggest(
+  owner: Member,
+  edit tx: Tx,
+  searched: SearchResult?,
+  id: Int,
+  wish: Wish,
+) -> Created<View> {
   // The gearbox is chosen for this wish and this design, from all of the stock that was read.
-  claim if succeeds { proposal_for returned _ }
-  claim before proposal_for(_, plan, asked, bins) {
+  claim if succeeds { reuse_or_request_search returned _ }
+  claim before reuse_or_request_search(_, plan, asked, bins) {
     asked == wish
       and any cupboard.load(_) returned stocked { stocked == bins }
       and any designs.find(_, _, found_id) returned found {
@@ -96,7 +102,8 @@ fn suggest(owner: Member, edit tx: Tx, searched: Searched?, id: Int, wish: Wish)
   }
 
   bins = cupboard.load(edit tx)
-  Proposal { gearbox, speed, .. } = proposal_for(searched, saved.design.value, wish, bins)
+  Proposal { gearbox, speed, .. } =
+    reuse_or_request_search(searched, saved.design.value, wish, bins)
   SavedGearbox { first, later_stages } = gearbox.stand_in()
   added = row.required(tx.execute_one<Suggestion>("""
     insert into {rows}

@@ -11,15 +11,17 @@ with Keys, keys.KeyChecks = club.secrets()
 test "a result is used again only for its own design and wish, and while its gears are in stock" {
   wish = Wish { from_shaft: "a", to_shaft: "b", target_rpm: Ratio(600) }
   (two, one) = (Bin { teeth: 12, count: 2 }, Bin { teeth: 12, count: 1 })
-  search = Search { plan: bench(), wish, bins: [two] }
-  searched = Searched { search, proposal: propose(bench(), wish, [two]) }
-  expect proposal_for(searched, bench(), wish, [two, Bin { teeth: 6, count: 2 }]).gearbox
+  search = SearchRequest { plan: bench(), wish, bins: [two] }
+  searched = SearchResult { search, proposal: propose(bench(), wish, [two]) }
+  expect reuse_or_request_search(searched, bench(), wish, [two, Bin { teeth: 6, count: 2 }]).gearbox
     == gearbox_of([(12, 12)])
 
-  expect proposal_for(none, bench(), wish, [two]) fails Search { .. }
-  expect proposal_for(searched, bench(), wish, [one]) fails Search { .. }
-  expect proposal_for(searched, bench(["c"]), wish, [two]) fails Search { .. }
-  expect proposal_for(searched, bench(), Wish { ..wish, max_stages: 2 }, [two]) fails Search { .. }
+  expect reuse_or_request_search(none, bench(), wish, [two]) fails SearchRequest { .. }
+  expect reuse_or_request_search(searched, bench(), wish, [one]) fails SearchRequest { .. }
+  expect reuse_or_request_search(searched, bench(["c"]), wish, [two]) fails SearchRequest { .. }
+  expect reuse_or_request_search(searched, bench(), Wish { ..wish, max_stages: 2 }, [
+    two,
+  ]) fails SearchRequest { .. }
 }
 
 test "when a gear runs out as a wish is made, the wish gets the best pair with it or without it" {
