@@ -177,4 +177,4 @@ Keeping that record and finding the gears in it are only tested. So it isn't pro
 
 ## The code
 
-In src/, `ratio`, `gearing`, `train` and `analysis` work out the motion, `design` and `report` go from and to a student's names, and `stock`, `gearbox`, `search` and `proposal` choose a gearbox. None of those touches the database. `accounts`, `cupboard`, `designs` and `suggestions` have the routes, `wish_route` runs a wish's search between its transactions, `cupboard_gears` records which wheels an approval added, `mark` is a look's `as_of`, `access` says who reaches which rows, and `database` has the tables and their rules. For the claims, `design_rules` says what a design means and `proposal_rules` which gearbox suits a wish best, and src/proofs has the lemmas.
+In src/, `ratio`, `gearing`, `train` and `analysis` work out the motion, `design` and `report` go from and to a student's names, and `stock`, `gearbox`, `search` and `proposal` choose a gearbox, which `fitting` puts in a design. None of those touches the database. `accounts`, `cupboard`, `designs` and `suggestions` have the routes, `wish_route` runs a wish's search between its transactions, `cupboard_gears` records which wheels an approval added, `mark` is a look's `as_of`, `access` says who reaches which rows, and `database` has the tables and their rules. For the claims, `design_rules` says what a design means and `proposal_rules` which gearbox suits a wish best, and src/proofs has the lemmas.

@@ -40,6 +40,12 @@ pub fn Design.has_room_for(self, stages: StageCount) -> Bool {
     and @links.size + stages <= max_links
 }
 
+// The refusal of a gearbox that a design has no room for.
+pub fn no_room(stages: StageCount) -> error.Error {
+  parts: error.Sentence = if stages == 1 { "another pair" } else { "{stages} more stages" }
+  error.conflict("the design has no room for {parts}", code: "design_full")
+}
+
 pub fn Motor.speed(self) -> Speed { Speed { rpm: @rpm, direction: @direction } }
 
 // Numbers the parts by their places in the design's lists. If the design makes no sense, it fails

@@ -1,9 +1,11 @@
-// Short ways to write speeds, trains and designs in tests.
+// Short ways to write speeds, trains, designs and wishes in tests.
+import error
 import ./design { Design, Name }
 import ./gearbox { Gearbox }
 import ./gearing { Coupling, Speed, Teeth }
+import ./proposal { Wish }
 import ./ratio { Positive, Ratio }
-import ./stock { Pair }
+import ./stock { Bin, Pair }
 import ./train { End, Link, Motor, Train }
 
 pub fn clockwise(top: Positive, bottom: Positive = 1) -> Speed {
@@ -65,4 +67,17 @@ pub fn bench(spare_shafts: [Name] = []) -> Design {
     shafts: ["a", "b"] + spare_shafts,
     motors: [design.Motor { name: "motor", shaft: "a", rpm: Ratio(600), direction: :clockwise }],
   }
+}
+
+// A cupboard that has just one 12 and one 36.
+pub const one_pair: List<Bin> = [Bin { teeth: 12, count: 1 }, Bin { teeth: 36, count: 1 }]
+
+pub fn wish_for(from_shaft: Name, to_shaft: Name) -> Wish {
+  Wish { from_shaft, to_shaft, target_rpm: Ratio(10) }
+}
+
+// Returns the code that the attempt fails with, or "none".
+pub fn refusal(attempt: fn() fails error.Error) -> Text {
+  attempt() catch e { return e.client_code() }
+  "none"
 }

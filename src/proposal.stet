@@ -1,18 +1,17 @@
-// Proposes a gearbox that drives an idle shaft from a turning one, and fits it to the design.
+// Proposes a gearbox that drives an idle shaft from a turning one. Once it's approved,
+// fitting.stet puts it in the design.
 part proposal_rules, proofs/proposal
 
 import error
 import json { Json }
 import sql { Row }
-import ./analysis { State }
-import ./design { Design, Link, Name, Wheel }
+import ./design { Design, Name, no_room }
 import ./gearbox { Gearbox, StageCount, can_turn }
-import ./gearing { Direction, Speed, Teeth }
+import ./gearing { Direction, Speed }
 import ./ratio { Ratio, Tolerance }
-import ./report { report_on }
+import ./report { report_on, state_of }
 import ./search
 import ./stock { Bin }
-import ./train { Train }
 
 pub data Wish {
   from_shaft: Name,
@@ -154,96 +153,6 @@ fn Wish.stage_counts(self, plan: Design, driving: Direction) -> List<StageCount>
   fitting
 }
 
-// Whether `fitted` is `plan` with the gearbox's shafts, gears and meshes, and no other change.
-spec fn Proposal.is_added(self, plan: Design, fitted: Design) -> Bool {
-  count = @gearbox.stages.size
-  fitted.shafts.size == plan.shafts.size + count - 1
-    and fitted.wheels.size == plan.wheels.size + 2 * count
-    and fitted.links.size == plan.links.size + count
-    and plan.shafts.is_prefix_of(fitted.shafts)
-    and plan.wheels.is_prefix_of(fitted.wheels)
-    and plan.links.is_prefix_of(fitted.links)
-    and fitted.name == plan.name
-    and fitted.motors == plan.motors
-    and every at in 0..count { @has_stage(plan, fitted, at) }
-}
-
-// Whether this stage's gears mesh, and sit on the shafts before and after it.
-spec fn Proposal.has_stage(self, plan: Design, fitted: Design, at: Int) -> Bool {
-  pair = @gearbox.stages.get(at) else return false
-  driver = fitted.wheels.get(plan.wheels.size + 2 * at) else return false
-  driven = fitted.wheels.get(plan.wheels.size + 2 * at + 1) else return false
-  from = fitted.shafts.get(plan.shafts.size + at - 1)
-  to = fitted.shafts.get(plan.shafts.size + at)
-  (if at == 0 { driver.shaft == @wish.from_shaft } else { from == driver.shaft })
-    and (if at == @gearbox.stages.size - 1 {
-      driven.shaft == @wish.to_shaft
-    } else {
-      to == driven.shaft
-    })
-    and driver.kind == :gear
-    and driven.kind == :gear
-    and driver.teeth == pair.driver_teeth
-    and driven.teeth == pair.driven_teeth
-    and fitted.links.get(plan.links.size + at)
-      == Link { kind: :mesh, a: driver.name, b: driven.name }
-}
-
-// Returns the design with the gearbox in it. It may have been edited since that was proposed, so
-// this fails with 409 unless the gearbox is still needed, and still gives the speed that was
-// promised.
-pub fn Proposal.fitted_to(self, plan: Design) -> Design {
-  claim if succeeds { @is_added(plan, result) and result.makes_sense() }
-  claim if succeeds and report_on(result) returns shown {
-    shown.state_of(@wish.to_shaft) is some(:turning(speed)) and speed.is_same(@speed)
-  }
-
-  // Every shaft that was turning turns as before.
-  claim if succeeds and report_on(plan) returns before and report_on(result) returns after {
-    every at, shaft in before.shafts {
-      if shaft.read() is some(:turning(speed)) {
-        after.shafts[at].read() is some(:turning(now)) and now.is_same(speed)
-      }
-    }
-  } by {
-    spec numbered = plan.to_train()
-    spec renumbered = result.to_train()
-    fitting_keeps_speeds(
-      self,
-      plan,
-      result,
-      numbered,
-      renumbered,
-      analysis.analyze(numbered).states,
-      analysis.analyze(renumbered).states,
-    )
-  }
-
-  if not plan.shafts.has(@wish.from_shaft) or state_of(plan, @wish.to_shaft) != :idle {
-    fail outdated()
-  }
-
-  if not plan.has_room_for(@gearbox.stages.size) { fail no_room(@gearbox.stages.size) }
-
-  var fitted = plan, from = @wish.from_shaft
-  for at, pair in @gearbox.stages {
-    to = if at == @gearbox.stages.size - 1 { @wish.to_shaft } else { add_shaft(edit fitted) }
-    a = add_gear(edit fitted, from, pair.driver_teeth)
-    b = add_gear(edit fitted, to, pair.driven_teeth)
-    fitted.links.push(Link { kind: :mesh, a, b })
-    from = to
-  }
-
-  :turning(speed) = state_of(fitted, @wish.to_shaft) else fail outdated()
-  if not speed.matches(@speed) { fail outdated() }
-  fitted
-}
-
-fn no_room(stages: StageCount) -> error.Error {
-  parts: error.Sentence = if stages == 1 { "another pair" } else { "{stages} more stages" }
-  error.conflict("the design has no room for {parts}", code: "design_full")
-}
-
 fn out_of_stock(stages: StageCount) -> error.Error {
   lack: error.Sentence = if stages == 1 {
     "no pair of gears"
@@ -266,39 +175,3 @@ fn out_of_reach(nearest: Ratio) -> error.Error {
     code: "out_of_reach",
   )
 }
-
-fn outdated() -> error.Error {
-  error.conflict("the design has changed, and this pair no longer suits it", code: "design_changed")
-}
-
-// Returns none if the design has no such shaft.
-fn state_of(plan: Design, shaft: Name) -> State? {
-  claim if report_on(plan) returns shown { succeeds and result == shown.state_of(shaft) }
-
-  at = try plan.shafts.find(shaft)
-  analysis.analyze(plan.to_train()).states[at]
-}
-
-// Returns the new shaft's name.
-fn add_shaft(edit plan: Design) -> Name {
-  name = free_name("shaft", plan.shafts)
-  plan.shafts.push(name)
-  name
-}
-
-// Returns the new gear's name.
-fn add_gear(edit plan: Design, shaft: Name, teeth: Teeth) -> Name {
-  name = free_name("gear", plan.wheels.map(wheel => wheel.name))
-  plan.wheels.push(Wheel { name, shaft, kind: :gear, teeth })
-  name
-}
-
-// Returns a name such as "cupboard gear 1", with the lowest number that isn't taken.
-fn free_name(kind: Str, names: [Name]) -> Name {
-  taken = Set.of(names)
-  var number = 1
-  while taken.has(numbered(kind, number)) { number += 1 }
-  numbered(kind, number)
-}
-
-fn numbered(kind: Str, number: Int) -> Name { "cupboard {kind} {number}" }

@@ -3,7 +3,7 @@ part proofs/report
 
 import json { Json }
 import ./analysis { Jam, State }
-import ./design { Design, Link }
+import ./design { Design, Link, Name }
 import ./gearing { Direction, Speed }
 import ./ratio { Ratio }
 
@@ -139,6 +139,14 @@ pub fn report_on(plan: Design) -> Report {
       part_for(wheel.name, found.states[shaft])
     }),
   }
+}
+
+// Returns what a report would show of one shaft, or none if the design has no such shaft.
+pub fn state_of(plan: Design, shaft: Name) -> State? {
+  claim if report_on(plan) returns shown { succeeds and result == shown.state_of(shaft) }
+
+  at = try plan.shafts.find(shaft)
+  analysis.analyze(plan.to_train()).states[at]
 }
 
 fn part_for(name: Str, state: State) -> Part {

@@ -12,6 +12,7 @@ import ./access { Login, Member, Mentor, Suggestions }
 import ./cupboard
 import ./cupboard_gears
 import ./designs
+import ./fitting
 import ./gearbox { SavedGearbox }
 import ./gearing { Speed }
 import ./proposal { Proposal, Wish }
@@ -160,7 +161,8 @@ fn approve(mentor: Mentor, edit tx: Tx, id: Id<Suggestions>) -> View {
           and any Tx.save<access.Designs, sql.Everyone, designs.Saved>(
             _, _, before, after,
           ) returned _ {
-            before == found and after.design.value == decided.proposal.fitted_to(found.design.value)
+            before == found
+              and after.design.value == fitting.fit(decided.proposal, found.design.value)
           }
       }
     }
@@ -184,9 +186,12 @@ fn approve(mentor: Mentor, edit tx: Tx, id: Id<Suggestions>) -> View {
 
   rows = access.designs_for_mentor(mentor)
   saved = designs.find(edit tx, rows.read_only(), approved.design_id)
-  fitted = approved.proposal.fitted_to(saved.design.value)
+  fitted = fitting.fit(approved.proposal, saved.design.value)
   tx.save(rows, saved, saved.revised(fitted))
-  cupboard_gears.record(edit tx, mentor, saved.id, fitted.wheels[saved.design.value.wheels.size..])
+
+  // `fit` is proved to keep the design's wheels as they were, and put the gearbox's after them.
+  added_gears = fitted.wheels[saved.design.value.wheels.size..]
+  cupboard_gears.record(edit tx, mentor, saved.id, added_gears)
 
   cupboard.hand_out(edit tx, mentor, approved.proposal.gearbox)
   approved.view()

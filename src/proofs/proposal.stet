@@ -1,4 +1,4 @@
-// Why the gearbox with the best ratio suits a wish best, and why fitting it stops no shaft.
+// Why the gearbox with the best ratio suits a wish best.
 part of proposal
 
 proof fn best_ratio_suits_best(found: Proposal, other: Proposal, driving: Speed, wanted: Ratio) {
@@ -81,40 +81,4 @@ proof fn the_nearer_covers_both(shorter: Proposal, longer: Proposal) {
       if shorter.covers(other) { not other.speed.rpm.is_as_near(long_rpm, target) }
     }
   }
-}
-
-// The new links lead to a shaft that turns, so none of them is jammed.
-proof fn fitting_keeps_speeds(
-  proposed: Proposal,
-  plan: Design,
-  fitted: Design,
-  numbered: Train,
-  renumbered: Train,
-  before: List<State>,
-  after: List<State>,
-) {
-  require proposed.is_added(plan, fitted), fitted.makes_sense()
-  require plan.is_numbered_as(numbered), fitted.is_numbered_as(renumbered)
-  require analysis.describes(before, numbered), analysis.describes(after, renumbered)
-  require fitted.shafts.find(proposed.wish.to_shaft) is some(at) and after[at] is :turning(_)
-  claim every shaft, state in before {
-    if state is :turning(speed) { after[shaft] is :turning(now) and now.is_same(speed) }
-  }
-
-  spec count = proposed.gearbox.stages.size
-  spec links = plan.links.size
-  spec wheels = plan.wheels.size
-  design.numbering_keeps_old_parts(plan, fitted, numbered, renumbered)
-  design.numbering_finds_ends(fitted, renumbered, links, wheels, wheels + 1)
-  if count > 1 {
-    prove proposed.has_stage(plan, fitted, 1)
-    design.numbering_finds_ends(fitted, renumbered, links + 1, wheels + 2, wheels + 3)
-  }
-
-  if count > 2 {
-    prove proposed.has_stage(plan, fitted, 2)
-    design.numbering_finds_ends(fitted, renumbered, links + 2, wheels + 4, wheels + 5)
-  }
-
-  analysis.new_links_keep_speeds(numbered, renumbered, before, after)
 }
