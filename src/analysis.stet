@@ -2,8 +2,8 @@
 part proofs/analysis
 
 import ./gearing { Speed }
-import ./ratio { Ratio }
-import ./train { Link, Motion, Motor, Train, equal_fractions, prediction_crosses }
+import ./ratio { Ratio, equal_fractions }
+import ./train { Link, Motion, Motor, Train, prediction_crosses }
 
 pub type State = turning(Speed) | idle | jammed
 

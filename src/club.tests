@@ -8,9 +8,10 @@ import server/scenarios { Reply, TestClient, as_user }
 import server/test_db
 import ./database
 import ./design { Design }
+import ./gearbox { Pair }
 import ./main
 import ./parts { bench }
-import ./stock { Bin, Pair }
+import ./stock { Bin }
 
 const admin_token: Str = "the admin's token for tests"
 

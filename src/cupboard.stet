@@ -9,8 +9,8 @@ import server/verbs { Verbs }
 import ./access { Bins, Login, Member, Mentor }
 import ./gearbox { Gearbox }
 import ./gearing { Teeth }
-import ./mark { Mark, Tally }
-import ./stock { Bin, GearCount }
+import ./mark { Mark }
+import ./stock { Bin, GearCount, Tally }
 
 pub fn add_routes(edit router: http.Router<Login>) {
   router.query("GET /cupboard", show_cupboard)

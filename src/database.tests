@@ -5,9 +5,9 @@ import sql
 import server/scenarios
 import server/test_db
 import ./club { elbow_to_claw, enter, join, mentor, send_wish, stock_up, with_server }
+import ./gearbox { Pair }
 import ./gearing { Teeth }
 import ./parts { arm }
-import ./stock { Pair }
 
 with scenarios
 with Keys, keys.KeyChecks = club.secrets()

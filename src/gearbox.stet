@@ -1,10 +1,15 @@
 // One to three pairs of external gears in a row. Each pair's driven gear shares a shaft with the
 // next one's driver.
-import json
+import json { Json }
 import sql { Row }
 import ./gearing { Direction, Speed, Teeth }
 import ./ratio { Ratio }
-import ./stock { Bin, Pair }
+import ./stock { Bin }
+
+// One stage, of two external gears. The driven one turns at driver_teeth / driven_teeth of the
+// driver's speed.
+pub data Pair { driver_teeth: Teeth, driven_teeth: Teeth }
+pub Pair is Json, Row
 
 pub type StageCount = Int where 1 <= it <= 3
 

@@ -1,13 +1,8 @@
 // The `as_of` of a mentor's look at the cupboard. It says how often each size's count had changed,
 // as in "look(12:3,60:1)". So it shows a change that has been undone, and nothing has to be saved
 // for a look.
-import sql { Row }
 import ./gearing { Teeth }
-import ./stock { GearCount }
-
-// A bin, with the number of times that the database has seen its count change.
-pub data Tally { teeth: Teeth, count: GearCount, changes: Int }
-pub Tally is Row { keyed_by = ["teeth"] }
+import ./stock { Tally }
 
 // It leaves out the sizes that had never changed.
 pub type Mark { changes: Map<Teeth, Int> }

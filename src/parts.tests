@@ -1,11 +1,11 @@
 // Short ways to write speeds, trains, designs and wishes in tests.
 import error
 import ./design { Design, Name }
-import ./gearbox { Gearbox }
+import ./gearbox { Gearbox, Pair }
 import ./gearing { Coupling, Speed, Teeth }
 import ./proposal { Wish }
 import ./ratio { Positive, Ratio }
-import ./stock { Bin, Pair }
+import ./stock { Bin }
 import ./train { End, Link, Motor, Train }
 
 pub fn clockwise(top: Positive, bottom: Positive = 1) -> Speed {

@@ -6,10 +6,10 @@
 // driven gears.
 part proofs/search
 
-import ./gearbox { Gearbox, StageCount }
+import ./gearbox { Gearbox, Pair, StageCount }
 import ./gearing { Teeth }
 import ./ratio { Ratio, fractions_are_ordered }
-import ./stock { Bin, Pair }
+import ./stock { Bin }
 
 // The first pass tries one set of drivers in this many. It only affects the speed, since the second
 // pass tries them all.

@@ -12,9 +12,9 @@ pub data Bin { teeth: Teeth, count: GearCount }
 pub Bin is Json
 pub Bin is Row { keyed_by = ["teeth"] }
 
-// Two external gears. The driven one turns at driver_teeth / driven_teeth of the driver's speed.
-pub data Pair { driver_teeth: Teeth, driven_teeth: Teeth }
-pub Pair is Json, Row
+// A bin, with the number of times that the database has seen its count change.
+pub data Tally { teeth: Teeth, count: GearCount, changes: Int }
+pub Tally is Row { keyed_by = ["teeth"] }
 
 pub spec fn gears_in(bins: [Bin], teeth: Int) -> Int {
   bins.sum(bin => if bin.teeth == teeth { bin.count } else { 0 })

@@ -13,11 +13,10 @@ import ./cupboard
 import ./cupboard_gears
 import ./designs
 import ./fitting
-import ./gearbox { SavedGearbox }
+import ./gearbox { Pair, SavedGearbox }
 import ./gearing { Speed }
 import ./proposal { Proposal, Wish }
 import ./report { ShownSpeed }
-import ./stock { Pair }
 import ./wish_route { SearchResult, reuse_or_request_search }
 
 pub fn add_routes(edit router: http.Router<Login>) {

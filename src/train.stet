@@ -2,7 +2,7 @@
 part proofs/train
 
 import ./gearing { Coupling, Speed, Teeth }
-import ./ratio { Ratio }
+import ./ratio { Ratio, equal_fractions }
 
 // A wheel at one end of a link.
 pub data End { shaft: Size, teeth: Teeth }

@@ -12,6 +12,12 @@ proof fn equal_fractions_are_spelled_alike(text: [u8], top: Int, bottom: Int, ra
   claim ratio.is_written_as(text)
 }
 
+// If a/x is b/y, then c/z is both or neither.
+pub proof fn equal_fractions(a: Int, x: Int, b: Int, y: Int, c: Int, z: Int) {
+  require x > 0, y > 0, a * y == b * x
+  claim (a * z == c * x) == (b * z == c * y)
+}
+
 // If a/x <= b/y <= c/z, then a/x <= c/z, and they're only equal if all three are.
 pub proof fn fractions_are_ordered(a: Int, x: Int, b: Int, y: Int, c: Int, z: Int) {
   require x > 0, y > 0, z > 0

@@ -75,9 +75,3 @@ proof fn gearing_scales(
     b.bottom() * bottom,
   )
 }
-
-// If a/x is b/y, then c/z is both or neither.
-pub proof fn equal_fractions(a: Int, x: Int, b: Int, y: Int, c: Int, z: Int) {
-  require x > 0, y > 0, a * y == b * x
-  claim (a * z == c * x) == (b * z == c * y)
-}
