@@ -63,7 +63,8 @@ pub Migrations is db.Schema {
     ),
 
     // The routes refuse these changes themselves, so breaking a rule is a bug, and gets a 500.
-    // Earlier builds keep the rules too, so it's safe to go back to one.
+    // They're `ignorable` because the builds before them kept the same rules. Even so, those builds
+    // can't run on today's database, since the `block_rollback` steps below forbid it.
     db_rules.on_update("decision_is_final", "suggestion", "old.status = 'pending'").ignorable(),
     db_rules.on_update(
       "promise_never_changes",
@@ -77,6 +78,9 @@ pub Migrations is db.Schema {
     ).ignorable(),
     db_rules.on_insert("suggestion_starts_pending", "suggestion", "new.status = 'pending'")
       .ignorable(),
+
+    // This only checks the first stage. `gearbox_is_in_stock`, below, covers all that it does, but
+    // a step that has run has to stay.
     db_rules.on_insert(
       "suggestion_is_in_stock",
       "suggestion",

@@ -48,6 +48,13 @@ pub fn no_room(stages: StageCount) -> error.Error {
 
 pub fn Motor.speed(self) -> Speed { Speed { rpm: @rpm, direction: @direction } }
 
+// Fails with 400, and names the field at fault, unless the design makes sense.
+pub fn Design.check_makes_sense(self) {
+  claim succeeds == @makes_sense()
+
+  _ = @to_train()  // Numbering the parts makes every check.
+}
+
 // Numbers the parts by their places in the design's lists. If the design makes no sense, it fails
 // with 400, and names the field at fault.
 pub fn Design.to_train(self) -> Train {

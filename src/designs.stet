@@ -69,7 +69,7 @@ data Receipt is Json, Row { id: Int, revision: Int }
 fn add_design(owner: Member, edit tx: Tx, new: Design) -> Created<Receipt> {
   claim if succeeds { new.makes_sense() }
 
-  _ = new.to_train()
+  new.check_makes_sense()
   rows = access.own_designs(owner)
   if row.required(tx.one<Int>("select count(*) from {rows}")) >= max_designs_each {
     fail error.conflict("you already have {max_designs_each} designs", code: "too_many_designs")
@@ -120,7 +120,7 @@ fn replace_design(owner: Member, edit tx: Tx, id: Int, change: Edit) -> EditRece
   }
 
   edited = change.design.to_design()
-  _ = edited.to_train()
+  edited.check_makes_sense()
   revised = saved.revised(edited)
   tx.save(rows, saved, revised)
   left_for_recount = cupboard_gears.forget_missing(edit tx, owner, id, edited)
