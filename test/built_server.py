@@ -1,5 +1,9 @@
 #!/usr/bin/env python3
-"""Sends the largest inputs to the built server, and checks its answers with Python's fractions."""
+"""Tries the built server with the largest inputs, with bursts of wishes, and in races.
+
+It's one script because scripts run side by side, and the timed checks need the cores to themselves.
+Each check stocks the cupboard that it needs, so any of them can run alone.
+"""
 import bisect
 import json
 import math
@@ -17,6 +21,10 @@ from itertools import combinations_with_replacement
 TOKEN = secrets.token_hex(16)
 MOTOR_RPM = Fraction(10**30 - 1, 10**30 - 3)
 DRIVER, DRIVEN = 997, 991  # These are prime, so nothing cancels.
+FULLEST_STOCK = dict.fromkeys(range(1, 1001), 1_000_000)
+
+
+# ## Requests
 
 
 def send(method, path, body=None, token=TOKEN):
@@ -48,6 +56,29 @@ def wait_until_ready():
             pass
         time.sleep(0.1)
     raise TimeoutError("the server didn't start")
+
+
+def enter(design):
+    return f"/designs/{call('POST', '/designs', design)['id']}"
+
+
+def shown_counts():
+    return {bin["teeth"]: bin["count"] for bin in call("GET", "/cupboard")["gears"]}
+
+
+def restock(counts):
+    seen = shown_counts()
+    for teeth in seen.keys() | counts.keys():
+        recount = {"count": counts.get(teeth, 0), "last_seen": seen.get(teeth, 0)}
+        call("PUT", f"/cupboard/{teeth}", recount)
+
+
+def wish(from_shaft, to_shaft, rpm, **more):
+    target = str(rpm) if isinstance(rpm, Fraction) else rpm
+    return {"from_shaft": from_shaft, "to_shaft": to_shaft, "target_rpm": target, **more}
+
+
+# ## Designs with the most parts, and the longest names
 
 
 def name(kind, number):
@@ -83,13 +114,39 @@ def long_train(stages):
     }
 
 
-def enter(design):
-    return f"/designs/{call('POST', '/designs', design)['id']}"
+def room_for_one_gearbox():
+    design = long_train(196)
+    design["shafts"] = design["shafts"][:198]
+    design["links"] += [mesh(195, 195)] * 201
+    return enter(design)
 
 
-def ask(path, from_shaft, rpm):
-    wish = {"from_shaft": name("shaft", from_shaft), "to_shaft": name("shaft", 199)}
-    return call("POST", f"{path}/suggestions", {**wish, "target_rpm": str(rpm)})
+def ask_for_pair(path, from_number, to_number, rpm):
+    """Returns the suggestion for two shafts of a long train."""
+    shafts = name("shaft", from_number), name("shaft", to_number)
+    return call("POST", f"{path}/suggestions", wish(*shafts, rpm))
+
+
+def ask_for_gearbox(path, rpm, **more):
+    """Returns the suggestion or the refusal for a design from room_for_one_gearbox, in time."""
+    body = wish(name("shaft", 196), name("shaft", 197), rpm, max_stages=3, **more)
+    started = time.monotonic()
+    status, reply = send("POST", f"{path}/suggestions", body)
+    seconds = time.monotonic() - started
+    assert status in (201, 409) and seconds < 2, (rpm, status, reply, seconds)
+    return json.loads(reply)
+
+
+def filled_from_cupboard(pairs):
+    """Enters a design, and has a pair approved for each of that many idle shafts."""
+    path = enter(long_train(0))
+    for shaft in range(1, pairs + 1):
+        suggestion = ask_for_pair(path, 0, shaft, Fraction(shaft, 211))
+        call("POST", f"/suggestions/{suggestion['id']}/approve")
+    return path
+
+
+# ## The largest inputs, whose answers are checked with Python's fractions
 
 
 def check_longest_train():
@@ -110,33 +167,6 @@ def check_most_jams():
     assert kinds == ["locked_loop"] * 10 + ["motor_fight"] * 49
 
 
-def shown_counts():
-    return {bin["teeth"]: bin["count"] for bin in call("GET", "/cupboard")["gears"]}
-
-
-def restock(counts):
-    seen = shown_counts()
-    for teeth in seen.keys() | counts.keys():
-        recount = {"count": counts.get(teeth, 0), "last_seen": seen.get(teeth, 0)}
-        call("PUT", f"/cupboard/{teeth}", recount)
-
-
-def ask_for_gearbox(path, rpm, **more):
-    wish = {"from_shaft": name("shaft", 196), "to_shaft": name("shaft", 197), "max_stages": 3}
-    started = time.monotonic()
-    status, reply = send("POST", f"{path}/suggestions", {**wish, "target_rpm": str(rpm), **more})
-    seconds = time.monotonic() - started
-    assert status in (201, 409) and seconds < 2, (rpm, status, reply, seconds)
-    return json.loads(reply)
-
-
-def room_for_one_gearbox():
-    design = long_train(196)
-    design["shafts"] = design["shafts"][:198]
-    design["links"] += [mesh(195, 195)] * 201
-    return enter(design)
-
-
 def check_hardest_searches():
     driving = Fraction(speed_of(196)["rpm"])
     smooth = [teeth for teeth in range(1, 1001) if 30**10 % teeth == 0]
@@ -155,6 +185,86 @@ def check_hardest_searches():
                 assert "stages" in ask_for_gearbox(path, target)
 
 
+def check_largest_gearbox():
+    sizes = range(11, 1001, 16)[:60]
+    restock(dict.fromkeys(sizes, 6))
+    driving, target = Fraction(speed_of(196)["rpm"]), Fraction(22, 7)
+    wanted, ratios = target / driving, []
+    for stages in (1, 2, 3):
+        products = sorted(set(map(math.prod, combinations_with_replacement(sizes, stages))))
+        for top in products:
+            at = bisect.bisect(products, top * wanted.denominator // wanted.numerator)
+            ratios += [Fraction(top, bottom) for bottom in products[max(at - 1, 0):at + 1]]
+    near = wanted.limit_denominator(10**40)
+    best = driving * min(ratios, key=lambda ratio: abs(ratio - near))
+
+    # The refusal gives all of the rpm, which has over a thousand digits.
+    path = room_for_one_gearbox()
+    assert f" {best} rpm" in ask_for_gearbox(path, target, tolerance_percent=0)["error"]
+    suggestion = ask_for_gearbox(path, target)
+    assert suggestion["speed"]["rpm"] == str(best) and len(suggestion["stages"]) == 3
+
+    before = call("GET", f"{path}/report")["shafts"]
+    call("POST", f"/suggestions/{suggestion['id']}/approve")
+    after = call("GET", f"{path}/report")["shafts"]
+    assert len(after) == 200 and after[:197] == before[:197]
+    assert after[197]["speed"] == suggestion["speed"]
+
+
+def check_most_gears_going_back():
+    stock = dict.fromkeys(range(1, 399), 1)
+    restock(stock)
+    path = filled_from_cupboard(199)
+    assert shown_counts() == {}
+
+    saved = call("GET", path)
+    saved["design"]["wheels"].reverse()
+    call("PUT", path, {"revision": saved["revision"], "design": saved["design"]})
+    assert send("DELETE", path) == (204, b"") and shown_counts() == stock
+
+
+def check_most_gears_left_for_recount():
+    restock(dict.fromkeys(range(1, 399), 1))
+    path = filled_from_cupboard(199)
+    reply = call("PUT", path, {"revision": 200, "design": long_train(0)})
+    assert reply["left_for_recount"] == list(range(1, 399))
+    assert send("DELETE", path) == (204, b"") and shown_counts() == {}
+
+
+def check_fullest_cupboard():
+    sizes = FULLEST_STOCK.keys()
+    restock(FULLEST_STOCK)
+    assert len(call("GET", "/cupboard")["gears"]) == 1000
+
+    design = long_train(198)
+    design["links"] += [mesh(197, 197)] * 201
+    path = enter(design)
+    driving, target = Fraction(speed_of(198)["rpm"]), Fraction(22, 7)
+    suggestion = ask_for_pair(path, 198, 199, target)
+    wanted = target / driving
+    ratios = [Fraction(int(wanted * driven) + up, driven)
+              for driven in sizes for up in (0, 1) if int(wanted * driven) + up in sizes]
+    best = min(ratios, key=lambda ratio: abs(ratio - wanted))
+    assert Fraction(suggestion["speed"]["rpm"]) == driving * best
+
+    call("POST", f"/suggestions/{suggestion['id']}/approve")
+    assert call("GET", f"{path}/report")["shafts"][199]["speed"] == suggestion["speed"]
+
+
+def check_longest_mark():
+    restock(FULLEST_STOCK)
+    as_of = call("GET", "/cupboard")["as_of"]
+    for teeth in (2, 1000):
+        seen = shown_counts()[teeth]
+        call("PUT", f"/cupboard/{teeth}", {"count": 0, "last_seen": seen, "as_of": as_of})
+        call("PUT", f"/cupboard/{teeth}", {"count": seen, "last_seen": 0})
+        stale = {"count": 0, "last_seen": seen, "as_of": as_of}
+        assert send("PUT", f"/cupboard/{teeth}", stale)[0] == 409
+
+
+# ## Bursts of wishes
+
+
 def student_with_bench():
     """Returns a new student's token, and the path of a design whose shaft a turns at 600 rpm."""
     account = call("POST", "/accounts", {"name": "student", "role": "student"})["id"]
@@ -166,10 +276,10 @@ def student_with_bench():
 
 def wish_at_once(students, rpm):
     """Returns each student's suggestion, and how long the last one took."""
-    wish = {"from_shaft": "a", "to_shaft": "b", "target_rpm": rpm, "max_stages": 3}
+    body = wish("a", "b", rpm, max_stages=3)
     started = time.monotonic()
     with ThreadPoolExecutor(len(students)) as pool:
-        asked = [pool.submit(call, "POST", f"{path}/suggestions", wish, token)
+        asked = [pool.submit(call, "POST", f"{path}/suggestions", body, token)
                  for token, path in students]
     return [reply.result() for reply in asked], time.monotonic() - started
 
@@ -223,109 +333,34 @@ def check_wishes_while_a_gear_comes_and_goes():
         assert suggestion["stages"] in (with_gear["stages"], without_gear["stages"])
 
 
-def check_largest_gearbox():
-    sizes = range(11, 1001, 16)[:60]
-    restock(dict.fromkeys(sizes, 6))
-    driving, target = Fraction(speed_of(196)["rpm"]), Fraction(22, 7)
-    wanted, ratios = target / driving, []
-    for stages in (1, 2, 3):
-        products = sorted(set(map(math.prod, combinations_with_replacement(sizes, stages))))
-        for top in products:
-            at = bisect.bisect(products, top * wanted.denominator // wanted.numerator)
-            ratios += [Fraction(top, bottom) for bottom in products[max(at - 1, 0):at + 1]]
-    near = wanted.limit_denominator(10**40)
-    best = driving * min(ratios, key=lambda ratio: abs(ratio - near))
-
-    # The refusal gives all of the rpm, which has over a thousand digits.
-    path = room_for_one_gearbox()
-    assert f" {best} rpm" in ask_for_gearbox(path, target, tolerance_percent=0)["error"]
-    suggestion = ask_for_gearbox(path, target)
-    assert suggestion["speed"]["rpm"] == str(best) and len(suggestion["stages"]) == 3
-
-    before = call("GET", f"{path}/report")["shafts"]
-    call("POST", f"/suggestions/{suggestion['id']}/approve")
-    after = call("GET", f"{path}/report")["shafts"]
-    assert len(after) == 200 and after[:197] == before[:197]
-    assert after[197]["speed"] == suggestion["speed"]
+# ## Races
 
 
-def check_rush_for_three_gearboxes():
-    restock({12: 10, 60: 11})
-    asked = [ask_for_gearbox(room_for_one_gearbox(), "1/1000")["id"] for _ in range(12)]
-    with ThreadPoolExecutor(12) as pool:
-        replies = pool.map(lambda number: send("POST", f"/suggestions/{number}/approve"), asked)
-    statuses = sorted(status for status, _ in replies)
-    assert statuses == [200] * 3 + [409] * 9, statuses
-    assert [bin["count"] for bin in call("GET", "/cupboard")["gears"]] == [1, 2]
+def statuses_at_once(method, paths):
+    with ThreadPoolExecutor(len(paths)) as pool:
+        return sorted(pool.map(lambda path: send(method, path)[0], paths))
 
 
-def check_fullest_cupboard():
-    sizes = range(1, 1001)
-    restock(dict.fromkeys(sizes, 1_000_000))
-    assert len(call("GET", "/cupboard")["gears"]) == 1000
-
-    design = long_train(198)
-    design["links"] += [mesh(197, 197)] * 201
-    path = enter(design)
-    driving, target = Fraction(speed_of(198)["rpm"]), Fraction(22, 7)
-    suggestion = ask(path, 198, target)
-    wanted = target / driving
-    ratios = [Fraction(int(wanted * driven) + up, driven)
-              for driven in sizes for up in (0, 1) if int(wanted * driven) + up in sizes]
-    best = min(ratios, key=lambda ratio: abs(ratio - wanted))
-    assert Fraction(suggestion["speed"]["rpm"]) == driving * best
-
-    call("POST", f"/suggestions/{suggestion['id']}/approve")
-    assert call("GET", f"{path}/report")["shafts"][199]["speed"] == suggestion["speed"]
-
-
-def check_longest_mark():
-    as_of = call("GET", "/cupboard")["as_of"]
-    for teeth in (2, 1000):
-        seen = shown_counts()[teeth]
-        call("PUT", f"/cupboard/{teeth}", {"count": 0, "last_seen": seen, "as_of": as_of})
-        call("PUT", f"/cupboard/{teeth}", {"count": seen, "last_seen": 0})
-        stale = {"count": 0, "last_seen": seen, "as_of": as_of}
-        assert send("PUT", f"/cupboard/{teeth}", stale)[0] == 409
-
-
-def check_rush_for_five_gears():
-    call("PUT", "/cupboard/1", {"count": 5, "last_seen": 1_000_000})
-    asked = [ask(enter(long_train(1)), 0, Fraction(1, 1000))["id"] for _ in range(12)]
-    with ThreadPoolExecutor(12) as pool:
-        replies = pool.map(lambda number: send("POST", f"/suggestions/{number}/approve"), asked)
-    statuses = sorted(status for status, _ in replies)
-    assert statuses == [200] * 5 + [409] * 7, statuses
-
-
-def filled_from_cupboard(pairs):
-    """Enters a design, and has a pair approved for each of that many idle shafts."""
-    path = enter(long_train(0))
-    for shaft in range(1, pairs + 1):
-        wish = {"from_shaft": name("shaft", 0), "to_shaft": name("shaft", shaft)}
-        suggestion = call("POST", f"{path}/suggestions", {**wish, "target_rpm": f"{shaft}/211"})
-        call("POST", f"/suggestions/{suggestion['id']}/approve")
-    return path
-
-
-def check_most_gears_going_back():
-    stock = dict.fromkeys(range(1, 399), 1)
+def rush_to_approve(stock, ask, winners, left):
+    """Approves twelve suggestions from `ask` at once, with gears for only `winners` of them."""
     restock(stock)
-    path = filled_from_cupboard(199)
-    assert shown_counts() == {}
-
-    saved = call("GET", path)
-    saved["design"]["wheels"].reverse()
-    call("PUT", path, {"revision": saved["revision"], "design": saved["design"]})
-    assert send("DELETE", path) == (204, b"") and shown_counts() == stock
+    approvals = [f"/suggestions/{ask()['id']}/approve" for _ in range(12)]
+    statuses = statuses_at_once("POST", approvals)
+    assert statuses == [200] * winners + [409] * (12 - winners), statuses
+    assert shown_counts() == left
 
 
-def check_most_gears_left_for_recount():
-    restock(dict.fromkeys(range(1, 399), 1))
-    path = filled_from_cupboard(199)
-    reply = call("PUT", path, {"revision": 200, "design": long_train(0)})
-    assert reply["left_for_recount"] == list(range(1, 399))
-    assert send("DELETE", path) == (204, b"") and shown_counts() == {}
+def check_rushes_to_approve():
+    slow = Fraction(1, 1000)
+
+    # Each gearbox takes three 12s and three 60s.
+    rush_to_approve({12: 10, 60: 11}, lambda: ask_for_gearbox(room_for_one_gearbox(), slow),
+                    winners=3, left={12: 1, 60: 2})
+
+    # Each pair takes a 1 and a 1,000.
+    plenty = {teeth: count for teeth, count in FULLEST_STOCK.items() if teeth != 1}
+    rush_to_approve({**plenty, 1: 5}, lambda: ask_for_pair(enter(long_train(1)), 0, 199, slow),
+                    winners=5, left={**plenty, 1000: 999_995})
 
 
 def check_rush_of_deletions():
@@ -333,9 +368,7 @@ def check_rush_of_deletions():
     restock(stock)
     paths = [filled_from_cupboard(5) for _ in range(12)]
     assert shown_counts() == {12: 40, 60: 40}
-    with ThreadPoolExecutor(24) as pool:
-        replies = pool.map(lambda path: send("DELETE", path), paths * 2)
-    statuses = sorted(status for status, _ in replies)
+    statuses = statuses_at_once("DELETE", paths * 2)
     assert statuses == [204] * 12 + [404] * 12 and shown_counts() == stock, statuses
 
 
@@ -345,17 +378,18 @@ try:
     check_longest_train()
     check_most_jams()
     check_hardest_searches()
+    check_largest_gearbox()
+    check_most_gears_going_back()
+    check_most_gears_left_for_recount()
     check_wishes_together()
     check_drawn_wishes_together()
     check_wishes_while_a_gear_comes_and_goes()
-    check_largest_gearbox()
-    check_rush_for_three_gearboxes()
     check_rush_of_deletions()
-    check_most_gears_going_back()
-    check_most_gears_left_for_recount()
+
+    # These stock all 1,000 sizes, which are slow to empty again, so they go last.
+    check_rushes_to_approve()
     check_fullest_cupboard()
     check_longest_mark()
-    check_rush_for_five_gears()
 finally:
     server.terminate()
     server.wait()
